@@ -1,0 +1,49 @@
+import clock
+
+fn at(ms: Int) -> MonotonicTime { clock.any_tick(ms) }
+
+test "answers give the least, mean and greatest delay" {
+  var tally = Tally.new(:bits32, 2s, 0)
+  for ms in [0, 10, 20] { _ = tally.send(at(ms)) }
+  expect tally.delay() is none
+  tally.answer(2, at(30))
+  tally.answer(0, at(40))
+  expect not tally.is_settled()
+  tally.answer(1, at(50))
+  expect tally.is_settled() and tally.settled_by() is none
+  expect tally.delay() == Delay { min: 10ms, mean: 30ms, max: 40ms }
+}
+
+test "an answer counts up to its timeout, and not after" {
+  var tally = Tally.new(:bits32, 2s, 0)
+  for _ in 0..2 { _ = tally.send(at(0)) }
+  expect tally.settled_by() == at(2000) + 1us
+  tally.expire(at(2000))
+  tally.answer(0, at(2000))
+  tally.answer(1, at(2001))
+  tally.expire(at(2001))
+  expect tally.counts() == Counts { sent: 2, received: 1, lost: 1 }
+}
+
+test "a duplicate changes neither the count nor the delay" {
+  var tally = Tally.new(:bits8, 2s, 255)
+  expect tally.send(at(0)) == 255 and tally.send(at(0)) == 0
+  for ms in [5, 900] { tally.answer(0, at(ms)) }
+  tally.abandon()
+  expect tally.counts() == Counts { sent: 2, received: 1, lost: 1 }
+  expect tally.delay() == Delay { min: 5ms, mean: 5ms, max: 5ms }
+  expect tally.next_sequence() == 1
+}
+
+test "the counter may wrap many times in an interval, and only probes in flight are kept" {
+  var tally = Tally.new(:bits8, 10ms, 0)
+  for ms in 0..1000 {
+    tally.expire(at(ms))
+    sequence = tally.send(at(ms))
+    expect sequence == ms % 256 and tally.window.size <= 11
+    if ms % 10 != 0 { tally.answer(sequence, at(ms)) }
+  }
+
+  tally.expire(at(2000))
+  expect tally.counts() == Counts { sent: 1000, received: 900, lost: 100 }
+}
