@@ -1,0 +1,42 @@
+// How often a session probes and reports.
+
+import ./sequence { Counter }
+
+// About 9,000 years. The end of a longer interval might not fit in a Moment.
+const longest_interval = (1 << 58) * 1us
+
+pub data Schedule {
+  // Intervals start and end on multiples of this, counted from the start of 1970 in UTC.
+  length: Duration = 1m,
+  probe_every: Duration = 1s,
+  // A probe is lost unless it's answered within this time.
+  timeout: Duration = 2s,
+  counter: Counter = :bits32,
+  // How far the clock may step, or the session be held up, before an interval is suspect.
+  tolerance: Duration = 100ms,
+}
+
+pub table InvalidSchedule | reason: Str {
+  length                  | "length must be above zero, and under about 9,000 years"
+  probe_every             | "probe_every must be above zero, and at most length"
+  timeout                 | "timeout must be above zero"
+  tolerance               | "tolerance must be above zero"
+  counter_too_narrow      | "the counter must have twice as many numbers as are sent in one timeout"
+}
+
+pub InvalidSchedule is Shown {
+  fn text(self) -> Text { @reason }
+}
+
+pub type ValidSchedule = Schedule where it.problem() is none
+
+pub fn Schedule.problem(self) -> InvalidSchedule? {
+  if not 0s < @length <= longest_interval { return :length }
+  if not 0s < @probe_every <= @length { return :probe_every }
+  if @timeout <= 0s { return :timeout }
+  if @tolerance <= 0s { return :tolerance }
+
+  // Otherwise a number could be used again while an answer to it may still be on its way.
+  if @timeout / @probe_every >= @counter.size / 2 { return :counter_too_narrow }
+  none
+}

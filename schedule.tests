@@ -1,0 +1,14 @@
+test Schedule.problem {
+  Schedule {}                                 => none
+  Schedule { length: 0s }                     => :length
+  Schedule { length: longest_interval + 1us } => :length
+  Schedule { probe_every: 0s }                => :probe_every
+  Schedule { probe_every: 1m }                => none
+  Schedule { probe_every: 61s }               => :probe_every
+  Schedule { timeout: 0s }                    => :timeout
+  Schedule { tolerance: -1ms }                => :tolerance
+  Schedule { counter: :bits8, timeout: 127s } => none
+  Schedule { counter: :bits8, timeout: 128s } => :counter_too_narrow
+}
+
+expect "{InvalidSchedule.timeout}" == "timeout must be above zero"
