@@ -14,8 +14,6 @@ pub data Flags {
   clock_jumped: Bool = false,
 }
 
-pub fn Flags.any(self) -> Bool { @is_partial or @was_restarted or @clock_jumped }
-
 pub type Span { pub readonly start: Moment, pub readonly end: Moment, pub flags: Flags }
 
 pub spec fn is_aligned(start: Moment, end: Moment, length: Duration) -> Bool {

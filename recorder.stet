@@ -1,0 +1,144 @@
+// A session's state: when to probe, which interval each answer belongs to, and which intervals are
+// ready for the handler. It's told the time, and never reads a clock or waits.
+
+import ./interval { Interval }
+import ./schedule { ValidSchedule }
+import ./span { Reading, Span, is_aligned }
+import ./tally { Tally }
+
+// An interval whose counts may still change.
+type Bin { number: Size, span: Span, tally: Tally }
+
+// Each interval moves from `open` through `closing` to `ready`, and none overtakes another.
+pub type Recorder {
+  schedule: ValidSchedule,
+  latest: Reading,
+  next_due: MonotonicTime,
+  open: Bin,
+  // Intervals that are past their boundary, and are waiting for their last answers.
+  closing: Deque<Bin> = Deque(),
+  ready: Deque<Interval> = Deque(),
+  pub readonly taken: Size = 0,
+}
+  claim every at in 0..@ready.size {
+    @ready[at].number == @taken + at and is_sound(@ready[at], @schedule.length)
+  }
+  claim every at in 0..@closing.size {
+    @closing[at].number == @taken + @ready.size + at and @closing[at].fits(@schedule.length)
+  }
+  claim @open.number == @taken + @ready.size + @closing.size and @open.fits(@schedule.length)
+
+spec fn Bin.fits(self, length: Duration) -> Bool { is_aligned(@span.start, @span.end, length) }
+
+pub spec fn is_sound(interval: Interval, length: Duration) -> Bool {
+  is_aligned(interval.start, interval.end, length)
+    and interval.received + interval.lost == interval.sent
+}
+
+fn Bin.report(self) -> Interval {
+  Interval {
+    number: @number,
+    start: @span.start,
+    end: @span.end,
+    sent: @tally.sent,
+    received: @tally.received,
+    lost: @tally.lost,
+    delay: @tally.delay(),
+    flags: @span.flags,
+  }
+}
+
+// The first probe is due at once.
+pub fn Recorder.new(schedule: ValidSchedule, now: Reading) -> Recorder {
+  claim result.taken == 0
+
+  span = Span.first(schedule, now.wall)
+  tally = Tally.new(schedule.counter, schedule.timeout, 0)
+  Recorder { schedule, latest: now, next_due: now.steady, open: Bin { number: 0, span, tally } }
+}
+
+// Returns when `tick` next has to be called: for a probe, a boundary or an interval's last timeout.
+pub fn Recorder.next_tick(self) -> MonotonicTime {
+  boundary = @latest.steady + (@open.span.end - @latest.wall)
+  settled = @closing.first()?.tally.settled_by() else MonotonicTime.distant_future()
+  min(@next_due, min(boundary, settled))
+}
+
+// Moves on to `now`, which closes the open interval if its boundary has passed.
+pub fn Recorder.tick(edit self, now: Reading) {
+  @notice_holdup(now.steady)
+  if @open.span.follow(@schedule, @latest, now) is some(span) {
+    tally = Tally.new(@schedule.counter, @schedule.timeout, @open.tally.next_sequence())
+    next = Bin { number: @open.number + 1, span, tally }
+    @closing.push_back(replace(edit @open, next))
+  }
+
+  @latest = now
+  @edit_bins((edit bin) => bin.tally.expire(now.steady))
+  @release_settled()
+}
+
+// If a probe was due at the latest tick, records it as sent and returns its sequence number.
+pub fn Recorder.take_due_probe(edit self) -> u32? {
+  overdue = @latest.steady - @next_due
+  if overdue < 0s { return none }
+
+  // Probes that were missed are skipped, since a burst would disturb what's being measured.
+  @next_due += overdue.round_down(@schedule.probe_every) + @schedule.probe_every
+  @open.tally.send(@latest.steady)
+}
+
+// An answer counts in the interval in which its probe was sent, even if that has closed since.
+pub fn Recorder.answer(edit self, sequence: u32, now: MonotonicTime) {
+  @notice_holdup(now)
+  @edit_bins((edit bin) => bin.tally.answer(sequence, now))
+  @release_settled()
+}
+
+// Removes and returns the oldest interval that's ready for the handler.
+pub fn Recorder.take_ready(edit self) -> Interval? {
+  claim if result is some(interval) {
+    interval.number == old @taken
+      and @taken == old @taken + 1
+      and is_sound(interval, @schedule.length)
+  } else {
+    @taken == old @taken and @ready.is_empty()
+  }
+
+  interval = try @ready.pop_front()
+  @taken += 1
+  prove every at in 0..@ready.size { @ready[at] == (old @ready)[at + 1] }
+  interval
+}
+
+// A process that was paused has missed probes, and reads its answers late, which would pass for
+// delay or loss in the network.
+fn Recorder.notice_holdup(edit self, now: MonotonicTime) {
+  if now - @next_tick() <= @schedule.tolerance { return }
+  @open.span.flags.is_partial = true
+  for at in 0..@closing.size {
+    if not @closing[at].tally.is_settled() { @closing[at].span.flags.is_partial = true }
+  }
+}
+
+inline fn Recorder.edit_bins(edit self, change: fn(edit Bin)) {
+  for at in 0..@closing.size { change(edit @closing[at]) }
+  change(edit @open)
+}
+
+fn Recorder.release_settled(edit self) {
+  while @release_oldest() { decreases @closing.size }
+}
+
+// Makes the oldest closing interval ready, or returns false if there's none or it has to wait.
+fn Recorder.release_oldest(edit self) -> Bool {
+  claim @closing.size == old @closing.size - Int(result)
+
+  if @closing.is_empty() or not @closing[0].tally.is_settled() { return false }
+  interval = @closing[0].report()
+  prove is_sound(interval, @schedule.length)
+  @ready.push_back(interval)
+  @closing.pop_front()
+  prove every at in 0..@closing.size { identical(@closing[at], (old @closing)[at + 1]) }
+  true
+}
