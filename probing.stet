@@ -1,3 +1,107 @@
 // Runs delay and loss sessions, and hands the statistics of each interval to a handler.
 
 pub module
+
+import net { Host, Port }
+import tasks
+import ./interval
+import ./recorder { Recorder }
+import ./schedule { ValidSchedule }
+import ./span { Reading }
+import ./tally
+
+pub type Schedule = schedule.Schedule
+pub type InvalidSchedule = schedule.InvalidSchedule
+pub type Interval = interval.Interval
+pub type Flags = span.Flags
+pub type Delay = tally.Delay
+
+// A probe protocol, which the program provides. A Link is whatever it keeps for one peer, such as
+// a socket. One task sends on a link while another is waiting in `receive`.
+pub port Probes<Link> {
+  dial(host: Host, port: Port) dials host within 10s -> connected(Link) | unreachable
+
+  // A probe that the network drops or refuses has still been sent, and will be counted as lost.
+  // :broken means that the link is of no more use.
+  send(link: Link, sequence: u32) within 1s -> sent | broken
+
+  // Waits for the next answer, and returns the sequence number of the probe that it answers.
+  receive(link: Link) within forever -> answer(u32) | broken
+}
+
+// The measurement of one path. It has to be finished, so that no interval is left undelivered.
+pub unique type Session {
+  schedule: ValidSchedule,
+  handler: later fn(Interval),
+  // This is none until the session first runs.
+  recorder: Recorder? = none,
+} must finish
+
+// A running session's tasks share its recorder through this port.
+shared port Records = Recorder { tick, next_tick, take_due_probe, answer, take_ready, snapshot }
+
+// The handler is given one interval at a time. It may wait, which doesn't hold up the probes.
+pub fn Session.new(schedule: Schedule, take handler: later fn(Interval)) -> Session
+    fails InvalidSchedule {
+  if schedule.problem() is some(problem) { fail problem }
+  Session { schedule, handler }
+}
+
+// Measures until the task is canceled or reaches its deadline, or the link breaks. `dial` calls
+// `Probes.dial`, since only the program may choose a host.
+pub fn Session.run<Link: Owned>(edit self, dial: fn() -> Probes.dial<Link>)
+    uses Probes, Clock, tasks {
+  :connected(link) = dial() else return
+  changed = tasks.Notify.new()
+  with Records = (@recorder.take() else Recorder.new(@schedule, read_clocks())) {
+    tasks.cancel_when(() => probe(link, changed), () => deliver(changed, @handler))
+    Records.tick(read_clocks())
+    @recorder = Records.snapshot()
+  }
+}
+
+// Hands over the intervals that are left, ending with the one that was open, which is partial.
+pub fn Session.finish(take self) uses tasks {
+  Session { handler, recorder, .. } = take self
+  if take recorder is some(stopped) {
+    for left in stopped.finish() { as_cleanup(() => handler(left)) }
+  }
+}
+
+fn read_clocks() -> Reading { Reading { wall: Clock.now(), steady: Clock.monotonic() } }
+
+fn deliver(changed: tasks.Notify, handler: later fn(Interval)) {
+  while not tasks.is_canceled()
+      and changed.wait_for_item(() => Records.take_ready()) is :ok(ready) {
+    // An interval is never offered again, so a stop mustn't cut its handler off halfway.
+    as_cleanup(() => handler(ready))
+  }
+}
+
+// Returns when the link breaks or the task is canceled.
+fn probe<Link: Owned>(link: Link, changed: tasks.Notify) {
+  tasks.cancel_when(
+    () => keep_time(changed, sequence => Probes<Link>.send(link, sequence) is :sent),
+    () => receive_answers(link, changed),
+  )
+}
+
+// Closes intervals and sends probes as they fall due, until `send` returns false or the task is
+// canceled.
+fn keep_time(changed: tasks.Notify, send: fn(u32) -> Bool) {
+  while tasks.sleep(Records.next_tick() - Clock.monotonic()) is :woke {
+    Records.tick(read_clocks())
+    changed.wake_all()
+    if Records.take_due_probe() is some(sequence) and not send(sequence) { return }
+  }
+}
+
+fn receive_answers<Link: Owned>(link: Link, changed: tasks.Notify) {
+  while Probes<Link>.receive(link) is :answer(sequence) {
+    Records.answer(sequence, Clock.monotonic())
+    changed.wake_all()
+
+    // A flood of answers mustn't keep the other tasks from running.
+    if not tasks.yield_now() { return }
+  }
+}

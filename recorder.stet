@@ -35,6 +35,14 @@ pub spec fn is_sound(interval: Interval, length: Duration) -> Bool {
     and interval.received + interval.lost == interval.sent
 }
 
+fn Bin.abandon(edit self) {
+  claim @tally.is_settled()
+  claim if @tally.lost > old @tally.lost { @span.flags.was_restarted }
+
+  if not @tally.is_settled() { @span.flags.was_restarted = true }
+  @tally.abandon()
+}
+
 fn Bin.report(self) -> Interval {
   Interval {
     number: @number,
@@ -111,6 +119,39 @@ pub fn Recorder.take_ready(edit self) -> Interval? {
   interval
 }
 
+// Gives up on the answers that are awaited, because the link that they'd come by has gone.
+pub fn Recorder.drop_link(edit self) {
+  claim @closing.is_empty() and @open.tally.is_settled()
+  claim @open.number == old @open.number and @taken == old @taken
+
+  while not @closing.is_empty() {
+    decreases @closing.size
+
+    @closing[0].abandon()
+    _ = @release_oldest()
+  }
+
+  @open.abandon()
+}
+
+// A port owns the recorder while a session runs, and this is how the session gets it back.
+pub fn Recorder.snapshot(self) -> Recorder { self }
+
+// Returns every interval that hasn't been taken, ending with the open one.
+pub fn Recorder.finish(take self) -> List<Interval> {
+  claim result.size == old (@open.number + 1 - @taken)
+  claim every at, interval in result {
+    interval.number == old @taken + at and is_sound(interval, old @schedule.length)
+  }
+
+  claim result.last()?.flags.is_partial == true
+
+  @drop_link()
+  @open.span.flags.is_partial = true
+  last = @open.report()
+  (take @ready).into_list() + [last]
+}
+
 // A process that was paused has missed probes, and reads its answers late, which would pass for
 // delay or loss in the network.
 fn Recorder.notice_holdup(edit self, now: MonotonicTime) {
@@ -132,6 +173,7 @@ fn Recorder.release_settled(edit self) {
 
 // Makes the oldest closing interval ready, or returns false if there's none or it has to wait.
 fn Recorder.release_oldest(edit self) -> Bool {
+  claim result == old (not @closing.is_empty() and @closing[0].tally.is_settled())
   claim @closing.size == old @closing.size - Int(result)
 
   if @closing.is_empty() or not @closing[0].tally.is_settled() { return false }

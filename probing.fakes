@@ -1,0 +1,95 @@
+// A fake probe peer and clock. A test that says `with probing` gets both, and can change them as it
+// goes, as in `Peer.drops = [3, 4]` or `Clock.jump_after(90s, -5s)`. Time is simulated, and the
+// clock starts at `fake_start`.
+
+import clock { FakeClock }
+import net { Host, Port }
+import tasks
+
+// 2027-03-01 at 09:00 UTC.
+pub const fake_start = Moment.from_seconds(1_803_891_600)
+
+with Clock = replaceable(FakeClock { ms: fake_start.ms() })
+with Peer = replaceable(FakePeer {})
+with Probes = replaceable(FakeProbes {})
+
+pub type FakeLink { number: Size }
+
+type Answer { link: Size, sequence: u32, arrives: MonotonicTime }
+
+// The far end of every link.
+pub shared type FakePeer {
+  // The round-trip time of the probes that are sent from now on.
+  pub delay: Duration = 20ms,
+  // The positions in `probes` of those that get no answer.
+  pub drops: List<Size> = [],
+  // How many times each other probe is answered. 0 loses them all, and 2 sends duplicates.
+  pub copies: Size = 1,
+  // The sequence number of each probe so far.
+  pub probes: List<u32> = [],
+  // Each "host:port" that was dialed.
+  pub dialed: List<Text> = [],
+  on_the_way: List<Answer> = [],
+}
+
+// What FakeProbes asks of the peer.
+pub port Peer {
+  connect(address: Str) -> FakeLink
+  accept(link: FakeLink, sequence: u32)
+  next_arrival(link: FakeLink) -> MonotonicTime?
+  take_answer(link: FakeLink) -> u32?
+}
+
+const peer_changed = tasks.Notify.new()
+
+pub FakePeer is Peer {
+  fn connect(edit self, address: Str) -> FakeLink {
+    @dialed.push(address)
+    FakeLink { number: @dialed.size - 1 }
+  }
+
+  fn accept(edit self, link: FakeLink, sequence: u32) {
+    if not @drops.has(@probes.size) {
+      answer = Answer { link: link.number, sequence, arrives: Clock.monotonic() + @delay }
+      for _ in 0..@copies { @on_the_way.push(answer) }
+      @on_the_way.sort_with((a, b) => a.arrives < b.arrives)
+    }
+
+    @probes.push(sequence)
+    peer_changed.wake_all()
+  }
+
+  fn next_arrival(self, link: FakeLink) -> MonotonicTime? {
+    @on_the_way.first_where(answer => answer.link == link.number)?.arrives
+  }
+
+  fn take_answer(edit self, link: FakeLink) -> u32? {
+    now = Clock.monotonic()
+    at = try @on_the_way.find_where(answer => answer.link == link.number and answer.arrives <= now)
+    @on_the_way.remove(at).sequence
+  }
+}
+
+// This is apart from FakePeer because a shared type's methods can't wait.
+pub data FakeProbes {}
+
+pub FakeProbes is Probes<FakeLink> {
+  fn dial(self, host: Host, port: Port) -> Probes.dial<FakeLink> {
+    :connected(Peer.connect("{host}:{port.number()}"))
+  }
+
+  fn send(self, link: FakeLink, sequence: u32) -> Probes.send<FakeLink> {
+    Peer.accept(link, sequence)
+    :sent
+  }
+
+  fn receive(self, link: FakeLink) -> Probes.receive<FakeLink> {
+    while not tasks.is_canceled() {
+      if Peer.take_answer(link) is some(sequence) { return :answer(sequence) }
+      arrives = Peer.next_arrival(link) else MonotonicTime.distant_future()
+      _ = peer_changed.wait(arrives - Clock.monotonic())
+    }
+
+    :canceled
+  }
+}

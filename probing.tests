@@ -1,0 +1,88 @@
+import runs
+import sim
+
+shared port Inbox = Delivered { add }
+type Delivered { intervals: List<Interval> = [] }
+
+fn Delivered.add(edit self, interval: Interval) { @intervals.push(interval) }
+
+with probing
+with Inbox = Delivered {}
+
+fn dial() -> Probes.dial<FakeLink> { Probes<FakeLink>.dial("site-b.example", 862) }
+
+// Runs a session for `time`, with a handler that takes `handling` to store each interval.
+fn measure(
+  time: Duration,
+  plan: Schedule = Schedule {},
+  handling: Duration = 0s,
+) -> List<Interval> {
+  sim.set_max_delay(0ms)
+  runs.keeping(() => {
+    var session =
+      Session.new(plan, closed => if tasks.sleep(handling) is :woke { Inbox.add(closed) })
+    tasks.limit_waits(time, () => session.run(dial))
+    session.finish()
+  })
+
+  Inbox.intervals
+}
+
+// Gives the minutes from the fake clock's start, the counts and the flags of each interval.
+fn outline(intervals: [Interval]) -> List<Text> {
+  intervals.map(closed => {
+    (_, flags) = "{closed}".cut_text(" suspect:")
+    "{(closed.start - fake_start) / 1m}: {closed.received}/{closed.sent}{flags else ""}"
+  })
+}
+
+test "a session reports each whole minute, after a partial one" {
+  Clock.ms += 45_500
+  intervals = measure(150_500ms)
+  expect outline(intervals) == ["0: 15/15 partial", "1: 60/60", "2: 60/60", "3: 16/16 partial"]
+  expect intervals[1].delay == Delay { min: 20ms, mean: 20ms, max: 20ms }
+  expect Peer.dialed == ["site-b.example:862"]
+}
+
+test "losses are counted through duplicates and a wrapping counter" {
+  Peer.drops = [0, 255, 256, 257]
+  Peer.copies = 2
+  intervals = measure(60_050ms, Schedule { probe_every: 100ms, counter: :bits8 })
+  expect outline(intervals) == ["0: 596/600", "1: 1/1 partial"] and intervals[0].lost == 4
+}
+
+test "answers that come after the timeout are losses" {
+  Peer.delay = 2001ms
+  expect outline(measure(65_500ms))[0] == "0: 0/60"
+}
+
+test "a clock that's set back flags its interval, and doesn't change the delays" {
+  Clock.jump_after(61_010ms, -5s)
+  intervals = measure(185_500ms)
+  expect outline(intervals) == ["0: 60/60", "1: 65/65 clock-jumped", "2: 60/60", "3: 1/1 partial"]
+  expect intervals[1].delay == Delay { min: 20ms, mean: 20ms, max: 20ms }
+}
+
+test "reports go on after the clock jumps by years" {
+  days = each(-7300, 7300)
+  Clock.jump_after(30_500ms, 24h * days)
+  expect outline(measure(120_500ms)) == [
+    "0: 31/31 partial clock-jumped",
+    "{days * 1440}: 29/29 partial clock-jumped",
+    "{days * 1440 + 1}: 60/60",
+    "{days * 1440 + 2}: 1/1 partial",
+  ]
+}
+
+// The second call of the handler is under way at the stop, and has 1.5s to go.
+test "a slow handler gets every interval in order, and holds up no probe" {
+  expect outline(measure(240_500ms, handling: 91s))
+    == ["0: 60/60", "1: 60/60", "2: 60/60", "3: 60/60", "4: 1/1 partial"]
+}
+
+// Here it has minutes to go. The runtime gives a package only 5s after a cancel.
+test "a handler that outlasts a stop is interrupted, and isn't given its interval again" {
+  expect measure(240_500ms, handling: 178s).map(closed => closed.number) == [0, 2, 3, 4]
+}
+
+test "an invalid schedule is refused" { expect measure(1m, Schedule { length: 0s }) fails :length }
