@@ -13,9 +13,10 @@ with Clock = replaceable(FakeClock { ms: fake_start.ms() })
 with Peer = replaceable(FakePeer {})
 with Probes = replaceable(FakeProbes {})
 
-pub type FakeLink { number: Size }
+pub type FakeLink { number: Size, opened: MonotonicTime }
 
 type Answer { link: Size, sequence: u32, arrives: MonotonicTime }
+type Outage { begins: MonotonicTime, ends: MonotonicTime }
 
 // The far end of every link.
 pub shared type FakePeer {
@@ -30,11 +31,20 @@ pub shared type FakePeer {
   // Each "host:port" that was dialed.
   pub dialed: List<Text> = [],
   on_the_way: List<Answer> = [],
+  outages: List<Outage> = [],
+}
+
+// Breaks every link once `time` has passed from now, and then refuses new ones for `down_for`.
+pub fn FakePeer.restart_after(edit self, time: Duration, down_for: Duration = 0s) {
+  begins = Clock.monotonic() + time
+  @outages.push(Outage { begins, ends: begins + down_for })
+  peer_changed.wake_all()
 }
 
 // What FakeProbes asks of the peer.
 pub port Peer {
-  connect(address: Str) -> FakeLink
+  connect(address: Str) -> FakeLink?
+  breaks_at(link: FakeLink) -> MonotonicTime
   accept(link: FakeLink, sequence: u32)
   next_arrival(link: FakeLink) -> MonotonicTime?
   take_answer(link: FakeLink) -> u32?
@@ -43,9 +53,16 @@ pub port Peer {
 const peer_changed = tasks.Notify.new()
 
 pub FakePeer is Peer {
-  fn connect(edit self, address: Str) -> FakeLink {
+  fn connect(edit self, address: Str) -> FakeLink? {
     @dialed.push(address)
-    FakeLink { number: @dialed.size - 1 }
+    now = Clock.monotonic()
+    if @outages.any(outage => outage.begins <= now < outage.ends) { return none }
+    FakeLink { number: @dialed.size - 1, opened: now }
+  }
+
+  fn breaks_at(self, link: FakeLink) -> MonotonicTime {
+    later = @outages.map(outage => outage.begins).filter(begins => begins > link.opened)
+    later.min() else MonotonicTime.distant_future()
   }
 
   fn accept(edit self, link: FakeLink, sequence: u32) {
@@ -75,19 +92,21 @@ pub data FakeProbes {}
 
 pub FakeProbes is Probes<FakeLink> {
   fn dial(self, host: Host, port: Port) -> Probes.dial<FakeLink> {
-    :connected(Peer.connect("{host}:{port.number()}"))
+    :connected(Peer.connect("{host}:{port.number()}") else return :unreachable)
   }
 
   fn send(self, link: FakeLink, sequence: u32) -> Probes.send<FakeLink> {
+    if Clock.monotonic() >= Peer.breaks_at(link) { return :broken }
     Peer.accept(link, sequence)
     :sent
   }
 
   fn receive(self, link: FakeLink) -> Probes.receive<FakeLink> {
     while not tasks.is_canceled() {
+      if Clock.monotonic() >= Peer.breaks_at(link) { return :broken }
       if Peer.take_answer(link) is some(sequence) { return :answer(sequence) }
       arrives = Peer.next_arrival(link) else MonotonicTime.distant_future()
-      _ = peer_changed.wait(arrives - Clock.monotonic())
+      _ = peer_changed.wait(min(arrives, Peer.breaks_at(link)) - Clock.monotonic())
     }
 
     :canceled

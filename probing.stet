@@ -38,7 +38,15 @@ pub unique type Session {
 } must finish
 
 // A running session's tasks share its recorder through this port.
-shared port Records = Recorder { tick, next_tick, take_due_probe, answer, take_ready, snapshot }
+shared port Records = Recorder {
+  tick,
+  next_tick,
+  take_due_probe,
+  answer,
+  drop_link,
+  take_ready,
+  snapshot,
+}
 
 // The handler is given one interval at a time. It may wait, which doesn't hold up the probes.
 pub fn Session.new(schedule: Schedule, take handler: later fn(Interval)) -> Session
@@ -47,15 +55,21 @@ pub fn Session.new(schedule: Schedule, take handler: later fn(Interval)) -> Sess
   Session { schedule, handler }
 }
 
-// Measures until the task is canceled or reaches its deadline, or the link breaks. `dial` calls
-// `Probes.dial`, since only the program may choose a host.
+// Measures until the task is canceled or reaches its deadline. `dial` calls `Probes.dial`, since
+// only the program may choose a host. It's called again whenever there's no link.
 pub fn Session.run<Link: Owned>(edit self, dial: fn() -> Probes.dial<Link>)
     uses Probes, Clock, tasks {
-  :connected(link) = dial() else return
+  // Measuring begins after the first dial, or every session would start by losing a probe.
+  var link = connect(dial)
+  if tasks.is_canceled() { return }
+
   changed = tasks.Notify.new()
   with Records = (@recorder.take() else Recorder.new(@schedule, read_clocks())) {
-    tasks.cancel_when(() => probe(link, changed), () => deliver(changed, @handler))
-    Records.tick(read_clocks())
+    tasks.cancel_when(
+      () => stay_connected(link.take(), dial, @schedule.redial_after, changed),
+      () => deliver(changed, @handler),
+    )
+
     @recorder = Records.snapshot()
   }
 }
@@ -78,12 +92,54 @@ fn deliver(changed: tasks.Notify, handler: later fn(Interval)) {
   }
 }
 
+// Probes over one link after another, until the task is canceled.
+fn stay_connected<Link: Owned>(
+  take first: Link?,
+  dial: fn() -> Probes.dial<Link>,
+  redial_after: Duration,
+  changed: tasks.Notify,
+) {
+  if take first is some(link) { probe(link, changed) }
+
+  // Intervals go on closing while there's no link, so that the handler hears of the outage.
+  while tasks.cancel_when(() => redial(dial, redial_after), () => lose_probes(changed))
+      is some(link) {
+    probe(link, changed)
+  }
+}
+
+fn connect<Link: Owned>(dial: fn() -> Probes.dial<Link>) -> Link? {
+  if dial() is :connected(link) { link } else { none }
+}
+
+// Returns none if the task is canceled.
+fn redial<Link: Owned>(dial: fn() -> Probes.dial<Link>, pause: Duration) -> Link? {
+  while tasks.sleep(pause) is :woke {
+    if connect(dial) is some(link) { return link }
+  }
+
+  none
+}
+
+// Counts each probe that falls due as lost to the restart.
+fn lose_probes(changed: tasks.Notify) {
+  keep_time(changed, _ => {
+    Records.drop_link()
+    true
+  })
+}
+
 // Returns when the link breaks or the task is canceled.
-fn probe<Link: Owned>(link: Link, changed: tasks.Notify) {
+fn probe<Link: Owned>(take link: Link, changed: tasks.Notify) {
   tasks.cancel_when(
     () => keep_time(changed, sequence => Probes<Link>.send(link, sequence) is :sent),
     () => receive_answers(link, changed),
   )
+
+  // The tick comes first, so that a probe which has timed out isn't blamed on the restart.
+  Records.tick(read_clocks())
+  Records.drop_link()
+  changed.wake_all()
 }
 
 // Closes intervals and sends probes as they fall due, until `send` returns false or the task is

@@ -85,4 +85,35 @@ test "a handler that outlasts a stop is interrupted, and isn't given its interva
   expect measure(240_500ms, handling: 178s).map(closed => closed.number) == [0, 2, 3, 4]
 }
 
+test "a restart that costs a probe flags its interval" {
+  Peer.restart_after(70_010ms)
+  expect outline(measure(180_500ms))
+    == ["0: 60/60", "1: 58/60 restarted", "2: 60/60", "3: 1/1 partial"]
+  expect Peer.dialed.size == 2
+}
+
+test "a restart that costs no probe flags nothing" {
+  Peer.restart_after(70_100ms)
+  expect outline(measure(120_500ms, Schedule { redial_after: 500ms }))
+    == ["0: 60/60", "1: 60/60", "2: 1/1 partial"]
+  expect Peer.dialed.size == 2
+}
+
+test "a restart flags a closed interval that was waiting for an answer" {
+  Peer.delay = 1500ms
+  Peer.restart_after(60_200ms)
+  expect outline(measure(90s))[0] == "0: 59/60 restarted"
+}
+
+test "intervals keep coming while the peer can't be dialed" {
+  Peer.restart_after(0s, down_for: 130s)
+  expect outline(measure(240_500ms, Schedule { redial_after: 1100ms })) == [
+    "0: 0/60 restarted", "1: 0/60 restarted", "2: 49/60 restarted", "3: 60/60", "4: 1/1 partial",
+  ]
+}
+
+test "a session that's stopped before it has dialed reports nothing" {
+  expect measure(0s).is_empty()
+}
+
 test "an invalid schedule is refused" { expect measure(1m, Schedule { length: 0s }) fails :length }

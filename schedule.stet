@@ -14,6 +14,8 @@ pub data Schedule {
   counter: Counter = :bits32,
   // How far the clock may step, or the session be held up, before an interval is suspect.
   tolerance: Duration = 100ms,
+  // The pause before each new dial, when a link has broken or a dial has failed.
+  redial_after: Duration = 1s,
 }
 
 pub table InvalidSchedule | reason: Str {
@@ -21,6 +23,7 @@ pub table InvalidSchedule | reason: Str {
   probe_every             | "probe_every must be above zero, and at most length"
   timeout                 | "timeout must be above zero"
   tolerance               | "tolerance must be above zero"
+  redial_after            | "redial_after must be above zero"
   counter_too_narrow      | "the counter must have twice as many numbers as are sent in one timeout"
 }
 
@@ -35,6 +38,7 @@ pub fn Schedule.problem(self) -> InvalidSchedule? {
   if not 0s < @probe_every <= @length { return :probe_every }
   if @timeout <= 0s { return :timeout }
   if @tolerance <= 0s { return :tolerance }
+  if @redial_after <= 0s { return :redial_after }
 
   // Otherwise a number could be used again while an answer to it may still be on its way.
   if @timeout / @probe_every >= @counter.size / 2 { return :counter_too_narrow }

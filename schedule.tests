@@ -7,6 +7,7 @@ test Schedule.problem {
   Schedule { probe_every: 61s }               => :probe_every
   Schedule { timeout: 0s }                    => :timeout
   Schedule { tolerance: -1ms }                => :tolerance
+  Schedule { redial_after: 0s }               => :redial_after
   Schedule { counter: :bits8, timeout: 127s } => none
   Schedule { counter: :bits8, timeout: 128s } => :counter_too_narrow
 }
