@@ -56,15 +56,18 @@ pub fn Session.new(schedule: Schedule, take handler: later fn(Interval)) -> Sess
 }
 
 // Measures until the task is canceled or reaches its deadline. `dial` calls `Probes.dial`, since
-// only the program may choose a host. It's called again whenever there's no link.
+// only the program may choose a host. It's called again whenever there's no link. A session that
+// has stopped can be run again, and carries on with the interval that was open.
 pub fn Session.run<Link: Owned>(edit self, dial: fn() -> Probes.dial<Link>)
     uses Probes, Clock, tasks {
   // Measuring begins after the first dial, or every session would start by losing a probe.
   var link = connect(dial)
   if tasks.is_canceled() { return }
 
+  now = read_clocks()
+  if edit @recorder is some(stopped) { stopped.resume(now) }
   changed = tasks.Notify.new()
-  with Records = (@recorder.take() else Recorder.new(@schedule, read_clocks())) {
+  with Records = (@recorder.take() else Recorder.new(@schedule, now)) {
     tasks.cancel_when(
       () => stay_connected(link.take(), dial, @schedule.redial_after, changed),
       () => deliver(changed, @handler),

@@ -116,4 +116,36 @@ test "a session that's stopped before it has dialed reports nothing" {
   expect measure(0s).is_empty()
 }
 
+// Runs a session for `before`, leaves it stopped for `gap`, and then runs it for `after`.
+fn measure_with_gap(before: Duration, gap: Duration, after: Duration) -> List<Text> {
+  sim.set_max_delay(0ms)
+  runs.keeping(() => {
+    var session = Session.new(Schedule {}, closed => Inbox.add(closed))
+    tasks.limit_waits(before, () => session.run(dial))
+    _ = tasks.sleep(gap)
+    tasks.limit_waits(after, () => session.run(dial))
+    session.finish()
+  })
+
+  outline(Inbox.intervals)
+}
+
+test "a session that's run again reports the interrupted interval once" {
+  expect measure_with_gap(10_500ms, 10s, 100s)
+    == ["0: 51/51 partial restarted", "1: 60/60", "2: 1/1 partial"]
+}
+
+test "a stop that costs no probe flags nothing" {
+  expect measure_with_gap(10_500ms, 200ms, 50s) == ["0: 60/60", "1: 1/1 partial"]
+}
+
+test "a stop loses the probes in flight" {
+  expect measure_with_gap(10_010ms, 200ms, 50s) == ["0: 59/60 restarted", "1: 1/1 partial"]
+}
+
+test "a long stop flags the intervals at its ends, and has none in between" {
+  expect measure_with_gap(10_500ms, 3m, 50s)
+    == ["0: 11/11 partial restarted", "3: 50/50 partial restarted", "4: 1/1 partial"]
+}
+
 test "an invalid schedule is refused" { expect measure(1m, Schedule { length: 0s }) fails :length }

@@ -134,6 +134,16 @@ pub fn Recorder.drop_link(edit self) {
   @open.abandon()
 }
 
+// Moves on to `now` after the session has been stopped for a while.
+pub fn Recorder.resume(edit self, now: Reading) {
+  has_missed_probe = now.steady - @next_due >= min(@schedule.probe_every, @schedule.tolerance)
+  if has_missed_probe { @open.span.flags.was_restarted = true }
+  @tick(now)
+
+  // The gap may have ended in a later interval than it began in.
+  if has_missed_probe and @open.span.flags.is_partial { @open.span.flags.was_restarted = true }
+}
+
 // A port owns the recorder while a session runs, and this is how the session gets it back.
 pub fn Recorder.snapshot(self) -> Recorder { self }
 
