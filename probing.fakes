@@ -4,6 +4,7 @@
 
 import clock { FakeClock }
 import net { Host, Port }
+import sim
 import tasks
 
 // 2027-03-01 at 09:00 UTC.
@@ -92,11 +93,12 @@ pub data FakeProbes {}
 
 pub FakeProbes is Probes<FakeLink> {
   fn dial(self, host: Host, port: Port) -> Probes.dial<FakeLink> {
+    if sim.should_fail("dial") { return :unreachable }
     :connected(Peer.connect("{host}:{port.number()}") else return :unreachable)
   }
 
   fn send(self, link: FakeLink, sequence: u32) -> Probes.send<FakeLink> {
-    if Clock.monotonic() >= Peer.breaks_at(link) { return :broken }
+    if Clock.monotonic() >= Peer.breaks_at(link) or sim.should_fail("send") { return :broken }
     Peer.accept(link, sequence)
     :sent
   }

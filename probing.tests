@@ -149,3 +149,39 @@ test "a long stop flags the intervals at its ends, and has none in between" {
 }
 
 test "an invalid schedule is refused" { expect measure(1m, Schedule { length: 0s }) fails :length }
+
+test "whatever fails, each interval reaches the handler once and in order" {
+  Peer.copies = 2
+  plan = Schedule { length: 2s, probe_every: 500ms, timeout: 1s }
+  simulate(() => runs.keeping(() => {
+    var session = Session.new(plan, closed => if tasks.sleep(1s) is :woke { Inbox.add(closed) })
+    for _ in 0..2 {
+      tasks.limit_waits(1ms * (3000 + Sim.below(2000)), () => session.run(dial))
+    }
+
+    session.finish()
+  }))
+
+  intervals = Inbox.intervals
+  expect intervals.sum(closed => closed.sent) >= Peer.probes.size
+  expect intervals.sum(closed => closed.received) <= Peer.probes.size
+  for number, closed in intervals {
+    expect closed.number == number and closed.received + closed.lost == closed.sent
+    expect closed.start.ms() % 2000 == 0 and closed.end == closed.start + 2s
+    if number > 0 { expect closed.start > intervals[number - 1].start }
+  }
+}
+
+test "sessions that run side by side keep their probes apart" {
+  sim.set_max_delay(0ms)
+  simulate(only: [], () => runs.keeping(() => {
+    tasks.each_index(3, site => {
+      plan = Schedule { length: 6s, probe_every: 1s * (site + 1) }
+      var session = Session.new(plan, closed => if closed.number == 1 { Inbox.add(closed) })
+      tasks.limit_waits(12_500ms, () => session.run(dial))
+      session.finish()
+    })
+  }))
+
+  expect outline(Inbox.intervals).sorted() == ["0: 2/2", "0: 3/3", "0: 6/6"]
+}

@@ -80,3 +80,121 @@ test "an answer that's read after a pause flags the closed interval that it comp
   recorder.answer(9, steady(13s))
   expect recorder.take_ready()?.flags == Flags { is_partial: true }
 }
+
+// What follows compares the recorder with a model that keeps every probe in a list.
+
+const busy = Schedule {
+  length: 400ms,
+  probe_every: 10ms,
+  timeout: 500ms,
+  tolerance: 20ms,
+  counter: :bits8,
+}
+
+// Times are in tens of milliseconds. `run` ticks on time, and `pause` doesn't tick at all. `answer`
+// picks a probe by counting back from the newest, and may pick it again.
+type Step = run(u8) | pause(u8) | jump(i8) | answer(u8) | drop_link
+type Steps = List<Step> where it.size <= 24
+
+data Probe { interval: Int, sent: Reading, delay: Duration? = none, is_abandoned: Bool = false }
+
+fn Probe.is_awaited(self, now: Reading) -> Bool {
+  @delay is none and not @is_abandoned and now.steady - @sent.steady <= 500ms
+}
+
+type Trial {
+  recorder: Recorder,
+  now: Reading,
+  probes: List<Probe> = [],
+  // The numbers of the intervals that were open at a jump, and that lost a probe with a link.
+  jumped: Set<Int> = Set(),
+  restarted: Set<Int> = Set(),
+  intervals: List<Interval> = [],
+}
+
+fn Trial.pass(edit self, time: Duration) {
+  @now = Reading { wall: @now.wall + time, steady: @now.steady + time }
+}
+
+fn Trial.tick(edit self) {
+  @recorder.tick(@now)
+  if @recorder.take_due_probe() is some(sequence) {
+    expect sequence == @probes.size % 256
+    @probes.push(Probe { interval: @recorder.open.number, sent: @now })
+  }
+
+  @intervals.append(@recorder.take_all())
+}
+
+fn Trial.apply(edit self, step: Step) {
+  match step {
+    :run(tens) => for _ in 0..tens {
+      @pass(10ms)
+      @tick()
+    }
+    :pause(tens) => @pass(10ms * tens)
+    :jump(tens) => {
+      if (10ms * tens).abs() > 20ms { @jumped.add(@recorder.open.number) }
+      @now.wall += 10ms * tens
+      @tick()
+      if (10ms * tens).abs() > 20ms { @jumped.add(@recorder.open.number) }
+    }
+    :answer(back) => if edit @probes.get(@probes.size - 1 - back) is some(probe) {
+      if probe.is_awaited(@now) { probe.delay = @now.steady - probe.sent.steady }
+      @recorder.answer(u32((@probes.size - 1 - back) % 256), @now.steady)
+    }
+    :drop_link => @drop_link()
+  }
+}
+
+fn Trial.drop_link(edit self) {
+  @tick()
+  @recorder.drop_link()
+  for edit probe in @probes {
+    if probe.is_awaited(@now) { @restarted.add(probe.interval) }
+    probe.is_abandoned = true
+  }
+}
+
+test "it agrees with a list of every probe" (start_ms: u16, steps: Steps) {
+  start = at(1ms * start_ms)
+  var trial = Trial { recorder: Recorder.new(busy, start), now: start }
+  trial.tick()
+  for step in steps { trial.apply(step) }
+  trial.drop_link()
+  intervals = trial.intervals + trial.recorder.finish()
+
+  expect intervals.sum(interval => interval.sent) == trial.probes.size
+  for number, interval in intervals {
+    probes = trial.probes.filter(probe => probe.interval == number)
+    delays = probes.filter_map(probe => probe.delay)
+    expect interval.number == number
+    expect interval.start.ms() % 400 == 0 and interval.end - interval.start == 400ms
+    expect (interval.sent, interval.received) == (probes.size, delays.size)
+    expect interval.lost == probes.count(probe => probe.delay is none)
+    expect interval.delay?.min == delays.min() and interval.delay?.max == delays.max()
+    if interval.delay is some(delay) {
+      expect delay.mean.micros() == delays.sum(one => one.micros()) / delays.size
+    }
+
+    expect interval.flags.clock_jumped == trial.jumped.has(number)
+    expect interval.flags.was_restarted == trial.restarted.has(number)
+
+    // One that isn't flagged can be trusted. Small steps and pauses may shift a few probes.
+    if not interval.is_suspect() {
+      expect number == 0 or interval.start == intervals[number - 1].end
+      if steps.all(step => step is not :jump(_) | :pause(_)) {
+        expect interval.sent == 40
+        expect probes.all(probe => interval.start <= probe.sent.wall < interval.end)
+      }
+    }
+  }
+}
+
+test "only the first interval of an undisturbed run can be suspect" (start_ms: u16) {
+  var recorder = Recorder.new(ten_seconds, at(1ms * start_ms))
+  recorder.run_until(2m, is_answered: each(true, false))
+  for interval in recorder.take_all() {
+    expect interval.is_suspect() == (interval.number == 0 and start_ms % 10_000 != 0)
+  }
+}
