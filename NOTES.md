@@ -16,3 +16,26 @@
 4. Each closed interval reaches the handler exactly once, in order.
 5. An interval that started late, lost probes to a restart or saw the clock jump is flagged suspect.
 6. An interval that nothing disturbed isn't flagged.
+
+## Other rules
+- Delay is the round trip, timed on the steady clock, so a clock jump doesn't change it.
+- A probe belongs to the interval in which it was sent. The interval reaches the handler once all its
+  probes are answered or lost, which is at most `timeout` after it closed.
+- An answer that comes after `timeout` is a loss.
+- The first probe goes out as soon as the first dial has ended. Missed probes are never made up.
+- A jump is a step of more than `tolerance` between two readings of the clock. If a boundary also
+  passed between them, both intervals are flagged.
+- If the clock goes back to no more than one length before the open interval's start, that interval
+  stays open until its end comes round. If it goes further, the interval closes at once.
+- No interval is reported for time that the clock jumped over, or that the session spent wholly
+  stopped or paused. The intervals on both sides of such a gap are partial.
+- An interval is also partial if the session was held up for more than `tolerance` past something it
+  had to do.
+- While there's no link, intervals still close. Each probe that falls due counts as sent and lost,
+  and its interval is flagged as restarted. So a handler that skips suspect intervals won't see
+  that outage.
+- Probes in flight when a link breaks or a session stops are lost, and flag their interval as
+  restarted. A restart that costs no probe doesn't set that flag.
+- A `send` that takes over a second counts as a broken link.
+- Intervals queue in memory for a slow handler, and none is dropped. After a stop, a call of the
+  handler that's under way has 5 s before its waits are canceled, and it isn't repeated.

@@ -11,7 +11,7 @@ import tasks
 pub const fake_start = Moment.from_seconds(1_803_891_600)
 
 with Clock = replaceable(FakeClock { ms: fake_start.ms() })
-with Peer = replaceable(FakePeer {})
+with Peer = replaceable(FakePeer.new())
 with Probes = replaceable(FakeProbes {})
 
 pub type FakeLink { number: Size, opened: MonotonicTime }
@@ -33,13 +33,16 @@ pub shared type FakePeer {
   pub dialed: List<Text> = [],
   on_the_way: List<Answer> = [],
   outages: List<Outage> = [],
+  changed: tasks.Notify,
 }
+
+pub fn FakePeer.new() -> FakePeer { FakePeer { changed: tasks.Notify.new() } }
 
 // Breaks every link once `time` has passed from now, and then refuses new ones for `down_for`.
 pub fn FakePeer.restart_after(edit self, time: Duration, down_for: Duration = 0s) {
   begins = Clock.monotonic() + time
   @outages.push(Outage { begins, ends: begins + down_for })
-  peer_changed.wake_all()
+  @changed.wake_all()
 }
 
 // What FakeProbes asks of the peer.
@@ -49,9 +52,8 @@ pub port Peer {
   accept(link: FakeLink, sequence: u32)
   next_arrival(link: FakeLink) -> MonotonicTime?
   take_answer(link: FakeLink) -> u32?
+  changes() -> tasks.Notify
 }
-
-const peer_changed = tasks.Notify.new()
 
 pub FakePeer is Peer {
   fn connect(edit self, address: Str) -> FakeLink? {
@@ -74,7 +76,7 @@ pub FakePeer is Peer {
     }
 
     @probes.push(sequence)
-    peer_changed.wake_all()
+    @changed.wake_all()
   }
 
   fn next_arrival(self, link: FakeLink) -> MonotonicTime? {
@@ -86,6 +88,8 @@ pub FakePeer is Peer {
     at = try @on_the_way.find_where(answer => answer.link == link.number and answer.arrives <= now)
     @on_the_way.remove(at).sequence
   }
+
+  fn changes(self) -> tasks.Notify { @changed }
 }
 
 // This is apart from FakePeer because a shared type's methods can't wait.
@@ -108,7 +112,7 @@ pub FakeProbes is Probes<FakeLink> {
       if Clock.monotonic() >= Peer.breaks_at(link) { return :broken }
       if Peer.take_answer(link) is some(sequence) { return :answer(sequence) }
       arrives = Peer.next_arrival(link) else MonotonicTime.distant_future()
-      _ = peer_changed.wait(min(arrives, Peer.breaks_at(link)) - Clock.monotonic())
+      _ = Peer.changes().wait(min(arrives, Peer.breaks_at(link)) - Clock.monotonic())
     }
 
     :canceled

@@ -112,6 +112,21 @@ test "intervals keep coming while the peer can't be dialed" {
   ]
 }
 
+test "a slow dial holds up no interval" {
+  sim.set_max_delay(0ms)
+  Peer.restart_after(30_500ms)
+  runs.keeping(() => {
+    var session = Session.new(Schedule { length: 5s }, closed => Inbox.add(closed))
+    tasks.limit_waits(39s, () => session.run(() => {
+      if Peer.dialed.size > 0 { _ = tasks.sleep(1m) }
+      dial()
+    }))
+
+    expect outline(Inbox.intervals).last() == "0: 1/5 restarted"
+    session.finish()
+  })
+}
+
 test "a session that's stopped before it has dialed reports nothing" {
   expect measure(0s).is_empty()
 }
