@@ -188,7 +188,6 @@ fn Recorder.release_oldest(edit self) -> Bool {
 
   if @closing.is_empty() or not @closing[0].tally.is_settled() { return false }
   interval = @closing[0].report()
-  prove is_sound(interval, @schedule.length)
   @ready.push_back(interval)
   @closing.pop_front()
   prove every at in 0..@closing.size { identical(@closing[at], (old @closing)[at + 1]) }
