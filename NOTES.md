@@ -22,11 +22,13 @@
 - A probe belongs to the interval in which it was sent. The interval reaches the handler once all its
   probes are answered or lost, which is at most `timeout` after it closed.
 - An answer that comes after `timeout` is a loss.
-- The first probe goes out as soon as the first dial has ended. Missed probes are never made up.
+- The first probe goes out as soon as the first dial has ended. Missed probes are never made up, so
+  `sent` falls short if `probe_every` is finer than the machine's timers.
 - A jump is a step of more than `tolerance` between two readings of the clock. If a boundary also
   passed between them, both intervals are flagged.
 - If the clock goes back to no more than one length before the open interval's start, that interval
-  stays open until its end comes round. If it goes further, the interval closes at once.
+  stays open until its end comes round. If it goes further, the interval closes at once, and
+  that counts as a jump however small the last step was.
 - No interval is reported for time that the clock jumped over, or that the session spent wholly
   stopped or paused. The intervals on both sides of such a gap are partial.
 - An interval is also partial if the session was held up for more than `tolerance` past something it

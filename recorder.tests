@@ -81,6 +81,16 @@ test "an answer that's read after a pause flags the closed interval that it comp
   expect recorder.take_ready()?.flags == Flags { is_partial: true }
 }
 
+test "a small step is a jump if it takes the clock back far enough to close the interval" {
+  var recorder = Recorder.new(busy, at(10ms))
+  for wall in [-400ms, -410ms] {
+    recorder.tick(Reading { ..at(10ms), wall: Moment.epoch() + wall })
+  }
+
+  expect recorder.finish().map(interval => (interval.start.ms(), interval.flags.clock_jumped))
+    == [(0, true), (-800, true)]
+}
+
 // What follows compares the recorder with a model that keeps every probe in a list.
 
 const busy = Schedule {
@@ -134,10 +144,11 @@ fn Trial.apply(edit self, step: Step) {
     }
     :pause(tens) => @pass(10ms * tens)
     :jump(tens) => {
-      if (10ms * tens).abs() > 20ms { @jumped.add(@recorder.open.number) }
       @now.wall += 10ms * tens
+      is_jump = (10ms * tens).abs() > 20ms or @now.wall < @recorder.open.span.start - 400ms
+      if is_jump { @jumped.add(@recorder.open.number) }
       @tick()
-      if (10ms * tens).abs() > 20ms { @jumped.add(@recorder.open.number) }
+      if is_jump { @jumped.add(@recorder.open.number) }
     }
     :answer(back) => if edit @probes.get(@probes.size - 1 - back) is some(probe) {
       if probe.is_awaited(@now) { probe.delay = @now.steady - probe.sent.steady }
