@@ -74,6 +74,9 @@ pub fn Recorder.next_tick(self) -> MonotonicTime {
 
 // Moves on to `now`, which closes the open interval if its boundary has passed.
 pub fn Recorder.tick(edit self, now: Reading) {
+  claim if now.wall >= old @open.span.end { @open.number == old @open.number + 1 }
+  claim @taken == old @taken
+
   @notice_holdup(now.steady)
   if @open.span.follow(@schedule, @latest, now) is some(span) {
     tally = Tally.new(@schedule.counter, @schedule.timeout, @open.tally.next_sequence())
