@@ -2,9 +2,12 @@ import runs
 import sim
 
 shared port Inbox = Delivered { add }
-type Delivered { intervals: List<Interval> = [] }
+type Delivered { intervals: List<Interval> = [], times: List<Moment> = [] }
 
-fn Delivered.add(edit self, interval: Interval) { @intervals.push(interval) }
+fn Delivered.add(edit self, interval: Interval) {
+  @intervals.push(interval)
+  @times.push(Clock.now())
+}
 
 with probing
 with Inbox = Delivered {}
@@ -54,6 +57,89 @@ test "losses are counted through duplicates and a wrapping counter" {
 test "answers that come after the timeout are losses" {
   Peer.delay = 2001ms
   expect outline(measure(65_500ms))[0] == "0: 0/60"
+}
+
+// Whether an interval reached the handler `time` after the fake clock's start. A test's timers
+// round up to a millisecond.
+fn came_at(number: Size, time: Duration) -> Bool {
+  0s <= Inbox.times[number] - (fake_start + time) <= 1ms
+}
+
+// The probe at 0:58 times out at 1:00, while the one at 0:59 is on its way until 1:00.5.
+fn lose_a_probe_on_a_slow_path() {
+  Peer.delay = 1500ms
+  Peer.drops = [58]
+}
+
+test "a loss near a boundary flags nothing, and the last answer delivers its interval" {
+  lose_a_probe_on_a_slow_path()
+  Peer.copies = each(1, 2)
+  expect outline(measure(5m))[..2] == ["0: 59/60", "1: 60/60"]
+  expect Inbox.intervals[0].lost == 1 and came_at(0, 60_500ms)
+}
+
+test "an interval is delivered when a probe before its last one times out" {
+  Clock.ms += 950
+  Peer.delay = 80ms
+  Peer.drops = [118]
+  expect outline(measure(5m - 950ms, Schedule { timeout: 1500ms }))[..3]
+    == ["0: 60/60 partial", "1: 59/60", "2: 60/60"]
+  expect came_at(1, 120_450ms)
+}
+
+test "a timeout between a boundary and the last answer flags nothing" {
+  Clock.ms += 200
+  Peer.delay = 150ms
+  Peer.drops = [473]
+  expect outline(measure(5m - 200ms, Schedule { probe_every: 250ms, timeout: 1600ms }))[1..3]
+    == ["1: 239/240", "2: 240/240"]
+  expect came_at(1, 120_100ms)
+}
+
+test "a loss near a boundary adds no flag to a jump's" {
+  lose_a_probe_on_a_slow_path()
+  Clock.jump_after(90_500ms, 5s)
+  expect outline(measure(5m - 5s))[..2] == ["0: 59/60", "1: 55/55 clock-jumped"]
+}
+
+test "a loss near a boundary adds no flag to a restart's" {
+  lose_a_probe_on_a_slow_path()
+  Peer.restart_after(60_800ms)
+  expect outline(measure(5m))[..2] == ["0: 59/60", "1: 58/60 restarted"]
+}
+
+// Runs a session for `time`, in a process that's paused for `pause` once `before` has passed.
+fn measure_with_pause(
+  time: Duration,
+  plan: Schedule,
+  before: Duration,
+  pause: Duration,
+) -> List<Text> {
+  outline(
+    tasks.cancel_when(
+      () => measure(time, plan),
+      () => {
+        _ = tasks.sleep(before)
+        sim.block_core(pause)
+        _ = tasks.sleep(forever)
+      },
+    )
+  )
+}
+
+test "a pause near a boundary flags both intervals, despite a loss" {
+  lose_a_probe_on_a_slow_path()
+  expect measure_with_pause(5m, Schedule {}, 60_200ms, 3500ms)[..3]
+    == ["0: 58/60 partial", "1: 57/58 partial", "2: 60/60"]
+}
+
+// The pause hides the last answer, at 2:00.03, and a timeout, at 2:00.45. No probe falls due in it.
+test "a pause past nothing but a timeout flags both intervals" {
+  Clock.ms += 950
+  Peer.delay = 80ms
+  Peer.drops = [118]
+  expect measure_with_pause(5m, Schedule { timeout: 1500ms }, 119_060ms, 690ms)[1..4]
+    == ["1: 59/60 partial", "2: 60/60 partial", "3: 60/60"]
 }
 
 test "a clock that's set back flags its interval, and doesn't change the delays" {
