@@ -286,3 +286,74 @@ test "sessions that run side by side keep their probes apart" {
 
   expect outline(Inbox.intervals).sorted() == ["0: 2/2", "0: 3/3", "0: 6/6"]
 }
+
+// What follows runs a session over any network, and works out from the network alone what the
+// handler should get, and when.
+
+// Times are in tens of milliseconds, and are few so that they often tie.
+type Tens = Int where 1 <= it <= 24
+
+// The round trip of each answer to one probe. With none it's dropped, and with two it's duplicated.
+type Fate = List<Tens> where it.size <= 2
+type Fates = List<Fate> where 1 <= it.size <= 8
+
+// Gives each probe the next fate, and starts again when they run out.
+data Network { fates: Fates }
+
+fn Network.round_trips(self, probe: Size) -> List<Duration> {
+  @fates[probe % @fates.size].map(tens => 10ms * tens)
+}
+
+Network is Probes<FakeLink> {
+  forward dial, receive
+
+  fn send(self, link: FakeLink, sequence: u32) -> Probes.send<FakeLink> {
+    for round_trip in @round_trips(sequence) {
+      Peer.delay = round_trip
+      Peer.accept(link, sequence)
+    }
+
+    :sent
+  }
+}
+
+test "no network flags an interval or keeps it from the handler" (
+  network: Network,
+  length: Tens,
+  probe_every: Tens,
+  timeout: Tens,
+  tolerance: Tens,
+  offset: u8,
+) {
+  plan = Schedule {
+    length: 10ms * max(length, probe_every),
+    probe_every: 10ms * min(length, probe_every),
+    timeout: 10ms * timeout,
+    tolerance: 1ms * tolerance,
+  }
+
+  Clock.ms += 10 * Int(offset)
+  began = Clock.now()
+  first_start = began - 1ms * (began.ms() % plan.length.ms())
+  time = plan.length * 6 + plan.timeout + 5ms
+  intervals = with Probes = network { measure(time, plan) }
+
+  var probe = 0, due = began
+  for number in 0..6 {
+    end = first_start + plan.length * (number + 1)
+    due = max(due, end)
+    var delays = List<Duration>(), lost = 0
+    while began + plan.probe_every * probe < end {
+      delay = network.round_trips(probe).filter(trip => trip <= plan.timeout).min()
+      if delay is some(answered) { delays.push(answered) } else { lost += 1 }
+      due = max(due, began + plan.probe_every * probe + (delay else plan.timeout))
+      probe += 1
+    }
+
+    closed = intervals[number]
+    expect closed.flags == Flags { is_partial: number == 0 and began != first_start }
+    expect came_at(number, due - fake_start)
+    expect (closed.end, closed.received, closed.lost) == (end, delays.size, lost)
+    expect closed.delay?.min == delays.min() and closed.delay?.max == delays.max()
+  }
+}
