@@ -65,11 +65,13 @@ pub fn Recorder.new(schedule: ValidSchedule, now: Reading) -> Recorder {
   Recorder { schedule, latest: now, next_due: now.steady, open: Bin { number: 0, span, tally } }
 }
 
-// Returns when `tick` next has to be called: for a probe, a boundary or an interval's last timeout.
+// Returns when `tick` next has to be called: for a probe, a boundary or a closed interval's next
+// timeout. An answer must never bring this forward, since the session sleeps until then, and is
+// taken to be held up if it's late. So it's the next timeout, and not the interval's last.
 pub fn Recorder.next_tick(self) -> MonotonicTime {
   boundary = @latest.steady + (@open.span.end - @latest.wall)
-  settled = @closing.first()?.tally.settled_by() else MonotonicTime.distant_future()
-  min(@next_due, min(boundary, settled))
+  timeout = @closing.first()?.tally.next_timeout() else MonotonicTime.distant_future()
+  min(@next_due, min(boundary, timeout))
 }
 
 // Moves on to `now`, which closes the open interval if its boundary has passed.

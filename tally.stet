@@ -99,11 +99,10 @@ fn Tally.drop_oldest(edit self) {
   @front = @counter.after(@front, 1)
 }
 
-// Returns the first time at which every probe will be settled, even if no more answers come. It's
-// none if they already are.
-pub fn Tally.settled_by(self) -> MonotonicTime? {
-  for at in reverse 0..@window.size {
-    if @window[at] is some(sent_at) { return sent_at + @timeout + 1us }
+// Returns the first time at which the oldest awaited probe is lost, or none if none is awaited.
+pub fn Tally.next_timeout(self) -> MonotonicTime? {
+  for entry in @window {
+    if entry is some(sent_at) { return sent_at + @timeout + 1us }
   }
 
   none

@@ -10,19 +10,27 @@ test "answers give the least, mean and greatest delay" {
   tally.answer(0, at(40))
   expect not tally.is_settled()
   tally.answer(1, at(50))
-  expect tally.is_settled() and tally.settled_by() is none
+  expect tally.is_settled() and tally.next_timeout() is none
   expect tally.delay() == Delay { min: 10ms, mean: 30ms, max: 40ms }
 }
 
 test "an answer counts up to its timeout, and not after" {
   var tally = Tally.new(:bits32, 2s, 0)
   for _ in 0..2 { _ = tally.send(at(0)) }
-  expect tally.settled_by() == at(2000) + 1us
+  expect tally.next_timeout() == at(2000) + 1us
   tally.expire(at(2000))
   tally.answer(0, at(2000))
   tally.answer(1, at(2001))
   tally.expire(at(2001))
   expect tally.counts() == Counts { sent: 2, received: 1, lost: 1 }
+}
+
+test "the next timeout is that of the oldest probe that's awaited" {
+  var tally = Tally.new(:bits32, 2s, 0)
+  for ms in [0, 10, 20] { _ = tally.send(at(ms)) }
+  expect tally.next_timeout() == at(2000) + 1us
+  tally.answer(0, at(30))
+  expect tally.next_timeout() == at(2010) + 1us
 }
 
 test "a duplicate changes neither the count nor the delay" {
