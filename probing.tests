@@ -96,6 +96,11 @@ test "a timeout between a boundary and the last answer flags nothing" {
   expect came_at(1, 120_100ms)
 }
 
+test "a loss flags nothing when the tolerance is finer than the timers" {
+  Peer.drops = [59]
+  expect outline(measure(3m, Schedule { tolerance: 500us }))[..2] == ["0: 59/60", "1: 60/60"]
+}
+
 test "a loss near a boundary adds no flag to a jump's" {
   lose_a_probe_on_a_slow_path()
   Clock.jump_after(90_500ms, 5s)
