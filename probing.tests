@@ -297,6 +297,7 @@ test "sessions that run side by side keep their probes apart" {
 
 // Times are in tens of milliseconds, and are few so that they often tie.
 type Tens = Int where 1 <= it <= 24
+type Micros = Int where 1 <= it <= 100_000
 
 // The round trip of each answer to one probe. With none it's dropped, and with two it's duplicated.
 type Fate = List<Tens> where it.size <= 2
@@ -327,14 +328,14 @@ test "no network flags an interval or keeps it from the handler" (
   length: Tens,
   probe_every: Tens,
   timeout: Tens,
-  tolerance: Tens,
+  tolerance: Micros,
   offset: u8,
 ) {
   plan = Schedule {
     length: 10ms * max(length, probe_every),
     probe_every: 10ms * min(length, probe_every),
     timeout: 10ms * timeout,
-    tolerance: 1ms * tolerance,
+    tolerance: 1us * tolerance,
   }
 
   Clock.ms += 10 * Int(offset)
