@@ -33,7 +33,8 @@ None.
   stopped or paused. The intervals on both sides of such a gap are partial.
 - An interval is also partial if the session was held up for more than `tolerance` past something it
   had to do: send a probe, close an interval, or time out any probe of an interval that has closed.
-  That flags the open interval, and each closed one that still awaits an answer.
+  That flags the open interval, and each closed one that still awaits an answer. Timers round up,
+  so a timeout may be a millisecond late even if `tolerance` is less.
 - While there's no link, intervals still close. Each probe that falls due counts as sent and lost,
   and its interval is flagged as restarted. So a handler that skips suspect intervals won't see
   that outage.

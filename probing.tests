@@ -323,22 +323,7 @@ Network is Probes<FakeLink> {
   }
 }
 
-test "no network flags an interval or keeps it from the handler" (
-  network: Network,
-  length: Tens,
-  probe_every: Tens,
-  timeout: Tens,
-  tolerance: Micros,
-  offset: u8,
-) {
-  plan = Schedule {
-    length: 10ms * max(length, probe_every),
-    probe_every: 10ms * min(length, probe_every),
-    timeout: 10ms * timeout,
-    tolerance: 1us * tolerance,
-  }
-
-  Clock.ms += 10 * Int(offset)
+fn expect_undisturbed(network: Network, plan: Schedule) {
   began = Clock.now()
   first_start = began - 1ms * (began.ms() % plan.length.ms())
   time = plan.length * 6 + plan.timeout + 5ms
@@ -362,4 +347,33 @@ test "no network flags an interval or keeps it from the handler" (
     expect (closed.end, closed.received, closed.lost) == (end, delays.size, lost)
     expect closed.delay?.min == delays.min() and closed.delay?.max == delays.max()
   }
+}
+
+test "no network flags an interval or keeps it from the handler" (
+  network: Network,
+  length: Tens,
+  probe_every: Tens,
+  timeout: Tens,
+  tolerance: Micros,
+  offset: u8,
+) {
+  plan = Schedule {
+    length: 10ms * max(length, probe_every),
+    probe_every: 10ms * min(length, probe_every),
+    timeout: 10ms * timeout,
+    tolerance: 1us * tolerance,
+  }
+
+  Clock.ms += 10 * Int(offset)
+  expect_undisturbed(network, plan)
+}
+
+test "no flag comes of losing every other probe, with a timeout as long as an interval" {
+  plan = Schedule { length: 80ms, probe_every: 70ms, timeout: 80ms, tolerance: 1ms }
+  expect_undisturbed(Network { fates: [[], [1]] }, plan)
+}
+
+test "no flag comes of losing every probe, with the least tolerance" {
+  plan = Schedule { length: 10ms, probe_every: 10ms, timeout: 10ms, tolerance: 1us }
+  expect_undisturbed(Network { fates: [[]] }, plan)
 }

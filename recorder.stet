@@ -6,6 +6,9 @@ import ./schedule { ValidSchedule }
 import ./span { Reading, Span, is_aligned }
 import ./tally { Tally }
 
+// How much longer than it was asked to `tasks.sleep` may last, on a machine that isn't busy.
+const timer_rounding = 1ms
+
 // An interval whose counts may still change.
 type Bin { number: Size, span: Span, tally: Tally }
 
@@ -65,13 +68,17 @@ pub fn Recorder.new(schedule: ValidSchedule, now: Reading) -> Recorder {
   Recorder { schedule, latest: now, next_due: now.steady, open: Bin { number: 0, span, tally } }
 }
 
-// Returns when `tick` next has to be called: for a probe, a boundary or a closed interval's next
-// timeout. An answer must never bring this forward, since the session sleeps until then, and is
-// taken to be held up if it's late. So it's the next timeout, and not the interval's last.
-pub fn Recorder.next_tick(self) -> MonotonicTime {
-  boundary = @latest.steady + (@open.span.end - @latest.wall)
-  timeout = @closing.first()?.tally.next_timeout() else MonotonicTime.distant_future()
-  min(@next_due, min(boundary, timeout))
+// Returns when `tick` next has to be called. An answer must never bring this forward, since the
+// session sleeps until then, and is taken to be held up if it's late.
+pub fn Recorder.next_tick(self) -> MonotonicTime { min(@next_probe_or_boundary(), @next_timeout()) }
+
+fn Recorder.next_probe_or_boundary(self) -> MonotonicTime {
+  min(@next_due, @latest.steady + (@open.span.end - @latest.wall))
+}
+
+// Any timeout in a closed interval may turn out to be its last, once later probes are answered.
+fn Recorder.next_timeout(self) -> MonotonicTime {
+  @closing.first()?.tally.next_timeout() else MonotonicTime.distant_future()
 }
 
 // Moves on to `now`, which closes the open interval if its boundary has passed.
@@ -170,7 +177,10 @@ pub fn Recorder.finish(take self) -> List<Interval> {
 // A process that was paused has missed probes, and reads its answers late, which would pass for
 // delay or loss in the network.
 fn Recorder.notice_holdup(edit self, now: MonotonicTime) {
-  if now - @next_tick() <= @schedule.tolerance { return }
+  // Only a loss makes the session wait out a timeout, so that timer's rounding mustn't flag it.
+  is_on_time = now - @next_probe_or_boundary() <= @schedule.tolerance
+    and now - @next_timeout() <= max(@schedule.tolerance, timer_rounding)
+  if is_on_time { return }
   @open.span.flags.is_partial = true
   for at in 0..@closing.size {
     if not @closing[at].tally.is_settled() { @closing[at].span.flags.is_partial = true }

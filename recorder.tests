@@ -81,6 +81,15 @@ test "an answer that's read after a pause flags the closed interval that it comp
   expect recorder.take_ready()?.flags == Flags { is_partial: true }
 }
 
+test "a timeout may be late by the tolerance or a timer's rounding, and no more" {
+  (tolerance, allowed) = each((100ms, 100ms), (10us, 1ms))
+  excess = each(0s, 1us)
+  var recorder = Recorder.new(Schedule { ..ten_seconds, timeout: 1500ms, tolerance }, at(0s))
+  recorder.run_until(10s, is_answered: false)
+  recorder.tick(at(10_500ms + 1us + allowed + excess))
+  expect recorder.take_ready()?.flags == Flags { is_partial: excess > 0s }
+}
+
 test "a small step is a jump if it takes the clock back far enough to close the interval" {
   var recorder = Recorder.new(busy, at(10ms))
   for wall in [-400ms, -410ms] {
