@@ -1,7 +1,9 @@
 # Notes
 
 ## Open questions about the spec
-None.
+- **Is a `send` that blocks a holdup, or something that the network did?** Here it's a holdup. The
+  session waits for each `send`, so a slow one can flag an interval and delay its delivery. That
+  matters to a provider whose sends wait on a congested path, as over TCP.
 
 ## Rules that must always hold
 1. Every interval starts and ends on a multiple of the configured length, whenever the session
@@ -40,7 +42,8 @@ None.
   that outage.
 - Probes in flight when a link breaks or a session stops are lost, and flag their interval as
   restarted. A restart that costs no probe doesn't set that flag.
-- The session waits for each `send`, so a slow one can hold it up. One that takes over a second
-  counts as a broken link.
+- A `send` that takes over a second counts as a broken link.
+- A stopped session delivers nothing. What's left comes at `finish`, or once the next run's first
+  dial has ended.
 - Intervals queue in memory for a slow handler, and none is dropped. After a stop, a call of the
   handler that's under way has 5 s before its waits are canceled, and it isn't repeated.
