@@ -1,4 +1,5 @@
 import clock
+import ./model { Model }
 import ./schedule { Schedule }
 import ./span { Flags }
 import ./tally { Delay }
@@ -100,7 +101,7 @@ test "a small step is a jump if it takes the clock back far enough to close the 
     == [(0, true), (-800, true)]
 }
 
-// What follows compares the recorder with a model that keeps every probe in a list.
+// What follows compares the recorder with the model in model.tests.
 
 const busy = Schedule {
   length: 400ms,
@@ -110,39 +111,32 @@ const busy = Schedule {
   counter: :bits8,
 }
 
+// Here a timeout or a boundary is often the next thing that the session has to do.
+const sparse = Schedule { ..busy, probe_every: 200ms, timeout: 330ms }
+
 // Times are in tens of milliseconds. `run` ticks on time, and `pause` doesn't tick at all. `answer`
 // picks a probe by counting back from the newest, and may pick it again.
 type Step = run(u8) | pause(u8) | jump(i8) | answer(u8) | drop_link
 type Steps = List<Step> where it.size <= 24
 
-data Probe { interval: Int, sent: Reading, delay: Duration? = none, is_abandoned: Bool = false }
-
-fn Probe.is_awaited(self, now: Reading) -> Bool {
-  @delay is none and not @is_abandoned and now.steady - @sent.steady <= 500ms
-}
-
-type Trial {
-  recorder: Recorder,
-  now: Reading,
-  probes: List<Probe> = [],
-  // The numbers of the intervals that were open at a jump, and that lost a probe with a link.
-  jumped: Set<Int> = Set(),
-  restarted: Set<Int> = Set(),
-  intervals: List<Interval> = [],
-}
+type Trial { recorder: Recorder, model: Model, now: Reading, intervals: List<Interval> = [] }
 
 fn Trial.pass(edit self, time: Duration) {
   @now = Reading { wall: @now.wall + time, steady: @now.steady + time }
 }
 
+// Each interval has to be ready at the very step that settles it.
+fn Trial.collect(edit self) {
+  @intervals.append(@recorder.take_all())
+  expect @intervals.size == @model.delivered()
+  expect @recorder.next_tick() == @model.next_duty()
+}
+
 fn Trial.tick(edit self) {
   @recorder.tick(@now)
-  if @recorder.take_due_probe() is some(sequence) {
-    expect sequence == @probes.size % 256
-    @probes.push(Probe { interval: @recorder.open.number, sent: @now })
-  }
-
-  @intervals.append(@recorder.take_all())
+  @model.read_clock(@now)
+  expect @recorder.take_due_probe() == @model.send().map(position => u32(position % 256))
+  @collect()
 }
 
 fn Trial.apply(edit self, step: Step) {
@@ -154,14 +148,12 @@ fn Trial.apply(edit self, step: Step) {
     :pause(tens) => @pass(10ms * tens)
     :jump(tens) => {
       @now.wall += 10ms * tens
-      is_jump = (10ms * tens).abs() > 20ms or @now.wall < @recorder.open.span.start - 400ms
-      if is_jump { @jumped.add(@recorder.open.number) }
       @tick()
-      if is_jump { @jumped.add(@recorder.open.number) }
     }
-    :answer(back) => if edit @probes.get(@probes.size - 1 - back) is some(probe) {
-      if probe.is_awaited(@now) { probe.delay = @now.steady - probe.sent.steady }
-      @recorder.answer(u32((@probes.size - 1 - back) % 256), @now.steady)
+    :answer(back) => if Size.of(@model.probe_count - 1 - back) is some(position) {
+      @recorder.answer(u32(position % 256), @now.steady)
+      @model.answer(position, @now.steady)
+      @collect()
     }
     :drop_link => @drop_link()
   }
@@ -170,42 +162,36 @@ fn Trial.apply(edit self, step: Step) {
 fn Trial.drop_link(edit self) {
   @tick()
   @recorder.drop_link()
-  for edit probe in @probes {
-    if probe.is_awaited(@now) { @restarted.add(probe.interval) }
-    probe.is_abandoned = true
-  }
+  @model.drop_link()
+  @collect()
 }
 
-test "it agrees with a list of every probe" (start_ms: u16, steps: Steps) {
+test "it agrees with a plain model" (start_ms: u16, steps: Steps) {
+  plan = each(busy, sparse)
   start = at(1ms * start_ms)
-  var trial = Trial { recorder: Recorder.new(busy, start), now: start }
+  var trial = Trial {
+    recorder: Recorder.new(plan, start),
+    model: Model.new(plan, start),
+    now: start,
+  }
+
   trial.tick()
   for step in steps { trial.apply(step) }
   trial.drop_link()
+  rows = trial.model.rows
   intervals = trial.intervals + trial.recorder.finish()
+  expect intervals == trial.model.finish()
 
-  expect intervals.sum(interval => interval.sent) == trial.probes.size
+  // These don't go by the model's rules.
   for number, interval in intervals {
-    probes = trial.probes.filter(probe => probe.interval == number)
-    delays = probes.filter_map(probe => probe.delay)
-    expect interval.number == number
     expect interval.start.ms() % 400 == 0 and interval.end - interval.start == 400ms
-    expect (interval.sent, interval.received) == (probes.size, delays.size)
-    expect interval.lost == probes.count(probe => probe.delay is none)
-    expect interval.delay?.min == delays.min() and interval.delay?.max == delays.max()
-    if interval.delay is some(delay) {
-      expect delay.mean.micros() == delays.sum(one => one.micros()) / delays.size
-    }
-
-    expect interval.flags.clock_jumped == trial.jumped.has(number)
-    expect interval.flags.was_restarted == trial.restarted.has(number)
 
     // One that isn't flagged can be trusted. Small steps and pauses may shift a few probes.
     if not interval.is_suspect() {
       expect number == 0 or interval.start == intervals[number - 1].end
       if steps.all(step => step is not :jump(_) | :pause(_)) {
-        expect interval.sent == 40
-        expect probes.all(probe => interval.start <= probe.sent.wall < interval.end)
+        expect interval.sent == 400ms / plan.probe_every
+        expect rows[number].sent.all(wall => interval.start <= wall < interval.end)
       }
     }
   }

@@ -1,0 +1,131 @@
+// A plain model of what NOTES.md says that a session records, for tests to compare with. It keeps
+// every interval in one list, knows a probe by its position and not by its sequence number, and
+// calls none of the package's code.
+
+import ./interval { Interval }
+import ./schedule { Schedule }
+import ./span { Flags, Reading }
+import ./tally { Delay }
+
+data Probe { position: Size, interval: Size, sent: MonotonicTime }
+
+pub data Row {
+  start: Moment,
+  flags: Flags,
+  sent: List<Moment> = [],
+  delays: List<Duration> = [],
+}
+
+pub type Model {
+  plan: Schedule,
+  latest: Reading,
+  due: MonotonicTime,
+  // There's a row for each interval, and the last is the open one.
+  pub readonly rows: List<Row>,
+  awaited: List<Probe> = [],
+  pub readonly probe_count: Size = 0,
+}
+
+fn boundary_before(wall: Moment, plan: Schedule) -> Moment {
+  wall - 1us * wall.micros().floor_mod(plan.length.micros())
+}
+
+pub fn Model.new(plan: Schedule, now: Reading) -> Model {
+  start = boundary_before(now.wall, plan)
+  first = Row { start, flags: Flags { is_partial: start != now.wall } }
+  Model { plan, latest: now, due: now.steady, rows: [first] }
+}
+
+fn Model.open(self) -> Size { @rows.size - 1 }
+
+fn Model.probe_or_boundary(self) -> MonotonicTime {
+  min(@due, @latest.steady + (@rows[@open()].start + @plan.length - @latest.wall))
+}
+
+// The first moment at which a probe of a closed interval is past its timeout.
+fn Model.timeout(self) -> MonotonicTime {
+  closed = @awaited.filter(probe => probe.interval < @open())
+  closed.map(probe => probe.sent + @plan.timeout + 1us).min() else MonotonicTime.distant_future()
+}
+
+// When the session next has something to do.
+pub fn Model.next_duty(self) -> MonotonicTime { min(@probe_or_boundary(), @timeout()) }
+
+// How many intervals a handler that's free has had.
+pub fn Model.delivered(self) -> Size { @awaited.map(probe => probe.interval).min() else @open() }
+
+fn Model.look_for_holdup(edit self, now: MonotonicTime) {
+  if now > @probe_or_boundary() + @plan.tolerance or now > @timeout() + max(@plan.tolerance, 1ms) {
+    @rows[@open()].flags.is_partial = true
+    for probe in @awaited { @rows[probe.interval].flags.is_partial = true }
+  }
+}
+
+pub fn Model.read_clock(edit self, now: Reading) {
+  @look_for_holdup(now.steady)
+  open = @open()
+  start = @rows[open].start
+  step = (now.wall - @latest.wall) - (now.steady - @latest.steady)
+  is_far_back = start - now.wall > @plan.length
+  clock_jumped = step.abs() > @plan.tolerance or is_far_back
+  if clock_jumped { @rows[open].flags.clock_jumped = true }
+
+  if now.wall - start >= @plan.length or is_far_back {
+    next = boundary_before(now.wall, @plan)
+    has_gap = next - start != @plan.length
+    if has_gap { @rows[open].flags.is_partial = true }
+    is_partial = has_gap or now.wall - next > @plan.tolerance
+    @rows.push(Row { start: next, flags: Flags { is_partial, clock_jumped } })
+  }
+
+  @latest = now
+  @awaited.retain(probe => now.steady <= probe.sent + @plan.timeout)
+}
+
+// Returns the probe's position, if one was due.
+pub fn Model.send(edit self) -> Size? {
+  if @latest.steady < @due { return none }
+  while @due <= @latest.steady { @due += @plan.probe_every }
+  @awaited.push(Probe { position: @probe_count, interval: @open(), sent: @latest.steady })
+  @rows[@open()].sent.push(@latest.wall)
+  @probe_count += 1
+  @probe_count - 1
+}
+
+pub fn Model.answer(edit self, position: Size, now: MonotonicTime) {
+  @look_for_holdup(now)
+  at = @awaited.find_where(probe => probe.position == position) else return
+  if now > @awaited[at].sent + @plan.timeout { return }
+  probe = @awaited.remove(at)
+  @rows[probe.interval].delays.push(now - probe.sent)
+}
+
+pub fn Model.drop_link(edit self) {
+  for probe in @awaited { @rows[probe.interval].flags.was_restarted = true }
+  @awaited.clear()
+}
+
+// Returns every interval, as if the session finished now.
+pub fn Model.finish(take self) -> List<Interval> {
+  @drop_link()
+  @rows[@open()].flags.is_partial = true
+  List.filled_by(@rows.size, number => {
+    Row { start, flags, sent, delays } = @rows[number]
+    Interval {
+      number,
+      start,
+      end: start + @plan.length,
+      sent: sent.size,
+      received: delays.size,
+      lost: sent.size - delays.size,
+      delay: summary(delays),
+      flags,
+    }
+  })
+}
+
+fn summary(delays: [Duration]) -> Delay? {
+  least = try delays.min()
+  mean = 1us * (delays.sum(delay => delay.micros()) / delays.size)
+  Delay { min: least, mean, max: try delays.max() }
+}
