@@ -42,6 +42,9 @@
   that outage.
 - Probes in flight when a link breaks or a session stops are lost, and flag their interval as
   restarted. A restart that costs no probe doesn't set that flag.
+- A stop that skips a probe, or delays one by `tolerance`, flags the interval that was open as
+  restarted. It also flags the interval in which it ends, if that one is partial or had a probe
+  skipped.
 - A `send` that takes over a second counts as a broken link.
 - A stopped session delivers nothing. What's left comes at `finish`, or once the next run's first
   dial has ended.

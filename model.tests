@@ -9,12 +9,7 @@ import ./tally { Delay }
 
 data Probe { position: Size, interval: Size, sent: MonotonicTime }
 
-pub data Row {
-  start: Moment,
-  flags: Flags,
-  sent: List<Moment> = [],
-  delays: List<Duration> = [],
-}
+pub data Row { start: Moment, flags: Flags, sent: List<Moment> = [], delays: List<Duration> = [] }
 
 pub type Model {
   plan: Schedule,
@@ -103,6 +98,25 @@ pub fn Model.answer(edit self, position: Size, now: MonotonicTime) {
 pub fn Model.drop_link(edit self) {
   for probe in @awaited { @rows[probe.interval].flags.was_restarted = true }
   @awaited.clear()
+}
+
+pub fn Model.resume(edit self, now: Reading) {
+  stopped_in = @open()
+  @read_clock(now)
+
+  // When each probe fell due, by the clock as it is now. All but the last are skipped.
+  var missed = List<Moment>(), due = @due
+  while due <= now.steady {
+    missed.push(now.wall - (now.steady - due))
+    due += @plan.probe_every
+  }
+
+  if missed.size < 2 and now.steady < @due + @plan.tolerance { return }
+  @rows[stopped_in].flags.was_restarted = true
+  edit row = @rows[@open()]
+  if row.flags.is_partial or missed.count(wall => wall >= row.start) >= 2 {
+    row.flags.was_restarted = true
+  }
 }
 
 // Returns every interval, as if the session finished now.

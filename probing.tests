@@ -223,10 +223,15 @@ test "a session that's stopped before it has dialed reports nothing" {
 }
 
 // Runs a session for `before`, leaves it stopped for `gap`, and then runs it for `after`.
-fn measure_with_gap(before: Duration, gap: Duration, after: Duration) -> List<Text> {
+fn measure_with_gap(
+  before: Duration,
+  gap: Duration,
+  after: Duration,
+  plan: Schedule = Schedule {},
+) -> List<Text> {
   sim.set_max_delay(0ms)
   runs.keeping(() => {
-    var session = Session.new(Schedule {}, closed => Inbox.add(closed))
+    var session = Session.new(plan, closed => Inbox.add(closed))
     tasks.limit_waits(before, () => session.run(dial))
     _ = tasks.sleep(gap)
     tasks.limit_waits(after, () => session.run(dial))
@@ -252,6 +257,14 @@ test "a stop loses the probes in flight" {
 test "a long stop flags the intervals at its ends, and has none in between" {
   expect measure_with_gap(10_500ms, 3m, 50s)
     == ["0: 11/11 partial restarted", "3: 50/50 partial restarted", "4: 1/1 partial"]
+}
+
+// Both stops are within the tolerance, so no interval is partial on their account.
+test "a short stop across a boundary flags the next interval if it skips a probe of that one" {
+  Peer.delay = 1ms
+  plan = Schedule { length: 1s, probe_every: 10ms }
+  (gap, second) = each((80ms, "0: 95/95 restarted"), (30ms, "0: 100/100"))
+  expect measure_with_gap(975ms, gap, 2s, plan)[..3] == ["0: 98/98 restarted", second, "0: 100/100"]
 }
 
 test "an invalid schedule is refused" { expect measure(1m, Schedule { length: 0s }) fails :length }

@@ -148,12 +148,17 @@ pub fn Recorder.drop_link(edit self) {
 
 // Moves on to `now` after the session has been stopped for a while.
 pub fn Recorder.resume(edit self, now: Reading) {
-  has_missed_probe = now.steady - @next_due >= min(@schedule.probe_every, @schedule.tolerance)
+  overdue = now.steady - @next_due
+  has_missed_probe = overdue >= min(@schedule.probe_every, @schedule.tolerance)
   if has_missed_probe { @open.span.flags.was_restarted = true }
   @tick(now)
+  if not has_missed_probe { return }
 
-  // The gap may have ended in a later interval than it began in.
-  if has_missed_probe and @open.span.flags.is_partial { @open.span.flags.was_restarted = true }
+  // The gap may have ended in a later interval than it began in. The last probe that fell due is
+  // still sent, so it's the one before that which this interval may have lost.
+  last_skipped = now.wall - overdue % @schedule.probe_every - @schedule.probe_every
+  has_lost_probe = overdue >= @schedule.probe_every and last_skipped >= @open.span.start
+  if has_lost_probe or @open.span.flags.is_partial { @open.span.flags.was_restarted = true }
 }
 
 // A port owns the recorder while a session runs, and this is how the session gets it back.

@@ -114,9 +114,12 @@ const busy = Schedule {
 // Here a timeout or a boundary is often the next thing that the session has to do.
 const sparse = Schedule { ..busy, probe_every: 200ms, timeout: 330ms }
 
+// Here a stop or a pause can skip many probes, and still be within the tolerance.
+const lax = Schedule { ..busy, tolerance: 150ms }
+
 // Times are in tens of milliseconds. `run` ticks on time, and `pause` doesn't tick at all. `answer`
 // picks a probe by counting back from the newest, and may pick it again.
-type Step = run(u8) | pause(u8) | jump(i8) | answer(u8) | drop_link
+type Step = run(u8) | pause(u8) | jump(i8) | answer(u8) | drop_link | stop(u8)
 type Steps = List<Step> where it.size <= 24
 
 type Trial { recorder: Recorder, model: Model, now: Reading, intervals: List<Interval> = [] }
@@ -156,6 +159,13 @@ fn Trial.apply(edit self, step: Step) {
       @collect()
     }
     :drop_link => @drop_link()
+    :stop(tens) => {
+      @drop_link()
+      @pass(10ms * tens)
+      @recorder.resume(@now)
+      @model.resume(@now)
+      @tick()
+    }
   }
 }
 
@@ -167,7 +177,7 @@ fn Trial.drop_link(edit self) {
 }
 
 test "it agrees with a plain model" (start_ms: u16, steps: Steps) {
-  plan = each(busy, sparse)
+  plan = each(busy, sparse, lax)
   start = at(1ms * start_ms)
   var trial = Trial {
     recorder: Recorder.new(plan, start),
