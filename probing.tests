@@ -1,5 +1,6 @@
 import runs
 import sim
+import ./model { Model }
 
 shared port Inbox = Delivered { add }
 type Delivered { intervals: List<Interval> = [], times: List<Moment> = [] }
@@ -327,6 +328,7 @@ Network is Probes<FakeLink> {
   forward dial, receive
 
   fn send(self, link: FakeLink, sequence: u32) -> Probes.send<FakeLink> {
+    if Clock.monotonic() >= Peer.breaks_at(link) { return :broken }
     for round_trip in @round_trips(sequence) {
       Peer.delay = round_trip
       Peer.accept(link, sequence)
@@ -389,4 +391,243 @@ test "no flag comes of losing every other probe, with a timeout as long as an in
 test "no flag comes of losing every probe, with the least tolerance" {
   plan = Schedule { length: 10ms, probe_every: 10ms, timeout: 10ms, tolerance: 1us }
   expect_undisturbed(Network { fates: [[]] }, plan)
+}
+
+// What follows also disturbs the session, and compares it with the model in model.tests.
+
+// A restart's number is how long the peer stays down. The numbers are tens of milliseconds.
+type Upset = jump(i8) | restart(Tens) | pause(Tens) | stop(Tens)
+data Event { wait: Tens, upset: Upset }
+type Events = List<Event> where it.size <= 6
+
+// Tasks that wake at the same moment may run in any order, so each kind of happening has its own
+// last digit of the milliseconds. Probes, answers and boundaries are at 0, and upsets begin at 3. A
+// pause or a stop ends at 5, and a link breaks at 7.
+const dial_time = 1ms
+const break_after = 4ms
+
+fn Upset.time_away(self) -> Duration {
+  if self is :pause(tens) | :stop(tens) { 10ms * tens + 2ms } else { 0s }
+}
+
+// The wait before the next upset, which makes up for where this one left the last digit.
+fn Event.time_after(self) -> Duration { 10ms * @wait - @upset.time_away() % 10ms }
+
+// Plays events from `next` on. Returns the one that stops the session, or none at the end.
+fn play_until_stop(events: [Event], edit next: Size) -> Event? {
+  while events.get(next) is some(event) {
+    next += 1
+    match event.upset {
+      :jump(tens) => Clock.ms += 10 * Int(tens)
+      :restart(tens) => Peer.restart_after(break_after, down_for: 10ms * tens - 9ms)
+      :pause(_) => sim.block_core(event.upset.time_away())
+      :stop(_) => return event
+    }
+
+    _ = tasks.sleep(event.time_after())
+  }
+
+  none
+}
+
+// A session may read the clock more often than it has to, and then sees a jump sooner. Whether it
+// does can depend on the order of its tasks, so the model is told of each reading.
+shared port Readings = ReadingLog { add }
+type ReadingLog { times: List<MonotonicTime> = [] }
+fn ReadingLog.add(edit self, time: MonotonicTime) { @times.push(time) }
+
+with Readings = ReadingLog {}
+
+data WatchedClock {}
+
+WatchedClock is Clock {
+  forward monotonic, monotonic_micros
+
+  fn now(self) -> Moment {
+    Readings.add(Clock.monotonic())
+    Clock.now()
+  }
+}
+
+fn dial_slowly() -> Probes.dial<FakeLink> {
+  _ = tasks.sleep(dial_time)
+  dial()
+}
+
+fn run_through(plan: Schedule, lead_in: Duration, events: [Event], lead_out: Duration) {
+  sim.set_max_delay(0ms)
+  runs.keeping(() => {
+    var session = Session.new(plan, closed => Inbox.add(closed))
+    var next: Size = 0, calm = lead_in
+    while tasks.cancel_when_with(
+      edit session,
+      () => {
+        _ = tasks.sleep(dial_time + calm)
+        stop = play_until_stop(events, edit next)
+        if stop is none { _ = tasks.sleep(lead_out) }
+        stop
+      },
+      (edit lent) => with Clock = WatchedClock {} { lent.run(dial_slowly) },
+    ) is some(stop) {
+      _ = tasks.sleep(stop.upset.time_away() - dial_time)
+      calm = stop.time_after()
+    }
+
+    session.finish()
+  })
+}
+
+data Arrival { time: MonotonicTime, position: Size }
+
+// A link is :pausing before a dial, and each time is when that state ends.
+type LinkState = up(MonotonicTime) | pausing(MonotonicTime) | dialing(MonotonicTime)
+
+// Works out when a session has to wake and what it sees, and tells that to the model.
+type World {
+  plan: Schedule,
+  network: Network,
+  model: Model,
+  now: Reading,
+  readings: Deque<MonotonicTime>,
+  link: LinkState = :up(MonotonicTime.distant_future()),
+  outages: List<(MonotonicTime, MonotonicTime)> = [],
+  arrivals: List<Arrival> = [],
+  deliveries: List<Moment> = [],
+}
+
+fn World.pass(edit self, time: Duration) {
+  @now = Reading { wall: @now.wall + time, steady: @now.steady + time }
+}
+
+fn World.deliver(edit self) { @deliveries.grow_to(@model.delivered(), @now.wall) }
+
+fn World.next_reading(self) -> MonotonicTime {
+  duty = @now.steady + (@model.next_duty() - @now.steady).round_up(1ms)
+  min(duty, @readings.first() else duty)
+}
+
+fn World.end_dial(edit self) {
+  is_down = @outages.any(((begins, ends)) => begins <= @now.steady < ends)
+  breaks = @outages.map(outage => outage.0).filter(begins => begins > @now.steady).min()
+  @link = if is_down {
+    :pausing(@now.steady + @plan.redial_after)
+  } else {
+    :up(breaks else MonotonicTime.distant_future())
+  }
+}
+
+fn World.close_link(edit self) {
+  if @link is not :up(_) { return }
+  @model.read_clock(@now)
+  @model.drop_link()
+  @arrivals.clear()
+  @link = :pausing(@now.steady + @plan.redial_after)
+}
+
+// Does all that's due by now.
+fn World.wake(edit self) {
+  now = @now.steady
+  match @link {
+    :up(breaks) => if breaks <= now { @close_link() }
+    :pausing(ends) => if ends <= now { @link = :dialing(now + dial_time) }
+    :dialing(ends) => if ends <= now { @end_dial() }
+  }
+
+  if @next_reading() <= now {
+    @model.read_clock(@now)
+    if @model.send() is some(position) {
+      if @link is :up(_) {
+        for trip in @network.round_trips(position % 256) {
+          @arrivals.push(Arrival { time: now + trip, position })
+        }
+      } else {
+        @model.drop_link()
+      }
+    }
+
+    while @readings.first() is some(time) and time <= now { @readings.pop_front() }
+  }
+
+  for arrival in @arrivals.filter(one => one.time <= now) { @model.answer(arrival.position, now) }
+  @arrivals.retain(arrival => arrival.time > now)
+  @deliver()
+}
+
+fn World.run(edit self, time: Duration) {
+  end = @now.steady + time
+  while @now.steady < end {
+    @wake()
+    (:up(link_changes) | :pausing(link_changes) | :dialing(link_changes)) = @link
+    arrives = @arrivals.map(arrival => arrival.time).min() else end
+    @pass(min(min(end, arrives), min(@next_reading(), link_changes)) - @now.steady)
+  }
+}
+
+fn World.suffer(edit self, upset: Upset) {
+  match upset {
+    :jump(tens) => @now.wall += 10ms * tens
+    :restart(tens) => {
+      begins = @now.steady + break_after
+      @outages.push((begins, begins + 10ms * tens - 9ms))
+      if @link is :up(breaks) { @link = :up(min(breaks, begins)) }
+    }
+    :pause(_) => @pass(upset.time_away())
+    :stop(_) => {
+      @close_link()
+      @pass(upset.time_away())
+      @end_dial()
+      @model.resume(@now)
+    }
+  }
+}
+
+// The events begin after `calm_probes`, and the counter has 8 bits.
+fn expect_as_modeled(network: Network, plan: Schedule, calm_probes: Int, events: [Event]) {
+  lead_in = plan.probe_every * calm_probes + 3ms
+  lead_out = plan.length * 2 + plan.timeout
+  now = Reading { wall: Clock.now() + dial_time, steady: Clock.monotonic() + dial_time }
+  with Probes = network { run_through(plan, lead_in, events, lead_out) }
+
+  readings = Deque.of(Readings.times)
+  var world = World { plan, network, model: Model.new(plan, now), now, readings }
+  world.run(lead_in)
+  for event in events {
+    world.suffer(event.upset)
+    world.run(event.time_after())
+  }
+
+  world.run(lead_out)
+  world.close_link()
+  world.deliveries.grow_to(world.model.rows.size, world.now.wall)
+
+  expected = world.model.finish()
+  expect Inbox.intervals.size == expected.size
+  for number, closed in Inbox.intervals {
+    expect (closed, Inbox.times[number]) == (expected[number], world.deliveries[number])
+  }
+}
+
+test "whatever disturbs a session, the handler gets what the model says, and when" (
+  network: Network,
+  length: Tens,
+  probe_every: Tens,
+  timeout: Tens,
+  redial_after: Tens,
+  tolerance: Micros,
+  offset: u8,
+  events: Events,
+) {
+  plan = Schedule {
+    length: 10ms * max(length, probe_every),
+    probe_every: 10ms * min(length, probe_every),
+    timeout: 10ms * timeout,
+    counter: :bits8,
+    tolerance: 1us * tolerance,
+    redial_after: 10ms * redial_after - dial_time,
+  }
+
+  Clock.ms += 10 * Int(offset) - dial_time.ms()
+
+  // The longer start has the counter wrap among the upsets.
+  expect_as_modeled(network, plan, each(3, 254), events)
 }
