@@ -17,12 +17,20 @@ pub type Tally {
   pub readonly sent: Size = 0,
   pub readonly received: Size = 0,
   pub readonly lost: Size = 0,
-  min_delay: Duration = forever,
+  min_delay: Duration = 0s,
   max_delay: Duration = 0s,
-  total_delay: Duration = 0s,
+  // A Duration would be clamped once the sum was large enough, and give too low a mean.
+  total_micros: i128 = 0,
+  // The round-trip time of each probe that has been received.
+  pub readonly delays: ProofOnly<List<Duration>> = proof_only([]),
 }
   // Each probe is in exactly one state: received, lost or awaited.
   claim @sent == @received + @lost + @window.count(entry => entry is not none)
+
+  // The running figures are those of `delays`.
+  claim @received == @delays.size and @total_micros == @delays.sum(delay => delay.micros())
+  claim every delay in @delays { @min_delay <= delay <= @max_delay }
+  claim @received == 0 or (@delays.has(@min_delay) and @delays.has(@max_delay))
 
 pub fn Tally.new(counter: Counter, timeout: Duration, first_sequence: u32) -> Tally {
   Tally { counter, timeout, front: first_sequence }
@@ -48,6 +56,11 @@ pub fn Tally.answer(edit self, sequence: u32, now: MonotonicTime) {
   claim @sent == old @sent and @lost == old @lost
   claim @received == old @received + Int((old self).awaits(sequence, now))
   claim not @awaits(sequence, now)
+  claim if (old self).sent_time(sequence) is some(sent_at) and now - sent_at <= @timeout {
+    @delays == old @delays + [now - sent_at]
+  } else {
+    identical(self, old self)
+  }
 
   at = @counter.steps_to(@front, sequence) else return
   if at >= @window.size { return }
@@ -56,18 +69,25 @@ pub fn Tally.answer(edit self, sequence: u32, now: MonotonicTime) {
   if delay > @timeout { return }
 
   @window[at] = none
+  if @received == 0 or delay < @min_delay { @min_delay = delay }
+  if @received == 0 or delay > @max_delay { @max_delay = delay }
   @received += 1
-  @min_delay = min(@min_delay, delay)
-  @max_delay = max(@max_delay, delay)
-  @total_delay += delay
+  @total_micros += delay.micros()
+  @delays = proof_only(@delays + [delay])
 }
 
 // Whether a probe with this number is unanswered, and was sent no more than the timeout ago.
 pub spec fn Tally.awaits(self, sequence: u32, now: MonotonicTime) -> Bool {
-  @counter.steps_to(@front, sequence) is some(at)
-    and at < @window.size
-    and @window[at] is some(sent_at)
-    and now - sent_at <= @timeout
+  @sent_time(sequence) is some(sent_at) and now - sent_at <= @timeout
+}
+
+// When the probe with this number was sent, unless it has been received or lost.
+pub spec fn Tally.sent_time(self, sequence: u32) -> MonotonicTime? {
+  if @counter.steps_to(@front, sequence) is some(at) and at < @window.size {
+    @window[at]
+  } else {
+    none
+  }
 }
 
 // Counts as lost each probe whose timeout has run out.
@@ -111,6 +131,21 @@ pub fn Tally.next_timeout(self) -> MonotonicTime? {
 pub fn Tally.counts(self) -> Counts { Counts { sent: @sent, received: @received, lost: @lost } }
 
 pub fn Tally.delay(self) -> Delay? {
+  claim is_summary(result, @delays)
+  claim if result is some(delay) { delay.min <= delay.mean <= delay.max }
+
   if @received == 0 { return none }
-  Delay { min: @min_delay, mean: @total_delay / @received, max: @max_delay }
+  Delay { min: @min_delay, mean: 1us * Int(@total_micros / @received), max: @max_delay }
+}
+
+// Whether `summary` has the least, mean and greatest of `delays`, or is none if there are none.
+pub spec fn is_summary(summary: Delay?, delays: [Duration]) -> Bool {
+  if summary is some(delay) {
+    delays.has(delay.min)
+      and delays.has(delay.max)
+      and every one in delays { delay.min <= one <= delay.max }
+      and delay.mean.micros() == delays.sum(one => one.micros()) / delays.size
+  } else {
+    delays.is_empty()
+  }
 }

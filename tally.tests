@@ -14,6 +14,14 @@ test "answers give the least, mean and greatest delay" {
   expect tally.delay() == Delay { min: 10ms, mean: 30ms, max: 40ms }
 }
 
+test "the mean is right when the delays add up to more than a Duration holds" {
+  years = 24h * 365 * 10_000
+  var tally = Tally.new(:bits32, years, 0)
+  for _ in 0..5 { _ = tally.send(at(0)) }
+  for sequence in 0..5 { tally.answer(u32(sequence), at(0) + years) }
+  expect tally.delay() == Delay { min: years, mean: years, max: years }
+}
+
 test "an answer counts up to its timeout, and not after" {
   var tally = Tally.new(:bits32, 2s, 0)
   for _ in 0..2 { _ = tally.send(at(0)) }
