@@ -3,8 +3,8 @@
 
 import ./interval { Interval }
 import ./schedule { ValidSchedule }
-import ./span { Reading, Span, is_aligned }
-import ./tally { Tally }
+import ./span { Flags, Reading, Span, is_aligned, jumps }
+import ./tally { Tally, is_summary }
 
 // How much longer than it was asked to `tasks.sleep` may last, on a machine that isn't busy.
 const timer_rounding = 1ms
@@ -31,11 +31,47 @@ pub type Recorder {
   }
   claim @open.number == @taken + @ready.size + @closing.size and @open.fits(@schedule.length)
 
+  // Nothing is taken back, and an interval that's ready doesn't change.
+  claim every method except [take_ready] {
+    @taken == old @taken
+      and @open.number >= old @open.number
+      and @ready.size >= old @ready.size
+      and every number in @taken..=old @open.number {
+        follows((old self).interval(number), @interval(number))
+      }
+      and every at in 0..old @ready.size { @ready[at] == (old @ready)[at] }
+  }
+
+// The number of the oldest interval that isn't ready.
+spec fn Recorder.released(self) -> Int { @taken + @ready.size }
+
+spec fn Recorder.bin(self, number: Int) -> Bin { @closing.get(number - @released()) else @open }
+
+// What has been recorded of an interval that hasn't been taken, whichever stage it's at.
+pub spec fn Recorder.interval(self, number: Int) -> Interval {
+  @ready.get(number - @taken) else @bin(number).report()
+}
+
+// Whether `later` is the same interval as `earlier`, and still has all that was recorded of it.
+spec fn follows(earlier: Interval, later: Interval) -> Bool {
+  (later.number, later.start, later.end) == (earlier.number, earlier.start, earlier.end)
+    and later.flags.includes(earlier.flags)
+    and later.sent >= earlier.sent
+    and later.received >= earlier.received
+    and later.lost >= earlier.lost
+    and (later.received > earlier.received or later.delay == earlier.delay)
+}
+
 spec fn Bin.fits(self, length: Duration) -> Bool { is_aligned(@span.start, @span.end, length) }
 
 pub spec fn is_sound(interval: Interval, length: Duration) -> Bool {
   is_aligned(interval.start, interval.end, length)
     and interval.received + interval.lost == interval.sent
+    and if interval.delay is some(delay) {
+      interval.received > 0 and delay.min <= delay.mean <= delay.max
+    } else {
+      interval.received == 0
+    }
 }
 
 fn Bin.abandon(edit self) {
@@ -47,6 +83,11 @@ fn Bin.abandon(edit self) {
 }
 
 fn Bin.report(self) -> Interval {
+  claim never panics
+  claim (result.number, result.start, result.end) == (@number, @span.start, @span.end)
+  claim (result.sent, result.received, result.lost) == (@tally.sent, @tally.received, @tally.lost)
+  claim is_summary(result.delay, @tally.delays) and result.flags == @span.flags
+
   Interval {
     number: @number,
     start: @span.start,
@@ -61,7 +102,8 @@ fn Bin.report(self) -> Interval {
 
 // The first probe is due at once.
 pub fn Recorder.new(schedule: ValidSchedule, now: Reading) -> Recorder {
-  claim result.taken == 0
+  claim result.taken == 0 and result.open.number == 0 and result.latest == now
+  claim result.interval(0).flags == Flags { is_partial: now.wall != result.interval(0).start }
 
   span = Span.first(schedule, now.wall)
   tally = Tally.new(schedule.counter, schedule.timeout, 0)
@@ -84,7 +126,19 @@ fn Recorder.next_timeout(self) -> MonotonicTime {
 // Moves on to `now`, which closes the open interval if its boundary has passed.
 pub fn Recorder.tick(edit self, now: Reading) {
   claim if now.wall >= old @open.span.end { @open.number == old @open.number + 1 }
-  claim @taken == old @taken
+  claim @taken == old @taken and @latest == now
+  claim if jumps(old @latest, now, @schedule.tolerance) {
+    @interval(old @open.number).flags.clock_jumped and @open.span.flags.clock_jumped
+  }
+
+  // An interval that starts late is partial, and so are those on both sides of a gap.
+  claim if @open.number > old @open.number and now.wall - @open.span.start > @schedule.tolerance {
+    @open.span.flags.is_partial
+  }
+
+  claim if @open.number > old @open.number and @open.span.start != old @open.span.end {
+    @interval(old @open.number).flags.is_partial and @open.span.flags.is_partial
+  }
 
   @notice_holdup(now.steady)
   if @open.span.follow(@schedule, @latest, now) is some(span) {
@@ -94,7 +148,7 @@ pub fn Recorder.tick(edit self, now: Reading) {
   }
 
   @latest = now
-  @edit_bins((edit bin) => bin.tally.expire(now.steady))
+  @expire(now.steady)
   @release_settled()
 }
 
@@ -111,19 +165,23 @@ pub fn Recorder.take_due_probe(edit self) -> u32? {
 // An answer counts in the interval in which its probe was sent, even if that has closed since.
 pub fn Recorder.answer(edit self, sequence: u32, now: MonotonicTime) {
   @notice_holdup(now)
-  @edit_bins((edit bin) => bin.tally.answer(sequence, now))
+  @count_answer(sequence, now)
   @release_settled()
 }
 
 // Removes and returns the oldest interval that's ready for the handler.
 pub fn Recorder.take_ready(edit self) -> Interval? {
   claim if result is some(interval) {
-    interval.number == old @taken
+    interval == (old self).interval(old @taken)
+      and interval.number == old @taken
       and @taken == old @taken + 1
       and is_sound(interval, @schedule.length)
   } else {
     @taken == old @taken and @ready.is_empty()
   }
+
+  claim @open.number == old @open.number
+  claim every number in @taken..=@open.number { @interval(number) == (old self).interval(number) }
 
   interval = try @ready.pop_front()
   @taken += 1
@@ -135,8 +193,21 @@ pub fn Recorder.take_ready(edit self) -> Interval? {
 pub fn Recorder.drop_link(edit self) {
   claim @closing.is_empty() and @open.tally.is_settled()
   claim @open.number == old @open.number and @taken == old @taken
+  claim every number in @taken..=@open.number {
+    is_abandoned((old self).interval(number), @interval(number))
+  }
 
   while not @closing.is_empty() {
+    invariant @open.number == old @open.number and @taken == old @taken
+    invariant @ready.size >= old @ready.size
+    invariant every number in @taken..=@open.number {
+      if number < @released() {
+        is_abandoned((old self).interval(number), @interval(number))
+      } else {
+        @interval(number) == (old self).interval(number)
+      }
+    }
+
     decreases @closing.size
 
     @closing[0].abandon()
@@ -144,6 +215,14 @@ pub fn Recorder.drop_link(edit self) {
   }
 
   @open.abandon()
+}
+
+// Whether `later` is `earlier` with its awaited probes lost, and flagged just if there were any.
+spec fn is_abandoned(earlier: Interval, later: Interval) -> Bool {
+  was_restarted = earlier.flags.was_restarted or later.lost > earlier.lost
+  later.lost == earlier.sent - earlier.received
+    and later
+      == Interval { ..earlier, lost: later.lost, flags: Flags { ..earlier.flags, was_restarted } }
 }
 
 // Moves on to `now` after the session has been stopped for a while.
@@ -171,7 +250,10 @@ pub fn Recorder.finish(take self) -> List<Interval> {
     interval.number == old @taken + at and is_sound(interval, old @schedule.length)
   }
 
+  // Each is as `drop_link` would leave it, except that the last is also partial.
+  claim every at in 0..result.size - 1 { is_abandoned(@interval(@taken + at), result[at]) }
   claim result.last()?.flags.is_partial == true
+  claim result.last() is some(last) and follows(@interval(@open.number), last)
 
   @drop_link()
   @open.span.flags.is_partial = true
@@ -192,19 +274,48 @@ fn Recorder.notice_holdup(edit self, now: MonotonicTime) {
   }
 }
 
-inline fn Recorder.edit_bins(edit self, change: fn(edit Bin)) {
-  for at in 0..@closing.size { change(edit @closing[at]) }
-  change(edit @open)
+fn Recorder.expire(edit self, now: MonotonicTime) {
+  for at in 0..@closing.size {
+    invariant every number in @taken..=@open.number {
+      follows((old self).interval(number), @interval(number))
+    }
+
+    @closing[at].tally.expire(now)
+  }
+
+  @open.tally.expire(now)
+}
+
+fn Recorder.count_answer(edit self, sequence: u32, now: MonotonicTime) {
+  for at in 0..@closing.size {
+    invariant every number in @taken..=@open.number {
+      follows((old self).interval(number), @interval(number))
+    }
+
+    @closing[at].tally.answer(sequence, now)
+  }
+
+  @open.tally.answer(sequence, now)
 }
 
 fn Recorder.release_settled(edit self) {
-  while @release_oldest() { decreases @closing.size }
+  claim @open.number == old @open.number
+  claim every number in @taken..=@open.number { @interval(number) == (old self).interval(number) }
+
+  while @release_oldest() {
+    invariant every number in @taken..=@open.number {
+      @interval(number) == (old self).interval(number)
+    }
+
+    decreases @closing.size
+  }
 }
 
 // Makes the oldest closing interval ready, or returns false if there's none or it has to wait.
 fn Recorder.release_oldest(edit self) -> Bool {
   claim result == old (not @closing.is_empty() and @closing[0].tally.is_settled())
   claim @closing.size == old @closing.size - Int(result)
+  claim every number in @taken..=@open.number { @interval(number) == (old self).interval(number) }
 
   if @closing.is_empty() or not @closing[0].tally.is_settled() { return false }
   interval = @closing[0].report()

@@ -14,6 +14,13 @@ pub data Flags {
   clock_jumped: Bool = false,
 }
 
+// Whether these have every flag that `earlier` has.
+pub spec fn Flags.includes(self, earlier: Flags) -> Bool {
+  (@is_partial or not earlier.is_partial)
+    and (@was_restarted or not earlier.was_restarted)
+    and (@clock_jumped or not earlier.clock_jumped)
+}
+
 pub type Span { pub readonly start: Moment, pub readonly end: Moment, pub flags: Flags }
 
 pub spec fn is_aligned(start: Moment, end: Moment, length: Duration) -> Bool {

@@ -131,6 +131,7 @@ pub fn Tally.next_timeout(self) -> MonotonicTime? {
 pub fn Tally.counts(self) -> Counts { Counts { sent: @sent, received: @received, lost: @lost } }
 
 pub fn Tally.delay(self) -> Delay? {
+  claim never panics
   claim is_summary(result, @delays)
   claim if result is some(delay) { delay.min <= delay.mean <= delay.max }
 
