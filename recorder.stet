@@ -30,6 +30,16 @@ pub type Recorder {
     @closing[at].number == @taken + @ready.size + at and @closing[at].fits(@schedule.length)
   }
   claim @open.number == @taken + @ready.size + @closing.size and @open.fits(@schedule.length)
+  claim every number in @released()..=@open.number {
+    @bin(number).tally.timeout == @schedule.timeout and @bin(number).tally.is_sent_by(@next_due)
+  }
+
+  // Only time and a restart lose probes. `tick` and `drop_link` say how many.
+  claim every pub method except [tick, resume, drop_link] {
+    every number in @taken..=old @open.number {
+      @interval(number).lost == (old self).interval(number).lost
+    }
+  }
 
   // Nothing is taken back, and an interval that's ready doesn't change.
   claim every method except [take_ready] {
@@ -131,6 +141,11 @@ pub fn Recorder.tick(edit self, now: Reading) {
     @interval(old @open.number).flags.clock_jumped and @open.span.flags.clock_jumped
   }
 
+  // It loses the probes that are past their timeout, and no others.
+  claim every number in @taken..=old @open.number {
+    has_expired(old self, self, number, now.steady)
+  }
+
   // An interval that starts late is partial, and so are those on both sides of a gap.
   claim if @open.number > old @open.number and now.wall - @open.span.start > @schedule.tolerance {
     @open.span.flags.is_partial
@@ -150,6 +165,15 @@ pub fn Recorder.tick(edit self, now: Reading) {
   @latest = now
   @expire(now.steady)
   @release_settled()
+}
+
+// Whether an interval's counts changed just by losing its probes that were overdue at `now`.
+spec fn has_expired(earlier: Recorder, later: Recorder, number: Int, now: MonotonicTime) -> Bool {
+  overdue = if number < earlier.released() { 0 } else { earlier.bin(number).tally.overdue(now) }
+  (before, after) = (earlier.interval(number), later.interval(number))
+  after.lost == before.lost + overdue
+    and after.sent == before.sent
+    and after.received == before.received
 }
 
 // If a probe was due at the latest tick, records it as sent and returns its sequence number.
@@ -227,6 +251,25 @@ spec fn is_abandoned(earlier: Interval, later: Interval) -> Bool {
 
 // Moves on to `now` after the session has been stopped for a while.
 pub fn Recorder.resume(edit self, now: Reading) {
+  claim every number in @taken..=old @open.number {
+    has_expired(old self, self, number, now.steady)
+  }
+
+  claim if jumps(old @latest, now, @schedule.tolerance) {
+    @interval(old @open.number).flags.clock_jumped and @open.span.flags.clock_jumped
+  }
+
+  // A stop that skips a probe flags the interval in which it began, and the one that it's skipped
+  // in.
+  claim if now.steady - old @next_due >= @schedule.probe_every {
+    @interval(old @open.number).flags.was_restarted
+  }
+
+  claim if now.steady - old @next_due >= @schedule.probe_every
+      and now.wall - @open.span.start >= @schedule.probe_every * 2 {
+    @open.span.flags.was_restarted
+  }
+
   overdue = now.steady - @next_due
   has_missed_probe = overdue >= min(@schedule.probe_every, @schedule.tolerance)
   if has_missed_probe { @open.span.flags.was_restarted = true }
@@ -264,6 +307,12 @@ pub fn Recorder.finish(take self) -> List<Interval> {
 // A process that was paused has missed probes, and reads its answers late, which would pass for
 // delay or loss in the network.
 fn Recorder.notice_holdup(edit self, now: MonotonicTime) {
+  claim identical(self, Recorder { ..old self, open: @open, closing: @closing })
+  claim @closing.size == old @closing.size
+  claim every number in @released()..=@open.number {
+    identical(@bin(number).tally, (old self).bin(number).tally)
+  }
+
   // Only a loss makes the session wait out a timeout, so that timer's rounding mustn't flag it.
   is_on_time = now - @next_probe_or_boundary() <= @schedule.tolerance
     and now - @next_timeout() <= max(@schedule.tolerance, timer_rounding)
@@ -275,27 +324,59 @@ fn Recorder.notice_holdup(edit self, now: MonotonicTime) {
 }
 
 fn Recorder.expire(edit self, now: MonotonicTime) {
-  for at in 0..@closing.size {
-    invariant every number in @taken..=@open.number {
-      follows((old self).interval(number), @interval(number))
-    }
+  claim every number in @taken..=@open.number { has_expired(old self, self, number, now) }
 
-    @closing[at].tally.expire(now)
-  }
-
+  expire_each(edit @closing, now)
   @open.tally.expire(now)
 }
 
-fn Recorder.count_answer(edit self, sequence: u32, now: MonotonicTime) {
-  for at in 0..@closing.size {
-    invariant every number in @taken..=@open.number {
-      follows((old self).interval(number), @interval(number))
-    }
-
-    @closing[at].tally.answer(sequence, now)
+fn expire_each(edit bins: Deque<Bin>, now: MonotonicTime) {
+  claim bins.size == old bins.size
+  claim every at in 0..bins.size {
+    bins[at].is_same_interval((old bins)[at])
+      and bins[at].tally.has_expired((old bins)[at].tally, now)
   }
 
+  for at in 0..bins.size {
+    invariant every left in at..bins.size { identical(bins[left], (old bins)[left]) }
+    invariant every done in 0..at {
+      bins[done].is_same_interval((old bins)[done])
+        and bins[done].tally.has_expired((old bins)[done].tally, now)
+    }
+
+    bins[at].tally.expire(now)
+  }
+}
+
+fn Recorder.count_answer(edit self, sequence: u32, now: MonotonicTime) {
+  claim every number in @taken..=@open.number {
+    @interval(number).lost == (old self).interval(number).lost
+  }
+
+  answer_each(edit @closing, sequence, now)
   @open.tally.answer(sequence, now)
+}
+
+fn answer_each(edit bins: Deque<Bin>, sequence: u32, now: MonotonicTime) {
+  claim bins.size == old bins.size
+  claim every at in 0..bins.size {
+    bins[at].is_same_interval((old bins)[at])
+      and bins[at].tally.has_answered((old bins)[at].tally, sequence, now)
+  }
+
+  for at in 0..bins.size {
+    invariant every left in at..bins.size { identical(bins[left], (old bins)[left]) }
+    invariant every done in 0..at {
+      bins[done].is_same_interval((old bins)[done])
+        and bins[done].tally.has_answered((old bins)[done].tally, sequence, now)
+    }
+
+    bins[at].tally.answer(sequence, now)
+  }
+}
+
+spec fn Bin.is_same_interval(self, earlier: Bin) -> Bool {
+  @number == earlier.number and @span == earlier.span
 }
 
 fn Recorder.release_settled(edit self) {

@@ -8,7 +8,7 @@ pub data Delay { min: Duration, mean: Duration, max: Duration }
 // Memory goes by the probes that are in flight, and not by the length of the interval.
 pub type Tally {
   counter: Counter,
-  timeout: Duration,
+  pub readonly timeout: Duration,
   // When each probe was sent, from the oldest that may still be answered to the newest. An entry
   // is none once its probe has been answered.
   window: Deque<MonotonicTime?> = Deque(),
@@ -27,10 +27,36 @@ pub type Tally {
   // Each probe is in exactly one state: received, lost or awaited.
   claim @sent == @received + @lost + @window.count(entry => entry is not none)
 
+  // The window is in order of time.
+  claim @window.size <= @sent
+  claim every second in 0..@window.size {
+    every first in 0..second {
+      if @window[first] is some(earlier) and @window[second] is some(later) { earlier <= later }
+    }
+  }
+
   // The running figures are those of `delays`.
   claim @received == @delays.size and @total_micros == @delays.sum(delay => delay.micros())
   claim every delay in @delays { @min_delay <= delay <= @max_delay }
   claim @received == 0 or (@delays.has(@min_delay) and @delays.has(@max_delay))
+
+// When a probe was sent, unless it has been received or lost. This counts the tally's probes
+// from 0.
+pub spec fn Tally.awaited(self, probe: Int) -> MonotonicTime? {
+  at = probe - (@sent - @window.size)
+  if 0 <= at < @window.size { @window[at] } else { none }
+}
+
+// How many awaited probes were sent more than the timeout before `now`.
+pub spec fn Tally.overdue(self, now: MonotonicTime) -> Int {
+  @window.count(entry => entry is some(sent_at) and now - sent_at > @timeout)
+}
+
+pub spec fn Tally.is_sent_by(self, time: MonotonicTime) -> Bool {
+  every probe in 0..@sent {
+    if @awaited(probe) is some(sent_at) { sent_at <= time }
+  }
+}
 
 pub fn Tally.new(counter: Counter, timeout: Duration, first_sequence: u32) -> Tally {
   Tally { counter, timeout, front: first_sequence }
@@ -43,7 +69,10 @@ pub fn Tally.is_settled(self) -> Bool { @received + @lost == @sent }
 
 // Records a probe as sent, and returns its sequence number.
 pub fn Tally.send(edit self, now: MonotonicTime) -> u32 {
+  proved require @is_sent_by(now)
   claim @sent == old @sent + 1 and @received == old @received and @lost == old @lost
+  claim @awaited(old @sent) == now
+  claim every probe in 0..old @sent { @awaited(probe) == (old self).awaited(probe) }
 
   sequence = @next_sequence()
   @window.push_back(now)
@@ -53,14 +82,9 @@ pub fn Tally.send(edit self, now: MonotonicTime) -> u32 {
 
 // Counts an answer, unless it's late, a duplicate or for a probe that isn't in this tally.
 pub fn Tally.answer(edit self, sequence: u32, now: MonotonicTime) {
-  claim @sent == old @sent and @lost == old @lost
+  claim @has_answered(old self, sequence, now)
   claim @received == old @received + Int((old self).awaits(sequence, now))
   claim not @awaits(sequence, now)
-  claim if (old self).sent_time(sequence) is some(sent_at) and now - sent_at <= @timeout {
-    @delays == old @delays + [now - sent_at]
-  } else {
-    identical(self, old self)
-  }
 
   at = @counter.steps_to(@front, sequence) else return
   if at >= @window.size { return }
@@ -74,6 +98,26 @@ pub fn Tally.answer(edit self, sequence: u32, now: MonotonicTime) {
   @received += 1
   @total_micros += delay.micros()
   @delays = proof_only(@delays + [delay])
+}
+
+// Whether this is `earlier` after an answer, which adds its probe's round trip or else does
+// nothing.
+pub spec fn Tally.has_answered(self, earlier: Tally, sequence: u32, now: MonotonicTime) -> Bool {
+  if earlier.sent_time(sequence) is some(sent_at) and now - sent_at <= earlier.timeout {
+    @delays == earlier.delays + [now - sent_at]
+      and @lost == earlier.lost
+      and @has_same_probes(earlier)
+  } else {
+    identical(self, earlier)
+  }
+}
+
+// Whether this has the probes of `earlier` and no more, though it may await fewer of them.
+pub spec fn Tally.has_same_probes(self, earlier: Tally) -> Bool {
+  (@counter, @timeout, @sent) == (earlier.counter, earlier.timeout, earlier.sent)
+    and every probe in 0..@sent {
+      @awaited(probe) is none or @awaited(probe) == earlier.awaited(probe)
+    }
 }
 
 // Whether a probe with this number is unanswered, and was sent no more than the timeout ago.
@@ -92,14 +136,35 @@ pub spec fn Tally.sent_time(self, sequence: u32) -> MonotonicTime? {
 
 // Counts as lost each probe whose timeout has run out.
 pub fn Tally.expire(edit self, now: MonotonicTime) {
-  claim @sent == old @sent and @received == old @received
+  claim @has_expired(old self, now)
 
   while not @window.is_empty() {
+    invariant @lost + @overdue(now) == old @lost + (old self).overdue(now)
+    invariant every probe in 0..@sent {
+      @awaited(probe) == (old self).awaited(probe)
+        or (@awaited(probe) is none
+          and (old self).awaited(probe) is some(sent_at)
+          and now - sent_at > @timeout)
+    }
+
     decreases @window.size
 
     if @window[0] is some(sent_at) and now - sent_at <= @timeout { return }
     @drop_oldest()
   }
+}
+
+// Whether this is `earlier` with the probes that were overdue at `now` lost, and no others.
+pub spec fn Tally.has_expired(self, earlier: Tally, now: MonotonicTime) -> Bool {
+  @has_same_probes(earlier)
+    and @lost == earlier.lost + earlier.overdue(now)
+    and @delays == earlier.delays
+    and @delay() == earlier.delay()
+    and every probe in 0..@sent {
+      if earlier.awaited(probe) is some(sent_at) {
+        (@awaited(probe) is none) == (now - sent_at > @timeout)
+      }
+    }
 }
 
 // Counts as lost each probe that's still awaited.
@@ -117,6 +182,7 @@ fn Tally.drop_oldest(edit self) {
   if @window[0] is not none { @lost += 1 }
   @window.pop_front()
   @front = @counter.after(@front, 1)
+  prove every at in 0..@window.size { @window[at] == (old @window)[at + 1] }
 }
 
 // Returns the first time at which the oldest awaited probe is lost, or none if none is awaited.
