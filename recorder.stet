@@ -34,6 +34,19 @@ pub type Recorder {
     @bin(number).tally.timeout == @schedule.timeout and @bin(number).tally.is_sent_by(@next_due)
   }
 
+  // No probe is still awaited after a tick that's past its timeout.
+  claim every number in @released()..=@open.number { @bin(number).tally.is_fresh(@latest.steady) }
+
+  // So that the first of `closing` has the earliest timeout.
+  claim every later in @released()..=@open.number {
+    every earlier in @released()..later { @bin(earlier).tally.precedes(@bin(later).tally) }
+  }
+
+  // This starts out true. It's only false partway through a method.
+  claim every pub method {
+    if (old self).is_prompt() { @is_prompt() }
+  }
+
   // Only time and a restart lose probes. `tick` and `drop_link` say how many.
   claim every pub method except [tick, resume, drop_link] {
     every number in @taken..=old @open.number {
@@ -60,6 +73,11 @@ spec fn Recorder.bin(self, number: Int) -> Bin { @closing.get(number - @released
 // What has been recorded of an interval that hasn't been taken, whichever stage it's at.
 pub spec fn Recorder.interval(self, number: Int) -> Interval {
   @ready.get(number - @taken) else @bin(number).report()
+}
+
+// Whether every closed interval is ready, up to the first that still awaits an answer.
+pub spec fn Recorder.is_prompt(self) -> Bool {
+  @released() == @open.number or not @bin(@released()).tally.is_settled()
 }
 
 // Whether `later` is the same interval as `earlier`, and still has all that was recorded of it.
@@ -113,6 +131,7 @@ fn Bin.report(self) -> Interval {
 // The first probe is due at once.
 pub fn Recorder.new(schedule: ValidSchedule, now: Reading) -> Recorder {
   claim result.taken == 0 and result.open.number == 0 and result.latest == now
+  claim result.is_prompt()
   claim result.interval(0).flags == Flags { is_partial: now.wall != result.interval(0).start }
 
   span = Span.first(schedule, now.wall)
@@ -122,7 +141,23 @@ pub fn Recorder.new(schedule: ValidSchedule, now: Reading) -> Recorder {
 
 // Returns when `tick` next has to be called. An answer must never bring this forward, since the
 // session sleeps until then, and is taken to be held up if it's late.
-pub fn Recorder.next_tick(self) -> MonotonicTime { min(@next_probe_or_boundary(), @next_timeout()) }
+pub fn Recorder.next_tick(self) -> MonotonicTime {
+  claim result <= @next_due and result <= @latest.steady + (@open.span.end - @latest.wall)
+  claim if @is_prompt() { @times_out_from(result) }
+
+  min(@next_probe_or_boundary(), @next_timeout())
+}
+
+// Whether no probe of a closed interval runs out of time before `time`.
+spec fn Recorder.times_out_from(self, time: MonotonicTime) -> Bool {
+  every number in @released()..@open.number {
+    every probe in 0..@bin(number).tally.sent {
+      if @bin(number).tally.awaited(probe) is some(sent_at) {
+        time <= sent_at + @schedule.timeout + 1us
+      }
+    }
+  }
+}
 
 fn Recorder.next_probe_or_boundary(self) -> MonotonicTime {
   min(@next_due, @latest.steady + (@open.span.end - @latest.wall))
@@ -130,6 +165,8 @@ fn Recorder.next_probe_or_boundary(self) -> MonotonicTime {
 
 // Any timeout in a closed interval may turn out to be its last, once later probes are answered.
 fn Recorder.next_timeout(self) -> MonotonicTime {
+  claim if @is_prompt() { @times_out_from(result) }
+
   @closing.first()?.tally.next_timeout() else MonotonicTime.distant_future()
 }
 
@@ -162,8 +199,8 @@ pub fn Recorder.tick(edit self, now: Reading) {
     @closing.push_back(replace(edit @open, next))
   }
 
-  @latest = now
   @expire(now.steady)
+  @latest = now
   @release_settled()
 }
 
@@ -325,6 +362,7 @@ fn Recorder.notice_holdup(edit self, now: MonotonicTime) {
 
 fn Recorder.expire(edit self, now: MonotonicTime) {
   claim every number in @taken..=@open.number { has_expired(old self, self, number, now) }
+  claim every number in @released()..=@open.number { @bin(number).tally.is_fresh(now) }
 
   expire_each(edit @closing, now)
   @open.tally.expire(now)
@@ -380,6 +418,7 @@ spec fn Bin.is_same_interval(self, earlier: Bin) -> Bool {
 }
 
 fn Recorder.release_settled(edit self) {
+  claim @is_prompt()
   claim @open.number == old @open.number
   claim every number in @taken..=@open.number { @interval(number) == (old self).interval(number) }
 

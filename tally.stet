@@ -58,6 +58,20 @@ pub spec fn Tally.is_sent_by(self, time: MonotonicTime) -> Bool {
   }
 }
 
+// Whether every probe that this awaits was sent no later than each that `next` awaits.
+pub spec fn Tally.precedes(self, next: Tally) -> Bool {
+  every probe in 0..next.sent {
+    if next.awaited(probe) is some(sent_at) { @is_sent_by(sent_at) }
+  }
+}
+
+// Whether each probe that's awaited could still be answered at `now`.
+pub spec fn Tally.is_fresh(self, now: MonotonicTime) -> Bool {
+  every probe in 0..@sent {
+    if @awaited(probe) is some(sent_at) { now - sent_at <= @timeout }
+  }
+}
+
 pub fn Tally.new(counter: Counter, timeout: Duration, first_sequence: u32) -> Tally {
   Tally { counter, timeout, front: first_sequence }
 }
@@ -170,6 +184,7 @@ pub spec fn Tally.has_expired(self, earlier: Tally, now: MonotonicTime) -> Bool 
 // Counts as lost each probe that's still awaited.
 pub fn Tally.abandon(edit self) {
   claim @is_settled() and @sent == old @sent and @received == old @received
+  claim @has_same_probes(old self)
 
   @front = @next_sequence()
   @lost += @window.count(entry => entry is not none)
@@ -187,7 +202,23 @@ fn Tally.drop_oldest(edit self) {
 
 // Returns the first time at which the oldest awaited probe is lost, or none if none is awaited.
 pub fn Tally.next_timeout(self) -> MonotonicTime? {
-  for entry in @window {
+  claim (result is none) == @is_settled()
+  claim every probe in 0..@sent {
+    if @awaited(probe) is some(sent_at) {
+      result is some(time) and time <= sent_at + @timeout + 1us
+    }
+  }
+
+  claim if result is some(time) {
+    any probe in 0..@sent {
+      @awaited(probe) is some(sent_at) and time == sent_at + @timeout + 1us
+    }
+  }
+
+  for at, entry in @window {
+    invariant every passed in 0..at { @window[passed] is none }
+
+    prove @awaited(@sent - @window.size + at) == entry
     if entry is some(sent_at) { return sent_at + @timeout + 1us }
   }
 
