@@ -47,6 +47,18 @@ pub type Recorder {
     if (old self).is_prompt() { @is_prompt() }
   }
 
+  // The session sleeps until `next_tick`, and is taken to be held up if it's late. So nothing that
+  // happens meanwhile may bring that time forward.
+  claim every pub method except [tick, resume] {
+    if (old self).is_prompt() { @next_tick() >= (old self).next_tick() }
+  }
+
+  // Only these methods set flags or read the wall clock, and each of them says when.
+  claim every pub method except [tick, resume, answer, drop_link] { keeps_flags(old self, self) }
+  claim every pub method except [tick, resume] {
+    @latest == old @latest and @open.number == old @open.number
+  }
+
   // Only time and a restart lose probes. `tick` and `drop_link` say how many.
   claim every pub method except [tick, resume, drop_link] {
     every number in @taken..=old @open.number {
@@ -139,11 +151,15 @@ pub fn Recorder.new(schedule: ValidSchedule, now: Reading) -> Recorder {
   Recorder { schedule, latest: now, next_due: now.steady, open: Bin { number: 0, span, tally } }
 }
 
-// Returns when `tick` next has to be called. An answer must never bring this forward, since the
-// session sleeps until then, and is taken to be held up if it's late.
+// Returns when `tick` next has to be called.
 pub fn Recorder.next_tick(self) -> MonotonicTime {
   claim result <= @next_due and result <= @latest.steady + (@open.span.end - @latest.wall)
   claim if @is_prompt() { @times_out_from(result) }
+
+  // A session that wakes then isn't held up, even if it's late by the tolerance.
+  claim every now: MonotonicTime {
+    if @is_prompt() and now - result <= @schedule.tolerance { not @is_held_up(now) }
+  }
 
   min(@next_probe_or_boundary(), @next_timeout())
 }
@@ -159,13 +175,44 @@ spec fn Recorder.times_out_from(self, time: MonotonicTime) -> Bool {
   }
 }
 
+// Whether `now` is too long after a probe, a boundary or a closed interval's timeout fell due.
+spec fn Recorder.is_held_up(self, now: MonotonicTime) -> Bool {
+  now - @next_due > @schedule.tolerance
+    or now - (@latest.steady + (@open.span.end - @latest.wall)) > @schedule.tolerance
+    or not @times_out_from(now - max(@schedule.tolerance, 1ms))
+}
+
+// Whether the open interval of `earlier`, and each that awaited an answer, is partial in `later`.
+spec fn shows_holdup(earlier: Recorder, later: Recorder) -> Bool {
+  every number in earlier.released()..=earlier.open.number {
+    if number == earlier.open.number or not earlier.bin(number).tally.is_settled() {
+      later.interval(number).flags.is_partial
+    }
+  }
+}
+
+// Whether no timeout of a closed interval has come forward.
+spec fn keeps_timeouts(earlier: Recorder, later: Recorder) -> Bool {
+  every time: MonotonicTime {
+    if earlier.times_out_from(time) { later.times_out_from(time) }
+  }
+}
+
+spec fn keeps_flags(earlier: Recorder, later: Recorder) -> Bool {
+  every number in later.taken..=earlier.open.number {
+    later.interval(number).flags == earlier.interval(number).flags
+  }
+}
+
 fn Recorder.next_probe_or_boundary(self) -> MonotonicTime {
   min(@next_due, @latest.steady + (@open.span.end - @latest.wall))
 }
 
 // Any timeout in a closed interval may turn out to be its last, once later probes are answered.
 fn Recorder.next_timeout(self) -> MonotonicTime {
-  claim if @is_prompt() { @times_out_from(result) }
+  claim every time: MonotonicTime {
+    if @is_prompt() { @times_out_from(time) == (time <= result) }
+  }
 
   @closing.first()?.tally.next_timeout() else MonotonicTime.distant_future()
 }
@@ -190,6 +237,18 @@ pub fn Recorder.tick(edit self, now: Reading) {
 
   claim if @open.number > old @open.number and @open.span.start != old @open.span.end {
     @interval(old @open.number).flags.is_partial and @open.span.flags.is_partial
+  }
+
+  claim if (old self).is_prompt() and (old self).is_held_up(now.steady) {
+    shows_holdup(old self, self)
+  }
+
+  // With no holdup and no jump it flags nothing, whichever probes have been answered.
+  claim if (old self).is_prompt()
+      and not (old self).is_held_up(now.steady)
+      and (old @open.span).is_smooth(@schedule, old @latest, now) {
+    keeps_flags(old self, self)
+      and (@open.number == old @open.number or @open.span.flags == Flags {})
   }
 
   @notice_holdup(now.steady)
@@ -225,9 +284,18 @@ pub fn Recorder.take_due_probe(edit self) -> u32? {
 
 // An answer counts in the interval in which its probe was sent, even if that has closed since.
 pub fn Recorder.answer(edit self, sequence: u32, now: MonotonicTime) {
+  claim if (old self).is_prompt() {
+    if (old self).is_held_up(now) {
+      shows_holdup(old self, self)
+    } else {
+      keeps_flags(old self, self)
+    }
+  }
+
   @notice_holdup(now)
   @count_answer(sequence, now)
   @release_settled()
+  prove if (old self).is_prompt() { @times_out_from((old self).next_timeout()) }
 }
 
 // Removes and returns the oldest interval that's ready for the handler.
@@ -345,9 +413,17 @@ pub fn Recorder.finish(take self) -> List<Interval> {
 // delay or loss in the network.
 fn Recorder.notice_holdup(edit self, now: MonotonicTime) {
   claim identical(self, Recorder { ..old self, open: @open, closing: @closing })
-  claim @closing.size == old @closing.size
+  claim @closing.size == old @closing.size and keeps_timeouts(old self, self)
   claim every number in @released()..=@open.number {
     identical(@bin(number).tally, (old self).bin(number).tally)
+  }
+
+  claim if (old self).is_prompt() {
+    if (old self).is_held_up(now) {
+      shows_holdup(old self, self)
+    } else {
+      identical(self, old self)
+    }
   }
 
   // Only a loss makes the session wait out a timeout, so that timer's rounding mustn't flag it.
@@ -356,6 +432,10 @@ fn Recorder.notice_holdup(edit self, now: MonotonicTime) {
   if is_on_time { return }
   @open.span.flags.is_partial = true
   for at in 0..@closing.size {
+    invariant every done in 0..at {
+      @closing[done].tally.is_settled() or @closing[done].span.flags.is_partial
+    }
+
     if not @closing[at].tally.is_settled() { @closing[at].span.flags.is_partial = true }
   }
 }
@@ -363,6 +443,7 @@ fn Recorder.notice_holdup(edit self, now: MonotonicTime) {
 fn Recorder.expire(edit self, now: MonotonicTime) {
   claim every number in @taken..=@open.number { has_expired(old self, self, number, now) }
   claim every number in @released()..=@open.number { @bin(number).tally.is_fresh(now) }
+  claim keeps_flags(old self, self)
 
   expire_each(edit @closing, now)
   @open.tally.expire(now)
@@ -391,6 +472,8 @@ fn Recorder.count_answer(edit self, sequence: u32, now: MonotonicTime) {
     @interval(number).lost == (old self).interval(number).lost
   }
 
+  claim keeps_flags(old self, self) and keeps_timeouts(old self, self)
+
   answer_each(edit @closing, sequence, now)
   @open.tally.answer(sequence, now)
 }
@@ -418,11 +501,12 @@ spec fn Bin.is_same_interval(self, earlier: Bin) -> Bool {
 }
 
 fn Recorder.release_settled(edit self) {
-  claim @is_prompt()
+  claim @is_prompt() and keeps_timeouts(old self, self)
   claim @open.number == old @open.number
   claim every number in @taken..=@open.number { @interval(number) == (old self).interval(number) }
 
   while @release_oldest() {
+    invariant keeps_timeouts(old self, self)
     invariant every number in @taken..=@open.number {
       @interval(number) == (old self).interval(number)
     }
@@ -434,7 +518,7 @@ fn Recorder.release_settled(edit self) {
 // Makes the oldest closing interval ready, or returns false if there's none or it has to wait.
 fn Recorder.release_oldest(edit self) -> Bool {
   claim result == old (not @closing.is_empty() and @closing[0].tally.is_settled())
-  claim @closing.size == old @closing.size - Int(result)
+  claim @closing.size == old @closing.size - Int(result) and keeps_timeouts(old self, self)
   claim every number in @taken..=@open.number { @interval(number) == (old self).interval(number) }
 
   if @closing.is_empty() or not @closing[0].tally.is_settled() { return false }

@@ -48,6 +48,14 @@ pub spec fn jumps(before: Reading, now: Reading, tolerance: Duration) -> Bool {
   shift > tolerance.micros() or -shift > tolerance.micros()
 }
 
+// Whether `now` shows no jump, and isn't late for this span's end.
+pub spec fn Span.is_smooth(self, schedule: ValidSchedule, before: Reading, now: Reading) -> Bool {
+  not jumps(before, now, schedule.tolerance)
+    and now.wall >= @start - schedule.length
+    and now.wall - @end <= schedule.tolerance
+    and now.wall - @end < schedule.length
+}
+
 // Follows the clock from one reading to the next. If that ends this span, returns the next one.
 pub fn Span.follow(edit self, schedule: ValidSchedule, before: Reading, now: Reading) -> Span? {
   claim @start == old @start and @end == old @end
@@ -69,6 +77,12 @@ pub fn Span.follow(edit self, schedule: ValidSchedule, before: Reading, now: Rea
 
   claim if result is some(next) and now.wall - next.start > schedule.tolerance {
     next.flags.is_partial
+  }
+
+  // A clock that runs true flags nothing, if it's read soon enough after the boundary.
+  claim if is_aligned(@start, @end, schedule.length) and @is_smooth(schedule, before, now) {
+    @flags == old @flags
+      and if result is some(next) { next.start == @end and next.flags == Flags {} }
   }
 
   // No flag is taken back.
