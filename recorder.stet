@@ -3,14 +3,18 @@
 
 import ./interval { Interval }
 import ./schedule { ValidSchedule }
+import ./sequence { Counter }
 import ./span { Flags, Reading, Span, is_aligned, jumps }
-import ./tally { Tally, is_summary }
+import ./tally { Tally, finds_by_number, is_summary }
 
 // How much longer than it was asked to `tasks.sleep` may last, on a machine that isn't busy.
 const timer_rounding = 1ms
 
 // An interval whose counts may still change.
-type Bin { number: Size, span: Span, tally: Tally }
+type Bin { number: Size, span: Span, tally: Tally, first_probe: ProofOnly<Position> }
+
+// A probe's place among all of a session's probes. Unlike its sequence number, it never wraps.
+spec data Position { value: Int }
 
 // Each interval moves from `open` through `closing` to `ready`, and none overtakes another.
 pub type Recorder {
@@ -40,6 +44,22 @@ pub type Recorder {
   // So that the first of `closing` has the earliest timeout.
   claim every later in @released()..=@open.number {
     every earlier in @released()..later { @bin(earlier).tally.precedes(@bin(later).tally) }
+  }
+
+  // A probe's sequence number is its position, wrapped. The awaited ones are too few to share one.
+  claim every number in @released()..=@open.number { @bin(number).is_numbered(@schedule.counter) }
+  claim every later in @released()..=@open.number {
+    every earlier in @released()..later {
+      @bin(earlier).end_probe() <= @bin(later).first_probe.value
+    }
+  }
+  claim if @has_time_left() {
+    every number in @released()..=@open.number {
+      @bin(number).is_recent(@open.end_probe(), @next_due, @schedule)
+    }
+  }
+  claim if @has_time_left() and @next_due <= @latest.steady {
+    @open.tally.reach() < @schedule.counter.size
   }
 
   // This starts out true. It's only false partway through a method.
@@ -76,6 +96,71 @@ pub type Recorder {
       }
       and every at in 0..old @ready.size { @ready[at] == (old @ready)[at] }
   }
+
+// Times are clamped at the end of the steady clock's range, 18,000 years from its start.
+spec fn Recorder.has_time_left(self) -> Bool { @next_due < MonotonicTime.distant_future() }
+
+// The position after that of the last probe.
+spec fn Bin.end_probe(self) -> Int { @first_probe.value + @tally.sent }
+
+spec fn Bin.is_numbered(self, counter: Counter) -> Bool {
+  @first_probe.value >= 0
+    and @tally.counter == counter
+    and @tally.next_sequence() == @end_probe() % counter.size
+}
+
+// Whether few probes have followed each awaited one, and each of those put off the next.
+spec fn Bin.is_recent(
+  self,
+  next_probe: Int,
+  next_due: MonotonicTime,
+  schedule: ValidSchedule,
+) -> Bool {
+  @tally.reach() <= schedule.counter.size and every probe in 0..@tally.sent {
+    if @tally.awaited(probe) is some(sent_at) {
+      followers = next_probe - 1 - (@first_probe.value + probe)
+      followers <= schedule.counter.size / 2
+        and followers * schedule.probe_every.micros() < (next_due - sent_at).micros()
+    }
+  }
+}
+
+// Whether this awaits a probe with that sequence number, whose timeout hasn't run out at `now`.
+spec fn Bin.expects(self, sequence: u32, now: MonotonicTime) -> Bool {
+  any probe in 0..@tally.sent {
+    (@first_probe.value + probe) % @tally.counter.size == sequence
+      and @tally.awaited(probe) is some(sent_at)
+      and now - sent_at <= @tally.timeout
+  }
+}
+
+// Whether an answer counted once in each interval that expected it, and in no other.
+spec fn counts_answer(
+  earlier: Recorder,
+  later: Recorder,
+  sequence: u32,
+  now: MonotonicTime,
+) -> Bool {
+  every number in earlier.released()..=earlier.open.number {
+    later.interval(number).received
+      == earlier.interval(number).received + Int(earlier.bin(number).expects(sequence, now))
+  }
+}
+
+// However the counter has wrapped, no two intervals expect the same answer.
+proof fn expected_once(
+  recorder: Recorder,
+  first: Int,
+  second: Int,
+  sequence: u32,
+  now: MonotonicTime,
+) {
+  require recorder.has_time_left() and recorder.released() <= first < second <= recorder.open.number
+  claim not (recorder.bin(first).expects(sequence, now)
+      and recorder.bin(second).expects(sequence, now)) by {
+    cases recorder.schedule.counter
+  }
+}
 
 // The number of the oldest interval that isn't ready.
 spec fn Recorder.released(self) -> Int { @taken + @ready.size }
@@ -148,7 +233,8 @@ pub fn Recorder.new(schedule: ValidSchedule, now: Reading) -> Recorder {
 
   span = Span.first(schedule, now.wall)
   tally = Tally.new(schedule.counter, schedule.timeout, 0)
-  Recorder { schedule, latest: now, next_due: now.steady, open: Bin { number: 0, span, tally } }
+  open = Bin { number: 0, span, tally, first_probe: proof_only(Position { value: 0 }) }
+  Recorder { schedule, latest: now, next_due: now.steady, open }
 }
 
 // Returns when `tick` next has to be called.
@@ -254,7 +340,13 @@ pub fn Recorder.tick(edit self, now: Reading) {
   @notice_holdup(now.steady)
   if @open.span.follow(@schedule, @latest, now) is some(span) {
     tally = Tally.new(@schedule.counter, @schedule.timeout, @open.tally.next_sequence())
-    next = Bin { number: @open.number + 1, span, tally }
+    next = Bin {
+      number: @open.number + 1,
+      span,
+      tally,
+      first_probe: proof_only(Position { value: @open.end_probe() }),
+    }
+
     @closing.push_back(replace(edit @open, next))
   }
 
@@ -274,6 +366,15 @@ spec fn has_expired(earlier: Recorder, later: Recorder, number: Int, now: Monoto
 
 // If a probe was due at the latest tick, records it as sent and returns its sequence number.
 pub fn Recorder.take_due_probe(edit self) -> u32? {
+  claim (result is not none) == (old @next_due <= @latest.steady)
+  claim if @has_time_left() { @next_due > @latest.steady }
+  claim @open.tally.sent == old @open.tally.sent + Int(result is not none)
+    and identical(@closing, old @closing)
+  claim if result is some(sequence) {
+    sequence == (old @open).end_probe() % @schedule.counter.size
+      and @open.tally.awaited(old @open.tally.sent) == @latest.steady
+  }
+
   overdue = @latest.steady - @next_due
   if overdue < 0s { return none }
 
@@ -284,6 +385,21 @@ pub fn Recorder.take_due_probe(edit self) -> u32? {
 
 // An answer counts in the interval in which its probe was sent, even if that has closed since.
 pub fn Recorder.answer(edit self, sequence: u32, now: MonotonicTime) {
+  claim if @has_time_left() { counts_answer(old self, self, sequence, now) }
+
+  // It counts in one interval at most, even if the counter has wrapped.
+  claim every second in @taken..=@open.number {
+    every first in @taken..second {
+      if @has_time_left() and @interval(first).received > (old self).interval(first).received {
+        @interval(second).received == (old self).interval(second).received
+      }
+    }
+  } by {
+    if @has_time_left() and first >= (old self).released() {
+      expected_once(old self, first, second, sequence, now)
+    }
+  }
+
   claim if (old self).is_prompt() {
     if (old self).is_held_up(now) {
       shows_holdup(old self, self)
@@ -416,6 +532,7 @@ fn Recorder.notice_holdup(edit self, now: MonotonicTime) {
   claim @closing.size == old @closing.size and keeps_timeouts(old self, self)
   claim every number in @released()..=@open.number {
     identical(@bin(number).tally, (old self).bin(number).tally)
+      and @bin(number).first_probe == (old self).bin(number).first_probe
   }
 
   claim if (old self).is_prompt() {
@@ -444,6 +561,7 @@ fn Recorder.expire(edit self, now: MonotonicTime) {
   claim every number in @taken..=@open.number { has_expired(old self, self, number, now) }
   claim every number in @released()..=@open.number { @bin(number).tally.is_fresh(now) }
   claim keeps_flags(old self, self)
+  claim if @has_time_left() { @open.tally.reach() < @schedule.counter.size }
 
   expire_each(edit @closing, now)
   @open.tally.expire(now)
@@ -473,6 +591,15 @@ fn Recorder.count_answer(edit self, sequence: u32, now: MonotonicTime) {
   }
 
   claim keeps_flags(old self, self) and keeps_timeouts(old self, self)
+  claim if @has_time_left() { counts_answer(old self, self, sequence, now) }
+
+  prove every number in @released()..=@open.number {
+    if @has_time_left() {
+      @bin(number).tally.awaits(sequence, now) == @bin(number).expects(sequence, now)
+    }
+  } by {
+    finds_by_number(@bin(number).tally, @bin(number).first_probe.value, sequence)
+  }
 
   answer_each(edit @closing, sequence, now)
   @open.tally.answer(sequence, now)
@@ -497,7 +624,7 @@ fn answer_each(edit bins: Deque<Bin>, sequence: u32, now: MonotonicTime) {
 }
 
 spec fn Bin.is_same_interval(self, earlier: Bin) -> Bool {
-  @number == earlier.number and @span == earlier.span
+  @number == earlier.number and @span == earlier.span and @first_probe == earlier.first_probe
 }
 
 fn Recorder.release_settled(edit self) {

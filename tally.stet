@@ -7,7 +7,7 @@ pub data Delay { min: Duration, mean: Duration, max: Duration }
 
 // Memory goes by the probes that are in flight, and not by the length of the interval.
 pub type Tally {
-  counter: Counter,
+  pub readonly counter: Counter,
   pub readonly timeout: Duration,
   // When each probe was sent, from the oldest that may still be answered to the newest. An entry
   // is none once its probe has been answered.
@@ -47,6 +47,9 @@ pub spec fn Tally.awaited(self, probe: Int) -> MonotonicTime? {
   if 0 <= at < @window.size { @window[at] } else { none }
 }
 
+// How many of the latest probes an answer is matched against.
+pub spec fn Tally.reach(self) -> Int { @window.size }
+
 // How many awaited probes were sent more than the timeout before `now`.
 pub spec fn Tally.overdue(self, now: MonotonicTime) -> Int {
   @window.count(entry => entry is some(sent_at) and now - sent_at > @timeout)
@@ -85,7 +88,8 @@ pub fn Tally.is_settled(self) -> Bool { @received + @lost == @sent }
 pub fn Tally.send(edit self, now: MonotonicTime) -> u32 {
   proved require @is_sent_by(now)
   claim @sent == old @sent + 1 and @received == old @received and @lost == old @lost
-  claim @awaited(old @sent) == now
+  claim @awaited(old @sent) == now and @reach() == (old self).reach() + 1
+  claim result == (old self).next_sequence() and @next_sequence() == (result + 1) % @counter.size
   claim every probe in 0..old @sent { @awaited(probe) == (old self).awaited(probe) }
 
   sequence = @next_sequence()
@@ -129,6 +133,8 @@ pub spec fn Tally.has_answered(self, earlier: Tally, sequence: u32, now: Monoton
 // Whether this has the probes of `earlier` and no more, though it may await fewer of them.
 pub spec fn Tally.has_same_probes(self, earlier: Tally) -> Bool {
   (@counter, @timeout, @sent) == (earlier.counter, earlier.timeout, earlier.sent)
+    and @next_sequence() == earlier.next_sequence()
+    and @reach() <= earlier.reach()
     and every probe in 0..@sent {
       @awaited(probe) is none or @awaited(probe) == earlier.awaited(probe)
     }
@@ -153,6 +159,7 @@ pub fn Tally.expire(edit self, now: MonotonicTime) {
   claim @has_expired(old self, now)
 
   while not @window.is_empty() {
+    invariant @next_sequence() == (old self).next_sequence()
     invariant @lost + @overdue(now) == old @lost + (old self).overdue(now)
     invariant every probe in 0..@sent {
       @awaited(probe) == (old self).awaited(probe)
@@ -172,6 +179,7 @@ pub fn Tally.expire(edit self, now: MonotonicTime) {
 pub spec fn Tally.has_expired(self, earlier: Tally, now: MonotonicTime) -> Bool {
   @has_same_probes(earlier)
     and @lost == earlier.lost + earlier.overdue(now)
+    and (@reach() == 0 or @awaited(@sent - @reach()) is not none)
     and @delays == earlier.delays
     and @delay() == earlier.delay()
     and every probe in 0..@sent {
@@ -193,6 +201,7 @@ pub fn Tally.abandon(edit self) {
 
 fn Tally.drop_oldest(edit self) {
   require not @window.is_empty()
+  claim @next_sequence() == (old self).next_sequence() by { cases @counter }
 
   if @window[0] is not none { @lost += 1 }
   @window.pop_front()
@@ -245,5 +254,30 @@ pub spec fn is_summary(summary: Delay?, delays: [Duration]) -> Bool {
       and delay.mean.micros() == delays.sum(one => one.micros()) / delays.size
   } else {
     delays.is_empty()
+  }
+}
+
+// If the probes are numbered from `first`, a number finds the awaited probe that has it.
+pub proof fn finds_by_number(tally: Tally, first: Int, sequence: u32) {
+  require first >= 0 and tally.next_sequence() == (first + tally.sent) % tally.counter.size
+  require tally.reach() <= tally.counter.size
+  claim every probe in 0..tally.sent {
+    if tally.awaited(probe) is not none and (first + probe) % tally.counter.size == sequence {
+      tally.sent_time(sequence) == tally.awaited(probe)
+    }
+  } by {
+    cases tally.counter
+  }
+
+  claim tally.sent_time(sequence) is none or any probe in 0..tally.sent {
+    tally.awaited(probe) == tally.sent_time(sequence)
+      and (first + probe) % tally.counter.size == sequence
+  } by {
+    if tally.counter.steps_to(tally.front, sequence) is some(at) and at < tally.window.size {
+      prove tally.awaited(tally.sent - tally.window.size + at) == tally.sent_time(sequence)
+      prove (first + (tally.sent - tally.window.size + at)) % tally.counter.size == sequence by {
+        cases tally.counter
+      }
+    }
   }
 }
