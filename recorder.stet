@@ -62,6 +62,9 @@ pub type Recorder {
     @open.tally.reach() < @schedule.counter.size
   }
 
+  // A probe keeps its number and its time, and once it's received or lost it isn't awaited again.
+  claim every method { keeps_probes(old self, self) }
+
   // This starts out true. It's only false partway through a method.
   claim every pub method {
     if (old self).is_prompt() { @is_prompt() }
@@ -83,6 +86,18 @@ pub type Recorder {
   claim every pub method except [tick, resume, drop_link] {
     every number in @taken..=old @open.number {
       @interval(number).lost == (old self).interval(number).lost
+    }
+  }
+
+  // Only a probe adds to `sent`, and only an answer to `received`.
+  claim every pub method except [take_due_probe] {
+    every number in @taken..=old @open.number {
+      @interval(number).sent == (old self).interval(number).sent
+    }
+  }
+  claim every pub method except [answer] {
+    every number in @taken..=old @open.number {
+      @interval(number).received == (old self).interval(number).received
     }
   }
 
@@ -145,6 +160,32 @@ spec fn counts_answer(
     later.interval(number).received
       == earlier.interval(number).received + Int(earlier.bin(number).expects(sequence, now))
   }
+}
+
+// Whether an interval that counted an answer added its round trip to the delays that it reports.
+spec fn times_answer(
+  earlier: Recorder,
+  later: Recorder,
+  sequence: u32,
+  now: MonotonicTime,
+) -> Bool {
+  every number in earlier.released()..=earlier.open.number {
+    tally = earlier.bin(number).tally
+    if tally.sent_time(sequence) is some(sent_at) and now - sent_at <= tally.timeout {
+      is_summary(later.interval(number).delay, tally.delays + [now - sent_at])
+    }
+  }
+}
+
+spec fn keeps_probes(earlier: Recorder, later: Recorder) -> Bool {
+  later.released() >= earlier.released()
+    and every number in later.released()..=earlier.open.number {
+      (before, after) = (earlier.bin(number), later.bin(number))
+      after.first_probe == before.first_probe and every probe in 0..before.tally.sent {
+        after.tally.awaited(probe) is none
+          or after.tally.awaited(probe) == before.tally.awaited(probe)
+      }
+    }
 }
 
 // However the counter has wrapped, no two intervals expect the same answer.
@@ -306,6 +347,8 @@ fn Recorder.next_timeout(self) -> MonotonicTime {
 // Moves on to `now`, which closes the open interval if its boundary has passed.
 pub fn Recorder.tick(edit self, now: Reading) {
   claim if now.wall >= old @open.span.end { @open.number == old @open.number + 1 }
+  claim @open.number == old @open.number
+    or (@open.number == old @open.number + 1 and @open.tally.sent == 0)
   claim @taken == old @taken and @latest == now
   claim if jumps(old @latest, now, @schedule.tolerance) {
     @interval(old @open.number).flags.clock_jumped and @open.span.flags.clock_jumped
@@ -386,6 +429,8 @@ pub fn Recorder.take_due_probe(edit self) -> u32? {
 // An answer counts in the interval in which its probe was sent, even if that has closed since.
 pub fn Recorder.answer(edit self, sequence: u32, now: MonotonicTime) {
   claim if @has_time_left() { counts_answer(old self, self, sequence, now) }
+  claim times_answer(old self, self, sequence, now)
+  claim every number in @released()..=@open.number { not @bin(number).tally.awaits(sequence, now) }
 
   // It counts in one interval at most, even if the counter has wrapped.
   claim every second in @taken..=@open.number {
@@ -515,9 +560,14 @@ pub fn Recorder.finish(take self) -> List<Interval> {
   }
 
   // Each is as `drop_link` would leave it, except that the last is also partial.
-  claim every at in 0..result.size - 1 { is_abandoned(@interval(@taken + at), result[at]) }
+  claim every at in 0..result.size - 1 {
+    is_abandoned((old self).interval(old @taken + at), result[at])
+  }
+
   claim result.last()?.flags.is_partial == true
-  claim result.last() is some(last) and follows(@interval(@open.number), last)
+  spec open = old @interval(@open.number)
+  claim result.last() is some(last)
+    and is_abandoned(Interval { ..open, flags: Flags { ..open.flags, is_partial: true } }, last)
 
   @drop_link()
   @open.span.flags.is_partial = true
@@ -588,10 +638,13 @@ fn expire_each(edit bins: Deque<Bin>, now: MonotonicTime) {
 fn Recorder.count_answer(edit self, sequence: u32, now: MonotonicTime) {
   claim every number in @taken..=@open.number {
     @interval(number).lost == (old self).interval(number).lost
+      and @interval(number).sent == (old self).interval(number).sent
   }
 
   claim keeps_flags(old self, self) and keeps_timeouts(old self, self)
   claim if @has_time_left() { counts_answer(old self, self, sequence, now) }
+  claim times_answer(old self, self, sequence, now)
+  claim every number in @released()..=@open.number { not @bin(number).tally.awaits(sequence, now) }
 
   prove every number in @released()..=@open.number {
     if @has_time_left() {
@@ -629,11 +682,20 @@ spec fn Bin.is_same_interval(self, earlier: Bin) -> Bool {
 
 fn Recorder.release_settled(edit self) {
   claim @is_prompt() and keeps_timeouts(old self, self)
+  claim every number in @released()..=@open.number {
+    identical(@bin(number), (old self).bin(number))
+  }
+
   claim @open.number == old @open.number
   claim every number in @taken..=@open.number { @interval(number) == (old self).interval(number) }
 
   while @release_oldest() {
     invariant keeps_timeouts(old self, self)
+    invariant @released() >= (old self).released()
+    invariant every number in @released()..=@open.number {
+      identical(@bin(number), (old self).bin(number))
+    }
+
     invariant every number in @taken..=@open.number {
       @interval(number) == (old self).interval(number)
     }
@@ -646,6 +708,10 @@ fn Recorder.release_settled(edit self) {
 fn Recorder.release_oldest(edit self) -> Bool {
   claim result == old (not @closing.is_empty() and @closing[0].tally.is_settled())
   claim @closing.size == old @closing.size - Int(result) and keeps_timeouts(old self, self)
+  claim every number in @released()..=@open.number {
+    identical(@bin(number), (old self).bin(number))
+  }
+
   claim every number in @taken..=@open.number { @interval(number) == (old self).interval(number) }
 
   if @closing.is_empty() or not @closing[0].tally.is_settled() { return false }

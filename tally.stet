@@ -125,6 +125,7 @@ pub spec fn Tally.has_answered(self, earlier: Tally, sequence: u32, now: Monoton
     @delays == earlier.delays + [now - sent_at]
       and @lost == earlier.lost
       and @has_same_probes(earlier)
+      and @sent_time(sequence) is none
   } else {
     identical(self, earlier)
   }
