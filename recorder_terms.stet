@@ -1,0 +1,203 @@
+// The terms that recorder.stet's claims use. None of this is compiled.
+
+part of recorder
+
+// Where an interval is, and what has been recorded of it.
+
+// The number of the oldest interval that isn't ready.
+spec fn Recorder.released(self) -> Int { @taken + @ready.size }
+
+spec fn Recorder.bin(self, number: Int) -> Bin { @closing.get(number - @released()) else @open }
+
+// What has been recorded of an interval that hasn't been taken, whichever stage it's at.
+pub spec fn Recorder.interval(self, number: Int) -> Interval {
+  @ready.get(number - @taken) else @bin(number).report()
+}
+
+spec fn Bin.fits(self, length: Duration) -> Bool { is_aligned(@span.start, @span.end, length) }
+
+pub spec fn is_sound(interval: Interval, length: Duration) -> Bool {
+  is_aligned(interval.start, interval.end, length)
+    and interval.received + interval.lost == interval.sent
+    and if interval.delay is some(delay) {
+      interval.received > 0 and delay.min <= delay.mean <= delay.max
+    } else {
+      interval.received == 0
+    }
+}
+
+// Whether every closed interval is ready, up to the first that still awaits an answer.
+pub spec fn Recorder.is_prompt(self) -> Bool {
+  @released() == @open.number or not @bin(@released()).tally.is_settled()
+}
+
+// How a call may change what has been recorded.
+
+// Whether `later` is the same interval as `earlier`, and still has all that was recorded of it.
+spec fn follows(earlier: Interval, later: Interval) -> Bool {
+  (later.number, later.start, later.end) == (earlier.number, earlier.start, earlier.end)
+    and later.flags.includes(earlier.flags)
+    and later.sent >= earlier.sent
+    and later.received >= earlier.received
+    and later.lost >= earlier.lost
+    and (later.received > earlier.received or later.delay == earlier.delay)
+}
+
+spec fn Bin.is_same_interval(self, earlier: Bin) -> Bool {
+  @number == earlier.number and @span == earlier.span and @first_probe == earlier.first_probe
+}
+
+spec fn keeps_flags(earlier: Recorder, later: Recorder) -> Bool {
+  every number in later.taken..=earlier.open.number {
+    later.interval(number).flags == earlier.interval(number).flags
+  }
+}
+
+spec fn keeps_probes(earlier: Recorder, later: Recorder) -> Bool {
+  later.released() >= earlier.released()
+    and every number in later.released()..=earlier.open.number {
+      (before, after) = (earlier.bin(number), later.bin(number))
+      after.first_probe == before.first_probe and every probe in 0..before.tally.sent {
+        after.tally.awaited(probe) is none
+          or after.tally.awaited(probe) == before.tally.awaited(probe)
+      }
+    }
+}
+
+// Whether an interval's counts changed just by losing its probes that were overdue at `now`.
+spec fn has_expired(earlier: Recorder, later: Recorder, number: Int, now: MonotonicTime) -> Bool {
+  overdue = if number < earlier.released() { 0 } else { earlier.bin(number).tally.overdue(now) }
+  (before, after) = (earlier.interval(number), later.interval(number))
+  after.lost == before.lost + overdue
+    and after.sent == before.sent
+    and after.received == before.received
+}
+
+// Whether `later` is `earlier` with its awaited probes lost, and flagged just if there were any.
+spec fn is_abandoned(earlier: Interval, later: Interval) -> Bool {
+  was_restarted = earlier.flags.was_restarted or later.lost > earlier.lost
+  later.lost == earlier.sent - earlier.received
+    and later
+      == Interval { ..earlier, lost: later.lost, flags: Flags { ..earlier.flags, was_restarted } }
+}
+
+// Whether an answer counted once in each interval that expected it, and in no other.
+spec fn counts_answer(
+  earlier: Recorder,
+  later: Recorder,
+  sequence: u32,
+  now: MonotonicTime,
+) -> Bool {
+  every number in earlier.released()..=earlier.open.number {
+    later.interval(number).received
+      == earlier.interval(number).received + Int(earlier.bin(number).expects(sequence, now))
+  }
+}
+
+// Whether an interval that counted an answer added its round trip to the delays that it reports.
+spec fn times_answer(
+  earlier: Recorder,
+  later: Recorder,
+  sequence: u32,
+  now: MonotonicTime,
+) -> Bool {
+  every number in earlier.released()..=earlier.open.number {
+    tally = earlier.bin(number).tally
+    if tally.sent_time(sequence) is some(sent_at) and now - sent_at <= tally.timeout {
+      is_summary(later.interval(number).delay, tally.delays + [now - sent_at])
+    }
+  }
+}
+
+// Being on time.
+
+// Whether no probe of a closed interval runs out of time before `time`.
+spec fn Recorder.times_out_from(self, time: MonotonicTime) -> Bool {
+  every number in @released()..@open.number {
+    every probe in 0..@bin(number).tally.sent {
+      if @bin(number).tally.awaited(probe) is some(sent_at) {
+        time <= sent_at + @schedule.timeout + 1us
+      }
+    }
+  }
+}
+
+// Whether no timeout of a closed interval has come forward.
+spec fn keeps_timeouts(earlier: Recorder, later: Recorder) -> Bool {
+  every time: MonotonicTime {
+    if earlier.times_out_from(time) { later.times_out_from(time) }
+  }
+}
+
+// Whether `now` is too long after a probe, a boundary or a closed interval's timeout fell due.
+spec fn Recorder.is_held_up(self, now: MonotonicTime) -> Bool {
+  now - @next_due > @schedule.tolerance
+    or now - (@latest.steady + (@open.span.end - @latest.wall)) > @schedule.tolerance
+    or not @times_out_from(now - max(@schedule.tolerance, 1ms))
+}
+
+// Whether the open interval of `earlier`, and each that awaited an answer, is partial in `later`.
+spec fn shows_holdup(earlier: Recorder, later: Recorder) -> Bool {
+  every number in earlier.released()..=earlier.open.number {
+    if number == earlier.open.number or not earlier.bin(number).tally.is_settled() {
+      later.interval(number).flags.is_partial
+    }
+  }
+}
+
+// Sequence numbers.
+
+// A probe's place among all of a session's probes. Unlike its sequence number, it never wraps.
+spec data Position { value: Int }
+
+// The position after that of the last probe.
+spec fn Bin.end_probe(self) -> Int { @first_probe.value + @tally.sent }
+
+spec fn Bin.is_numbered(self, counter: Counter) -> Bool {
+  @first_probe.value >= 0
+    and @tally.counter == counter
+    and @tally.next_sequence() == @end_probe() % counter.size
+}
+
+// Times are clamped at the end of the steady clock's range, 18,000 years from its start.
+spec fn Recorder.has_time_left(self) -> Bool { @next_due < MonotonicTime.distant_future() }
+
+// Whether few probes have followed each awaited one, and each of those put off the next.
+spec fn Bin.is_recent(
+  self,
+  next_probe: Int,
+  next_due: MonotonicTime,
+  schedule: ValidSchedule,
+) -> Bool {
+  @tally.reach() <= schedule.counter.size and every probe in 0..@tally.sent {
+    if @tally.awaited(probe) is some(sent_at) {
+      followers = next_probe - 1 - (@first_probe.value + probe)
+      followers <= schedule.counter.size / 2
+        and followers * schedule.probe_every.micros() < (next_due - sent_at).micros()
+    }
+  }
+}
+
+// Whether this awaits a probe with that sequence number, whose timeout hasn't run out at `now`.
+spec fn Bin.expects(self, sequence: u32, now: MonotonicTime) -> Bool {
+  any probe in 0..@tally.sent {
+    (@first_probe.value + probe) % @tally.counter.size == sequence
+      and @tally.awaited(probe) is some(sent_at)
+      and now - sent_at <= @tally.timeout
+  }
+}
+
+// However the counter has wrapped, no two intervals expect the same answer.
+proof fn expected_once(
+  recorder: Recorder,
+  first: Int,
+  second: Int,
+  sequence: u32,
+  now: MonotonicTime,
+) {
+  require recorder.has_time_left() and recorder.released() <= first < second <= recorder.open.number
+  claim not (recorder.bin(first).expects(sequence, now)
+      and recorder.bin(second).expects(sequence, now)) by {
+    cases recorder.schedule.counter
+  }
+}
