@@ -44,9 +44,14 @@ shared port Records = Recorder {
   take_due_probe,
   answer,
   drop_link,
+  has_ready,
   take_ready,
   snapshot,
 }
+
+// So that the claims of `deliver` and `finish` cover every interval that leaves the recorder.
+claim never uses Records.take_ready except [deliver]
+claim never uses hand_over except [deliver, Session.finish]
 
 // The handler is given one interval at a time. It may wait, which doesn't hold up the probes.
 pub fn Session.new(schedule: Schedule, take handler: later fn(Interval)) -> Session
@@ -60,6 +65,14 @@ pub fn Session.new(schedule: Schedule, take handler: later fn(Interval)) -> Sess
 // has stopped can be run again, and carries on with the interval that was open.
 pub fn Session.run<Link: Owned>(edit self, dial: fn() -> Probes.dial<Link>)
     uses Probes, Clock, tasks {
+  // One task delivers, and what it leaves is kept for the next run or for `finish`.
+  claim deliver.calls.size <= 1
+  claim if old @recorder is not none { Recorder.new never called }
+  claim (deliver never called and identical(@recorder, old @recorder))
+    or (last Recorder.snapshot returned kept
+      and @recorder is some(recorder)
+      and identical(recorder, kept))
+
   // Measuring begins after the first dial, or every session would start by losing a probe.
   var link = connect(dial)
   if tasks.is_canceled() { return }
@@ -79,20 +92,45 @@ pub fn Session.run<Link: Owned>(edit self, dial: fn() -> Probes.dial<Link>)
 
 // Hands over the intervals that are left, ending with the one that was open, which is partial.
 pub fn Session.finish(take self) uses tasks {
+  claim before hand_over(_, interval) {
+    any Recorder.finish(_) returned left { left.get(hand_over.calls.size) == interval }
+  }
+
+  claim every Recorder.finish(_) returned left { hand_over.calls.size == left.size }
+  claim Recorder.finish.calls.size == Int(old @recorder is not none)
+  claim before Recorder.finish(stopped) { old @recorder is some(kept) and identical(stopped, kept) }
+
   Session { handler, recorder, .. } = take self
   if take recorder is some(stopped) {
-    for left in stopped.finish() { as_cleanup(() => handler(left)) }
+    for left in stopped.finish() { hand_over(handler, left) }
   }
 }
 
 fn read_clocks() -> Reading { Reading { wall: Clock.now(), steady: Clock.monotonic() } }
 
 fn deliver(changed: tasks.Notify, handler: later fn(Interval)) {
-  while not tasks.is_canceled()
-      and changed.wait_for_item(() => Records.take_ready()) is :ok(ready) {
-    // An interval is never offered again, so a stop mustn't cut its handler off halfway.
-    as_cleanup(() => handler(ready))
+  // Each interval that's taken is handed over once, before the next is taken.
+  claim before hand_over(_, interval) {
+    last Records.take_ready returned some(interval) and hand_over.calls.size == taken_count() - 1
   }
+
+  claim before Records.take_ready() { hand_over.calls.size == taken_count() }
+  claim hand_over.calls.size == taken_count()
+
+  while changed.wait_until(forever, () => Records.has_ready()) and not tasks.is_canceled() {
+    invariant hand_over.calls.size == taken_count()
+
+    if Records.take_ready() is some(ready) { hand_over(handler, ready) }
+  }
+}
+
+spec fn taken_count() -> Int {
+  Records.take_ready.calls.count(call => call.result is some(some(_)))
+}
+
+// An interval is never offered again, so a stop mustn't cut its handler off halfway.
+fn hand_over(handler: later fn(Interval), interval: Interval) {
+  as_cleanup(() => handler(interval))
 }
 
 // Probes over one link after another, until the task is canceled.

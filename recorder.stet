@@ -281,8 +281,15 @@ pub fn Recorder.answer(edit self, sequence: u32, now: MonotonicTime) {
   prove if (old self).is_prompt() { @times_out_from((old self).next_timeout()) }
 }
 
+pub fn Recorder.has_ready(self) -> Bool {
+  claim result == (@taken < @released())
+
+  not @ready.is_empty()
+}
+
 // Removes and returns the oldest interval that's ready for the handler.
 pub fn Recorder.take_ready(edit self) -> Interval? {
+  claim (result is not none) == (old self).has_ready()
   claim if result is some(interval) {
     interval == (old self).interval(old @taken)
       and interval.number == old @taken
