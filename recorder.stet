@@ -310,6 +310,7 @@ pub fn Recorder.take_ready(edit self) -> Interval? {
 
 // Gives up on the answers that are awaited, because the link that they'd come by has gone.
 pub fn Recorder.drop_link(edit self) {
+  claim terminates
   claim @closing.is_empty() and @open.tally.is_settled()
   claim @open.number == old @open.number and @taken == old @taken
   claim every number in @taken..=@open.number {
@@ -498,6 +499,7 @@ fn answer_each(edit bins: Deque<Bin>, sequence: u32, now: MonotonicTime) {
 }
 
 fn Recorder.release_settled(edit self) {
+  claim terminates
   claim @is_prompt() and keeps_timeouts(old self, self)
   claim every number in @released()..=@open.number {
     identical(@bin(number), (old self).bin(number))
@@ -524,7 +526,8 @@ fn Recorder.release_settled(edit self) {
 // Makes the oldest closing interval ready, or returns false if there's none or it has to wait.
 fn Recorder.release_oldest(edit self) -> Bool {
   claim result == old (not @closing.is_empty() and @closing[0].tally.is_settled())
-  claim @closing.size == old @closing.size - Int(result) and keeps_timeouts(old self, self)
+  claim @closing.size == old @closing.size - Int(result)
+  claim keeps_timeouts(old self, self)
   claim every number in @released()..=@open.number {
     identical(@bin(number), (old self).bin(number))
   }

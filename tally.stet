@@ -84,8 +84,9 @@ pub fn Tally.next_sequence(self) -> u32 { @counter.after(@front, @window.size) }
 // Whether every probe has been either received or lost.
 pub fn Tally.is_settled(self) -> Bool { @received + @lost == @sent }
 
-// Records a probe as sent, and returns its sequence number.
-pub fn Tally.send(edit self, now: MonotonicTime) -> u32 {
+// Records a probe as sent, and returns its sequence number. If this were `pub`, each program that
+// imports the package would have to prove the `proved require` again.
+internal fn Tally.send(edit self, now: MonotonicTime) -> u32 {
   proved require @is_sent_by(now)
   claim @sent == old @sent + 1 and @received == old @received and @lost == old @lost
   claim @awaited(old @sent) == now and @reach() == (old self).reach() + 1
@@ -157,6 +158,7 @@ pub spec fn Tally.sent_time(self, sequence: u32) -> MonotonicTime? {
 
 // Counts as lost each probe whose timeout has run out.
 pub fn Tally.expire(edit self, now: MonotonicTime) {
+  claim terminates
   claim @has_expired(old self, now)
 
   while not @window.is_empty() {
