@@ -118,8 +118,6 @@ fn deliver(changed: tasks.Notify, handler: later fn(Interval)) {
   claim hand_over.calls.size == taken_count()
 
   while changed.wait_until(forever, () => Records.has_ready()) and not tasks.is_canceled() {
-    invariant hand_over.calls.size == taken_count()
-
     if Records.take_ready() is some(ready) { hand_over(handler, ready) }
   }
 }

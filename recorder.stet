@@ -508,19 +508,7 @@ fn Recorder.release_settled(edit self) {
   claim @open.number == old @open.number
   claim every number in @taken..=@open.number { @interval(number) == (old self).interval(number) }
 
-  while @release_oldest() {
-    invariant keeps_timeouts(old self, self)
-    invariant @released() >= (old self).released()
-    invariant every number in @released()..=@open.number {
-      identical(@bin(number), (old self).bin(number))
-    }
-
-    invariant every number in @taken..=@open.number {
-      @interval(number) == (old self).interval(number)
-    }
-
-    decreases @closing.size
-  }
+  while @release_oldest() { decreases @closing.size }
 }
 
 // Makes the oldest closing interval ready, or returns false if there's none or it has to wait.

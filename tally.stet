@@ -204,7 +204,7 @@ pub fn Tally.abandon(edit self) {
 
 fn Tally.drop_oldest(edit self) {
   require not @window.is_empty()
-  claim @next_sequence() == (old self).next_sequence() by { cases @counter }
+  claim @next_sequence() == (old self).next_sequence()
 
   if @window[0] is not none { @lost += 1 }
   @window.pop_front()
@@ -227,10 +227,7 @@ pub fn Tally.next_timeout(self) -> MonotonicTime? {
     }
   }
 
-  for at, entry in @window {
-    invariant every passed in 0..at { @window[passed] is none }
-
-    prove @awaited(@sent - @window.size + at) == entry
+  for entry in @window {
     if entry is some(sent_at) { return sent_at + @timeout + 1us }
   }
 
@@ -268,8 +265,6 @@ pub proof fn finds_by_number(tally: Tally, first: Int, sequence: u32) {
     if tally.awaited(probe) is not none and (first + probe) % tally.counter.size == sequence {
       tally.sent_time(sequence) == tally.awaited(probe)
     }
-  } by {
-    cases tally.counter
   }
 
   claim tally.sent_time(sequence) is none or any probe in 0..tally.sent {
@@ -277,10 +272,7 @@ pub proof fn finds_by_number(tally: Tally, first: Int, sequence: u32) {
       and (first + probe) % tally.counter.size == sequence
   } by {
     if tally.counter.steps_to(tally.front, sequence) is some(at) and at < tally.window.size {
-      prove tally.awaited(tally.sent - tally.window.size + at) == tally.sent_time(sequence)
-      prove (first + (tally.sent - tally.window.size + at)) % tally.counter.size == sequence by {
-        cases tally.counter
-      }
+      prove (first + (tally.sent - tally.window.size + at)) % tally.counter.size == sequence
     }
   }
 }
