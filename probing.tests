@@ -260,11 +260,16 @@ test "a long stop flags the intervals at its ends, and has none in between" {
     == ["0: 11/11 partial restarted", "3: 50/50 partial restarted", "4: 1/1 partial"]
 }
 
-// Both stops are within the tolerance, so no interval is partial on their account.
+// Each stop is within the tolerance, so no interval is partial on their account.
 test "a short stop across a boundary flags the next interval if it skips a probe of that one" {
   Peer.delay = 1ms
   plan = Schedule { length: 1s, probe_every: 10ms }
-  (gap, second) = each((80ms, "0: 95/95 restarted"), (30ms, "0: 100/100"))
+  (gap, second) = each(
+    (80ms, "0: 95/95 restarted"),
+    (35ms, "0: 99/99 restarted"),
+    (34ms, "0: 100/100"),
+    (30ms, "0: 100/100"),
+  )
   expect measure_with_gap(975ms, gap, 2s, plan)[..3] == ["0: 98/98 restarted", second, "0: 100/100"]
 }
 
