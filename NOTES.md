@@ -4,6 +4,9 @@
 - **Is a `send` that blocks a holdup, or something that the network did?** Here it's a holdup. The
   session waits for each `send`, so a slow one can flag an interval and delay its delivery. That
   matters to a provider whose sends wait on a congested path, as over TCP.
+- **Should a pause that makes the session late for nothing flag an interval?** Here it doesn't. A
+  pause that falls between two probes of an open interval can't be told from a slow network, so an
+  answer that's read after it has too long a delay, or is a loss, with no flag.
 
 ## Rules that must always hold
 1. Every interval starts and ends on a multiple of the configured length, whenever the session
@@ -23,7 +26,8 @@
 ## Other rules
 - Delay is the round trip, timed on the steady clock, so a clock jump doesn't change it.
 - A probe belongs to the interval in which it was sent, even if its answer comes after the boundary.
-- An answer that comes after `timeout` is a loss.
+- An answer that comes after `timeout` is a loss. If it's so late that the counter has come round to
+  its number again, it passes for an answer to the newer probe.
 - The first probe goes out as soon as the first dial has ended. Missed probes are never made up, so
   `sent` falls short if `probe_every` is finer than the machine's timers.
 - A jump is a step of more than `tolerance` between two readings of the clock. If a boundary also
