@@ -154,6 +154,12 @@ pub fn Recorder.next_tick(self) -> MonotonicTime {
   claim result <= @next_due and result <= @latest.steady + (@open.span.end - @latest.wall)
   claim if @is_prompt() { @times_out_from(result) }
 
+  // It's no sooner than it has to be.
+  claim result == @next_due
+    or result == @latest.steady + (@open.span.end - @latest.wall)
+    or not @is_prompt()
+    or not @times_out_from(result + 1us)
+
   // A session that wakes then isn't held up, even if it's late by the tolerance.
   claim every now: MonotonicTime {
     if @is_prompt() and now - result <= @schedule.tolerance { not @is_held_up(now) }
