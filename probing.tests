@@ -311,6 +311,28 @@ test "sessions that run side by side keep their probes apart" {
   expect outline(Inbox.intervals).sorted() == ["0: 2/2", "0: 3/3", "0: 6/6"]
 }
 
+// Linux lets a sleep overrun by a thousandth, or by half a percent in a process that's been niced.
+// A test's sleeps don't, so this clock runs that much fast, which comes to the same.
+data SlackClock { began: MonotonicTime }
+
+fn SlackClock.gain(self) -> Duration { (Clock.monotonic() - @began) / 200 }
+
+SlackClock is Clock {
+  forward monotonic_micros
+
+  fn now(self) -> Moment { Clock.now() + @gain() }
+  fn monotonic(self) -> MonotonicTime { Clock.monotonic() + @gain() }
+}
+
+fn measure_with_slack(time: Duration, plan: Schedule) -> List<Interval> {
+  with Clock = SlackClock { began: Clock.monotonic() } { measure(time, plan) }
+}
+
+test "a long wait between probes isn't taken for a holdup" {
+  expect outline(measure_with_slack(190s, Schedule { probe_every: 30s }))
+    == ["0: 2/2", "1: 2/2", "2: 2/2", "3: 1/1 partial"]
+}
+
 // What follows runs a session over any network, and works out from the network alone what the
 // handler should get, and when.
 
