@@ -333,6 +333,35 @@ test "a long wait between probes isn't taken for a holdup" {
     == ["0: 2/2", "1: 2/2", "2: 2/2", "3: 1/1 partial"]
 }
 
+// A test's sleeps also round up to a millisecond, so the tolerance has to be more than that.
+type Millis = Int where 2 <= it <= 200
+type Seconds = Int where 1 <= it <= 3600
+type ProbeCount = Int where 1 <= it <= 4
+
+// The peer is silent at times, so that the session waits for timeouts too.
+test "no schedule is held up by the session's own sleeps" (
+  probe_every: Seconds,
+  probes_each: ProbeCount,
+  timeout: Seconds,
+  tolerance: Millis,
+  offset_ms: u16,
+) {
+  plan = Schedule {
+    length: 1s * probe_every * probes_each,
+    probe_every: 1s * probe_every,
+    timeout: 1s * min(timeout, probe_every * 3),
+    tolerance: 1ms * tolerance,
+  }
+
+  Peer.copies = each(0, 1)
+  Clock.ms += offset_ms
+  intervals = measure_with_slack(plan.length * 5 + plan.timeout, plan)
+  for number in 1..5 {
+    expect intervals[number].flags == Flags {}
+    expect intervals[number].start == intervals[number - 1].end
+  }
+}
+
 // What follows runs a session over any network, and works out from the network alone what the
 // handler should get, and when.
 
