@@ -41,6 +41,8 @@
   had to do: send a probe, close an interval, or time out any probe of an interval that has closed.
   That flags the open interval, and each closed one that still awaits an answer. Timers round up,
   so a timeout may be a millisecond late even if `tolerance` is less.
+- The session's own sleeps aren't holdups, however long they are. But the machine's delay in waking
+  it is one, so a `tolerance` of a millisecond or less can flag most intervals on an idle machine.
 - While there's no link, intervals still close. Each probe that falls due counts as sent and lost,
   and its interval is flagged as restarted. So a handler that skips suspect intervals won't see
   that outage.

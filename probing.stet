@@ -40,7 +40,7 @@ pub unique type Session {
 // A running session's tasks share its recorder through this port.
 shared port Records = Recorder {
   tick,
-  next_tick,
+  next_sleep,
   take_due_probe,
   answer,
   drop_link,
@@ -184,7 +184,7 @@ fn probe<Link: Owned>(take link: Link, changed: tasks.Notify) {
 // Closes intervals and sends probes as they fall due, until `send` returns false or the task is
 // canceled.
 fn keep_time(changed: tasks.Notify, send: fn(u32) -> Bool) {
-  while tasks.sleep(Records.next_tick() - Clock.monotonic()) is :woke {
+  while tasks.sleep(Records.next_sleep(Clock.monotonic())) is :woke {
     Records.tick(read_clocks())
     changed.wake_all()
     if Records.take_due_probe() is some(sequence) and not send(sequence) { return }

@@ -9,8 +9,14 @@ import ./sequence { Counter }
 import ./span { Flags, Reading, Span, is_aligned, jumps }
 import ./tally { Tally, finds_by_number, is_summary }
 
-// How much longer than it was asked to `tasks.sleep` may last, on a machine that isn't busy.
+// `tasks.sleep` may add this much to a sleep, unless the sleep is shorter than this.
 const timer_rounding = 1ms
+
+// How much longer than `time` a sleep may last, on a machine that isn't busy. Linux adds up to a
+// thousandth so that timers can fire together, or half a percent if the process has been niced.
+fn overrun(time: Duration) -> Duration {
+  if time < timer_rounding { 0s } else { timer_rounding + time / 200 }
+}
 
 // An interval whose counts may still change.
 type Bin { number: Size, span: Span, tally: Tally, first_probe: ProofOnly<Position> }
@@ -166,6 +172,25 @@ pub fn Recorder.next_tick(self) -> MonotonicTime {
   }
 
   min(@next_probe_or_boundary(), @next_timeout())
+}
+
+// Returns how long to sleep from `now` before calling `tick`. If a sleep until `next_tick` could
+// overrun by enough to pass for a holdup, this stops short, and leaves the rest for the next one.
+pub fn Recorder.next_sleep(self, now: MonotonicTime) -> Duration {
+  claim if now < @next_tick() { 0s < result <= @next_tick() - now }
+
+  // The timer alone never holds the session up, and leaves half of the tolerance for the machine.
+  claim every woke: MonotonicTime {
+    if @is_prompt()
+        and now <= @next_tick()
+        and woke - now <= result + overrun(result) + @schedule.tolerance / 2 {
+      not @is_held_up(woke)
+    }
+  }
+
+  left = @next_tick() - now
+  if overrun(left) <= @schedule.tolerance / 2 { return left }
+  max(left - overrun(left), timer_rounding - 1us)
 }
 
 fn Recorder.next_probe_or_boundary(self) -> MonotonicTime {

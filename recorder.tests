@@ -91,6 +91,21 @@ test "a timeout may be late by the tolerance or a timer's rounding, and no more"
   expect recorder.take_ready()?.flags == Flags { is_partial: excess > 0s }
 }
 
+test "a sleep stops short only if its overrun could use up half of the tolerance" {
+  (tolerance, left, sleep) = each(
+    (100ms, 1s, 1s),
+    (100ms, 30s, 29_849ms),
+    (500us, 50ms, 48_750us),
+    (500us, 1ms, 999us),
+    (500us, 999us, 999us),
+    (500us, -1ms, -1ms),
+  )
+
+  var recorder = Recorder.new(Schedule { probe_every: 30s, tolerance }, at(0s))
+  recorder.run_until(0s)
+  expect recorder.next_sleep(steady(30s - left)) == sleep
+}
+
 test "a small step is a jump if it takes the clock back far enough to close the interval" {
   var recorder = Recorder.new(busy, at(10ms))
   for wall in [-400ms, -410ms] {
