@@ -687,3 +687,12 @@ test "whatever disturbs a session, the handler gets what the model says, and whe
   // The longer start has the counter wrap among the upsets.
   expect_as_modeled(network, plan, each(3, 254), events)
 }
+
+// What follows tests the fake peer, which users rely on too.
+
+test "the fake peer can break a link the moment that it's dialed" {
+  sim.set_max_delay(0ms)
+  :connected(link) = dial() else panic("the peer is up")
+  Peer.restart_after(0s, down_for: 1m)
+  expect Probes<FakeLink>.send(link, 0) is :broken
+}
