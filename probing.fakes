@@ -17,7 +17,12 @@ with Probes = replaceable(FakeProbes {})
 pub type FakeLink { number: Size, opened: MonotonicTime }
 
 type Answer { link: Size, sequence: u32, arrives: MonotonicTime }
-type Outage { begins: MonotonicTime, ends: MonotonicTime }
+type Outage { begins: MonotonicTime, ends: MonotonicTime, earlier_dials: Size }
+
+// Time stands still between calls, so it can't tell a dial just before a restart from one after it.
+fn Outage.breaks(self, link: FakeLink) -> Bool {
+  link.opened < @begins or link.number < @earlier_dials
+}
 
 // The far end of every link.
 pub shared type FakePeer {
@@ -41,7 +46,7 @@ pub fn FakePeer.new() -> FakePeer { FakePeer { changed: tasks.Notify.new() } }
 // Breaks every link once `time` has passed from now, and then refuses new ones for `down_for`.
 pub fn FakePeer.restart_after(edit self, time: Duration, down_for: Duration = 0s) {
   begins = Clock.monotonic() + time
-  @outages.push(Outage { begins, ends: begins + down_for })
+  @outages.push(Outage { begins, ends: begins + down_for, earlier_dials: @dialed.size })
   @changed.wake_all()
 }
 
@@ -64,7 +69,7 @@ pub FakePeer is Peer {
   }
 
   fn breaks_at(self, link: FakeLink) -> MonotonicTime {
-    later = @outages.map(outage => outage.begins).filter(begins => begins > link.opened)
+    later = @outages.filter(outage => outage.breaks(link)).map(outage => outage.begins)
     later.min() else MonotonicTime.distant_future()
   }
 
