@@ -54,5 +54,4 @@
 - A `send` that takes over a second counts as a broken link.
 - A stopped session delivers nothing. What's left comes at `finish`, or once the next run's first
   dial has ended.
-- Intervals queue in memory for a slow handler, and none is dropped. After a stop, a call of the
-  handler that's under way has 5 s before its waits are canceled, and it isn't repeated.
+- Intervals queue in memory for a slow handler, with no limit, and each is handed over.

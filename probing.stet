@@ -126,7 +126,8 @@ spec fn taken_count() -> Int {
   Records.take_ready.calls.count(call => call.result is some(some(_)))
 }
 
-// An interval is never offered again, so a stop mustn't cut its handler off halfway.
+// An interval is never offered again, so a stop shouldn't cut its handler off halfway. This gives
+// all of a task's calls 5 s after a cancel, which is the most that a package can ask for.
 fn hand_over(handler: later fn(Interval), interval: Interval) {
   as_cleanup(() => handler(interval))
 }

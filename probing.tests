@@ -177,6 +177,21 @@ test "a handler that outlasts a stop is interrupted, and isn't given its interva
   expect measure(240_500ms, handling: 178s).map(closed => closed.number) == [0, 2, 3, 4]
 }
 
+// Each site's task is canceled while its handler is at work, and then calls `finish`.
+test "a handler that asks for its own time outlasts a stop, even in a canceled task" {
+  sim.set_max_delay(0ms)
+  runs.keeping(() => tasks.limit_waits(61s, () => tasks.each_index(2, _ => {
+    var session = Session.new(Schedule {}, closed => tasks.uncanceled(30s, () => {
+      if tasks.sleep(20s) is :woke { Inbox.add(closed) }
+    }))
+
+    session.run(dial)
+    session.finish()
+  })))
+
+  expect Inbox.intervals.map(closed => closed.number) == [0, 0, 1, 1]
+}
+
 test "a restart that costs a probe flags its interval" {
   Peer.restart_after(70_010ms)
   expect outline(measure(180_500ms))
