@@ -1,12 +1,26 @@
 # Notes
 
 ## Open questions about the spec
+- **Is it enough to hand an interval to a handler that a stop has cut short?** Here it is, so a slow
+  handler loses intervals unless it asks for its own time, as README.md shows. The alternative is
+  for `finish` to return those whose handler ran out of time, which every caller would have to use.
+- **Should a pause that makes the session late for nothing flag an interval?** Here it doesn't, so
+  an answer that's read after it has too long a delay, or is a loss, with no flag. The alternative
+  is to wake once in each `tolerance` while a probe is in flight, which would show such a pause.
 - **Is a `send` that blocks a holdup, or something that the network did?** Here it's a holdup. The
-  session waits for each `send`, so a slow one can flag an interval and delay its delivery. That
-  matters to a provider whose sends wait on a congested path, as over TCP.
-- **Should a pause that makes the session late for nothing flag an interval?** Here it doesn't. A
-  pause that falls between two probes of an open interval can't be told from a slow network, so an
-  answer that's read after it has too long a delay, or is a loss, with no flag.
+  session waits for each `send`, so a slow one can flag an interval and delay its delivery, and
+  sends that are always slow can flag every interval. That matters to a provider whose sends wait
+  on a congested path, as over TCP. The alternative is to send in a task of its own.
+- **How late can an answer be?** Here a schedule is valid if the counter takes two timeouts to come
+  round. An answer or a duplicate that's a whole turn late passes for an answer to the newer probe,
+  so a very slow path can look fast and lossless, with no flag. At 8 bits and a probe every 10 ms,
+  a turn is 2.56 s. The alternative is to refuse a counter that comes round within a few minutes.
+- **Is a minute that's lived through twice suspect?** After the clock is set far back, only the
+  intervals on either side of the jump are flagged here. Later ones repeat a `start` with no flag,
+  so a handler that saves by `start` overwrites the earlier ones. The alternative is to flag them.
+- **Is a peer that can't be dialed a restart, or a loss?** Here it's a restart for as long as it
+  lasts, so a handler that skips suspect intervals won't see that outage. The alternative is to flag
+  only the interval in which the link broke.
 
 ## Rules that must always hold
 1. Every interval starts and ends on a multiple of the configured length, whenever the session
@@ -26,10 +40,13 @@
 ## Other rules
 - Delay is the round trip, timed on the steady clock, so a clock jump doesn't change it.
 - A probe belongs to the interval in which it was sent, even if its answer comes after the boundary.
-- An answer that comes after `timeout` is a loss. If it's so late that the counter has come round to
-  its number again, it passes for an answer to the newer probe.
-- The first probe goes out as soon as the first dial has ended. Missed probes are never made up, so
-  `sent` falls short if `probe_every` is finer than the machine's timers.
+- An answer that comes after `timeout` is a loss.
+- A run starts to measure, with a probe if one is due, as soon as its first dial has ended. One
+  that's stopped before then records nothing.
+- Missed probes are never made up, so `sent` falls short if `probe_every` is finer than the
+  machine's timers.
+- A probe that's late within `tolerance` may cross a boundary. So if `probe_every` is about as long
+  as `length`, an interval with no flag can have no probes.
 - A jump is a step of more than `tolerance` between two readings of the clock. If a boundary also
   passed between them, both intervals are flagged.
 - If the clock goes back to no more than one length before the open interval's start, that interval
@@ -44,8 +61,7 @@
 - The session's own sleeps aren't holdups, however long they are. But the machine's delay in waking
   it is one, so a `tolerance` of a millisecond or less can flag most intervals on an idle machine.
 - While there's no link, intervals still close. Each probe that falls due counts as sent and lost,
-  and its interval is flagged as restarted. So a handler that skips suspect intervals won't see
-  that outage.
+  and its interval is flagged as restarted.
 - Probes in flight when a link breaks or a session stops are lost, and flag their interval as
   restarted. A restart that costs no probe doesn't set that flag.
 - A stop that skips a probe, or delays one by `tolerance`, flags the interval that was open as
