@@ -148,6 +148,64 @@ test "a pause past nothing but a timeout flags both intervals" {
     == ["1: 59/60 partial", "2: 60/60 partial", "3: 60/60"]
 }
 
+test "a pause that delays an answer flags its interval" {
+  expect measure_with_pause(5m, Schedule {}, 70_010ms, 900ms)[..3]
+    == ["0: 60/60", "1: 60/60 partial", "2: 60/60"]
+  expect Inbox.intervals[1].delay?.max == 910ms
+}
+
+test "a pause that outlasts a timeout flags its interval" {
+  expect measure_with_pause(5m, Schedule { probe_every: 10s }, 70_010ms, 3s)[..3]
+    == ["0: 6/6", "1: 5/6 partial", "2: 6/6"]
+}
+
+test "a pause that delays a closed interval's answer flags the open one too" {
+  Clock.ms += 900
+  Peer.delay = 300ms
+  expect measure_with_pause(5m - 900ms, Schedule {}, 119_250ms, 500ms)[1..4]
+    == ["1: 60/60 partial", "2: 60/60 partial", "3: 60/60"]
+  expect Inbox.intervals[1].delay?.max == 750ms
+}
+
+// The handler gets the first minute just as the second minute's first probe goes out.
+test "a handler that blocks the core flags the interval whose answer it delays" {
+  sim.set_max_delay(0ms)
+  runs.keeping(() => {
+    var session = Session.new(Schedule {}, closed => {
+      if closed.number == 0 { sim.block_core(500ms) }
+      Inbox.add(closed)
+    })
+
+    tasks.limit_waits(5m, () => session.run(dial))
+    session.finish()
+  })
+
+  expect outline(Inbox.intervals)[..3] == ["0: 60/60", "1: 60/60 partial", "2: 60/60"]
+  expect Inbox.intervals[1].delay?.max == 500ms
+}
+
+test "a pause flags nothing if it comes after the answer, or is within the tolerance" {
+  intervals = tasks.cancel_when(
+    () => measure(5m),
+    () => {
+      _ = tasks.sleep(70_050ms)
+      sim.block_core(900ms)
+      _ = tasks.sleep(59_060ms)
+      sim.block_core(90ms)
+      _ = tasks.sleep(forever)
+    },
+  )
+
+  expect outline(intervals)[1..3] == ["1: 60/60", "2: 60/60"]
+  expect intervals[1].delay?.max == 20ms and intervals[2].delay?.max == 100ms
+}
+
+test "a long wait for an answer isn't taken for a pause" {
+  Peer.delay = 1900ms
+  Peer.drops = [7, 8]
+  expect outline(measure(5m, Schedule { probe_every: 10s }))[..3] == ["0: 6/6", "1: 4/6", "2: 6/6"]
+}
+
 test "a clock that's set back flags its interval, and doesn't change the delays" {
   Clock.jump_after(61_010ms, -5s)
   intervals = measure(185_500ms)
