@@ -13,7 +13,7 @@ pub data Row { start: Moment, flags: Flags, sent: List<Moment> = [], delays: Lis
 
 pub type Model {
   plan: Schedule,
-  latest: Reading,
+  pub readonly latest: Reading,
   due: MonotonicTime,
   // There's a row for each interval, and the last is the open one.
   pub readonly rows: List<Row>,
@@ -49,11 +49,23 @@ pub fn Model.next_duty(self) -> MonotonicTime { min(@probe_or_boundary(), @timeo
 // How many intervals a handler that's free has had.
 pub fn Model.delivered(self) -> Size { @awaited.map(probe => probe.interval).min() else @open() }
 
+fn Model.hold_up(edit self) {
+  @rows[@open()].flags.is_partial = true
+  for probe in @awaited { @rows[probe.interval].flags.is_partial = true }
+}
+
 fn Model.look_for_holdup(edit self, now: MonotonicTime) {
   if now > @probe_or_boundary() + @plan.tolerance or now > @timeout() + max(@plan.tolerance, 1ms) {
-    @rows[@open()].flags.is_partial = true
-    for probe in @awaited { @rows[probe.interval].flags.is_partial = true }
+    @hold_up()
   }
+}
+
+// The longest pause that may go unflagged while a probe is in flight.
+pub fn pause_limit(plan: Schedule) -> Duration { max(plan.tolerance * 2, 5ms) }
+
+// A pause that's long enough to count is a holdup if a probe is in flight as it begins.
+pub fn Model.pause(edit self, begins: MonotonicTime) {
+  if @awaited.any(probe => begins <= probe.sent + @plan.timeout) { @hold_up() }
 }
 
 pub fn Model.read_clock(edit self, now: Reading) {

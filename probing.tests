@@ -1,6 +1,6 @@
 import runs
 import sim
-import ./model { Model }
+import ./model { Model, pause_limit }
 
 shared port Inbox = Delivered { add }
 type Delivered { intervals: List<Interval> = [], times: List<Moment> = [] }
@@ -522,6 +522,31 @@ test "no flag comes of losing every probe, with the least tolerance" {
   expect_undisturbed(Network { fates: [[]] }, plan)
 }
 
+// A pause doesn't begin at a whole ten of milliseconds or just after, where it would tie with an
+// answer or a timeout.
+type PauseStart = Int where 2 <= it <= 249 and it % 10 >= 2
+
+// There's one probe in each interval, so the pause makes the session late for nothing.
+test "no long pause adds delay or loss without a flag, and no harmless one sets a flag" (
+  fate: Fate,
+  timeout: Tens,
+  tolerance_us: Micros,
+  start_ms: PauseStart,
+) {
+  tolerance = each(1us * tolerance_us, 1us * (tolerance_us % 3000 + 1))
+  plan = Schedule { length: 2s, probe_every: 2s, timeout: 10ms * timeout, tolerance }
+  pause = each(tolerance.round_down(1ms), pause_limit(plan).round_down(1ms) + 1ms, 1s)
+  network = Network { fates: [fate] }
+  _ = with Probes = network { measure_with_pause(5s, plan, 1ms * start_ms, pause) }
+
+  delay = network.round_trips(0).filter(trip => trip <= plan.timeout).min()
+  was_in_flight = 1ms * start_ms < (delay else plan.timeout)
+  [paused, next, ..] = Inbox.intervals else panic("two intervals have passed")
+  expect paused.flags == Flags { is_partial: was_in_flight and pause > tolerance }
+  expect paused.is_suspect() or pause <= tolerance or paused.delay?.max == delay
+  expect next.flags == Flags {} and next.delay?.max == delay
+}
+
 // What follows also disturbs the session, and compares it with the model in model.tests.
 
 // A restart's number is how long the peer stays down. The numbers are tens of milliseconds.
@@ -618,6 +643,8 @@ type World {
   model: Model,
   now: Reading,
   readings: Deque<MonotonicTime>,
+  // A pause that's longer than this counts, if a probe is in flight.
+  ignored_pause: Duration,
   link: LinkState = :up(MonotonicTime.distant_future()),
   outages: List<(MonotonicTime, MonotonicTime)> = [],
   arrivals: List<Arrival> = [],
@@ -700,7 +727,10 @@ fn World.suffer(edit self, upset: Upset) {
       @outages.push((begins, begins + 10ms * tens - 9ms))
       if @link is :up(breaks) { @link = :up(min(breaks, begins)) }
     }
-    :pause(_) => @pass(upset.time_away())
+    :pause(_) => {
+      if upset.time_away() > @ignored_pause { @model.pause(@now.steady) }
+      @pass(upset.time_away())
+    }
     :stop(_) => {
       @close_link()
       @pass(upset.time_away())
@@ -710,6 +740,18 @@ fn World.suffer(edit self, upset: Upset) {
   }
 }
 
+fn World.run_through(edit self, lead_in: Duration, events: [Event], lead_out: Duration) {
+  @run(lead_in)
+  for event in events {
+    @suffer(event.upset)
+    @run(event.time_after())
+  }
+
+  @run(lead_out)
+  @close_link()
+  @deliveries.grow_to(@model.rows.size, @now.wall)
+}
+
 // The events begin after `calm_probes`, and the counter has 8 bits.
 fn expect_as_modeled(network: Network, plan: Schedule, calm_probes: Int, events: [Event]) {
   lead_in = plan.probe_every * calm_probes + 3ms
@@ -717,22 +759,20 @@ fn expect_as_modeled(network: Network, plan: Schedule, calm_probes: Int, events:
   now = Reading { wall: Clock.now() + dial_time, steady: Clock.monotonic() + dial_time }
   with Probes = network { run_through(plan, lead_in, events, lead_out) }
 
-  readings = Deque.of(Readings.times)
-  var world = World { plan, network, model: Model.new(plan, now), now, readings }
-  world.run(lead_in)
-  for event in events {
-    world.suffer(event.upset)
-    world.run(event.time_after())
-  }
+  // A pause between these two lengths may go either way, so they give the fewest flags and the
+  // most.
+  worlds = [pause_limit(plan), plan.tolerance].map(ignored_pause => {
+    readings = Deque.of(Readings.times)
+    var world = World { plan, network, model: Model.new(plan, now), now, readings, ignored_pause }
+    world.run_through(lead_in, events, lead_out)
+    world
+  })
 
-  world.run(lead_out)
-  world.close_link()
-  world.deliveries.grow_to(world.model.rows.size, world.now.wall)
-
-  expected = world.model.finish()
-  expect Inbox.intervals.size == expected.size
+  (fewest, most) = (worlds[0].model.finish(), worlds[1].model.finish())
+  expect Inbox.intervals.size == fewest.size
   for number, closed in Inbox.intervals {
-    expect (closed, Inbox.times[number]) == (expected[number], world.deliveries[number])
+    expected = if closed.flags == most[number].flags { most[number] } else { fewest[number] }
+    expect (closed, Inbox.times[number]) == (expected, worlds[0].deliveries[number])
   }
 }
 

@@ -234,6 +234,8 @@ pub fn Recorder.tick(edit self, now: Reading) {
     shows_holdup(old self, self)
   }
 
+  claim blames_no_pause(old self, self, now.steady)
+
   // With no holdup and no jump it flags nothing, whichever probes have been answered.
   claim if (old self).is_prompt()
       and not (old self).is_held_up(now.steady)
@@ -284,6 +286,7 @@ pub fn Recorder.answer(edit self, sequence: u32, now: MonotonicTime) {
   claim if @has_time_left() { counts_answer(old self, self, sequence, now) }
   claim times_answer(old self, self, sequence, now)
   claim every number in @released()..=@open.number { not @bin(number).tally.awaits(sequence, now) }
+  claim blames_no_pause(old self, self, now)
 
   // It counts in one interval at most, even if the counter has wrapped.
   claim every second in @taken..=@open.number {

@@ -1,5 +1,5 @@
 import clock
-import ./model { Model }
+import ./model { Model, pause_limit }
 import ./schedule { Schedule }
 import ./span { Flags }
 import ./tally { Delay }
@@ -150,7 +150,14 @@ fn Trial.collect(edit self) {
   expect @recorder.next_tick() == @model.next_duty()
 }
 
+// A recorder can't see a pause begin, so it takes all the time since its last tick for one.
+fn Trial.count_pause(edit self) {
+  begins = @model.latest.steady
+  if @now.steady - begins > pause_limit(@recorder.schedule) { @model.pause(begins) }
+}
+
 fn Trial.tick(edit self) {
+  @count_pause()
   @recorder.tick(@now)
   @model.read_clock(@now)
   expect @recorder.take_due_probe() == @model.send().map(position => u32(position % 256))
@@ -169,6 +176,7 @@ fn Trial.apply(edit self, step: Step) {
       @tick()
     }
     :answer(back) => if Size.of(@model.probe_count - 1 - back) is some(position) {
+      @count_pause()
       @recorder.answer(u32(position % 256), @now.steady)
       @model.answer(position, @now.steady)
       @collect()

@@ -145,6 +145,18 @@ spec fn shows_holdup(earlier: Recorder, later: Recorder) -> Bool {
   }
 }
 
+// Whether no interval gained a delay or a loss without a flag, if the time from the last tick until
+// `now` could hold a pause of more than twice the tolerance, and more than 5 ms.
+spec fn blames_no_pause(earlier: Recorder, later: Recorder, now: MonotonicTime) -> Bool {
+  gap = now - earlier.latest.steady
+  every number in earlier.taken..=earlier.open.number {
+    (before, after) = (earlier.interval(number), later.interval(number))
+    if gap > earlier.schedule.tolerance * 2 and gap > 5ms and not after.flags.is_partial {
+      (after.received, after.lost, after.delay) == (before.received, before.lost, before.delay)
+    }
+  }
+}
+
 // Sequence numbers.
 
 // A probe's place among all of a session's probes. Unlike its sequence number, it never wraps.
