@@ -4,9 +4,6 @@
 - **Is it enough to hand an interval to a handler that a stop has cut short?** Here it is, so a slow
   handler loses intervals unless it asks for its own time, as README.md shows. The alternative is
   for `finish` to return those whose handler ran out of time, which every caller would have to use.
-- **Should a pause that makes the session late for nothing flag an interval?** Here it doesn't, so
-  an answer that's read after it has too long a delay, or is a loss, with no flag. The alternative
-  is to wake once in each `tolerance` while a probe is in flight, which would show such a pause.
 - **Is a `send` that blocks a holdup, or something that the network did?** Here it's a holdup. The
   session waits for each `send`, so a slow one can flag an interval and delay its delivery, and
   sends that are always slow can flag every interval. That matters to a provider whose sends wait
@@ -36,6 +33,8 @@
    with no restart, clock jump or holdup, has no flag. That holds on any valid schedule.
 7. A handler that's free gets a closed interval as soon as each of its probes is answered or has
    timed out, and the earlier intervals have been delivered.
+8. A pause of more than twice `tolerance`, and more than 5 ms, never adds delay or loss to an
+   interval that has no flag.
 
 ## Other rules
 - Delay is the round trip, timed on the steady clock, so a clock jump doesn't change it.
@@ -58,6 +57,14 @@
   had to do: send a probe, close an interval, or time out any probe of an interval that has closed.
   That flags the open interval, and each closed one that still awaits an answer. Timers round up,
   so a timeout may be a millisecond late even if `tolerance` is less.
+- A probe is in flight from when it's sent until it's answered, times out or loses its link. A pause
+  that begins then is a holdup if it lasts more than twice `tolerance`, and more than 5 ms. A
+  handler that blocks the core is such a pause. One of no more than `tolerance` flags nothing, and
+  one in between may go either way.
+- A pause that begins with no probe in flight, and makes the session late for nothing, sets no flag.
+  But the session only knows of a timeout once its timer has fired, about a millisecond later.
+- Watching for pauses changes no count, delay, or time of a probe or a delivery. It doesn't read the
+  wall clock, and no `tolerance` makes it keep a core busy.
 - The session's own sleeps aren't holdups, however long they are. But the machine's delay in waking
   it is one, so a `tolerance` of a millisecond or less can flag most intervals on an idle machine.
 - While there's no link, intervals still close. Each probe that falls due counts as sent and lost,

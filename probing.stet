@@ -41,6 +41,8 @@ pub unique type Session {
 shared port Records = Recorder {
   tick,
   next_sleep,
+  next_check,
+  estimate,
   take_due_probe,
   answer,
   drop_link,
@@ -185,11 +187,25 @@ fn probe<Link: Owned>(take link: Link, changed: tasks.Notify) {
 // Closes intervals and sends probes as they fall due, until `send` returns false or the task is
 // canceled.
 fn keep_time(changed: tasks.Notify, send: fn(u32) -> Bool) {
-  while tasks.sleep(Records.next_sleep(Clock.monotonic())) is :woke {
+  while wait_for_tick() {
     Records.tick(read_clocks())
     changed.wake_all()
     if Records.take_due_probe() is some(sequence) and not send(sequence) { return }
   }
+}
+
+// Returns false if the task is canceled. While a probe is in flight this wakes for checks too,
+// since a pause that fell within one long sleep would pass for the network's delay.
+fn wait_for_tick() -> Bool {
+  var now = Clock.monotonic()
+  ends = now + Records.next_sleep(now)
+  while tasks.sleep(min(ends, Records.next_check()) - now) is :woke {
+    now = Clock.monotonic()
+    if now >= ends { return true }
+    Records.tick(Records.estimate(now))
+  }
+
+  false
 }
 
 fn receive_answers<Link: Owned>(link: Link, changed: tasks.Notify) {

@@ -200,6 +200,12 @@ test "a pause flags nothing if it comes after the answer, or is within the toler
   expect intervals[1].delay?.max == 20ms and intervals[2].delay?.max == 100ms
 }
 
+test "a pause flags nothing if it comes just after a timeout" {
+  Peer.drops = [7]
+  plan = Schedule { probe_every: 10s, timeout: 2010ms }
+  expect measure_with_pause(5m, plan, 72_012ms, 3s)[1] == "1: 5/6"
+}
+
 test "a long wait for an answer isn't taken for a pause" {
   Peer.delay = 1900ms
   Peer.drops = [7, 8]
@@ -211,6 +217,16 @@ test "a clock that's set back flags its interval, and doesn't change the delays"
   intervals = measure(185_500ms)
   expect outline(intervals) == ["0: 60/60", "1: 65/65 clock-jumped", "2: 60/60", "3: 1/1 partial"]
   expect intervals[1].delay == Delay { min: 20ms, mean: 20ms, max: 20ms }
+}
+
+// The peer is silent, so the session wakes for checks between the two steps and after the jump.
+test "watching for pauses doesn't change how a jump is seen" {
+  Peer.copies = 0
+  Clock.jump_after(10_200ms, 60ms)
+  Clock.jump_after(10_600ms, 60ms)
+  Clock.jump_after(115_200ms, 5s)
+  expect outline(measure(3m))[..3]
+    == ["0: 0/60 clock-jumped", "1: 0/56 clock-jumped", "2: 0/59 partial clock-jumped"]
 }
 
 test "reports go on after the clock jumps by years" {
@@ -248,6 +264,24 @@ test "a handler that asks for its own time outlasts a stop, even in a canceled t
   })))
 
   expect Inbox.intervals.map(closed => closed.number) == [0, 0, 1, 1]
+}
+
+// Holds up the eleventh probe on its way out.
+data SlowSend { wait: Duration }
+
+SlowSend is Probes<FakeLink> {
+  forward dial, receive
+
+  fn send(self, link: FakeLink, sequence: u32) -> Probes.send<FakeLink> {
+    if sequence == 10 { _ = tasks.sleep(@wait) }
+    Probes<FakeLink>.send(link, sequence)
+  }
+}
+
+test "a send that blocks is a holdup, unless it's within the tolerance" {
+  (wait, first) = each((400ms, "0: 60/60 partial"), (100ms, "0: 60/60"))
+  intervals = with Probes = SlowSend { wait } { measure(3m) }
+  expect outline(intervals)[..2] == [first, "1: 60/60"]
 }
 
 test "a restart that costs a probe flags its interval" {
@@ -406,12 +440,22 @@ test "a long wait between probes isn't taken for a holdup" {
     == ["0: 2/2", "1: 2/2", "2: 2/2", "3: 1/1 partial"]
 }
 
+test "no tolerance keeps a core busy while a probe is in flight" {
+  tolerance = each(1us, 1ms, 2500us, 5ms, 100ms, forever)
+  Peer.copies = 0
+  _ = measure(10s, Schedule { tolerance })
+
+  // Each check reads the clock once, and each of the ten probes takes a few more readings.
+  expect Clock.monotonic.calls.size <= 10s / max(2ms, tolerance / 2) + 10 * 20
+}
+
 // A test's sleeps also round up to a millisecond, so the tolerance has to be more than that.
 type Millis = Int where 2 <= it <= 200
 type Seconds = Int where 1 <= it <= 3600
 type ProbeCount = Int where 1 <= it <= 4
 
-// The peer is silent at times, so that the session waits for timeouts too.
+// The peer is silent at times, so that the session waits for timeouts too. It wakes for checks all
+// the while, so a timeout is only as long as it takes for a sleep's overrun to pass the tolerance.
 test "no schedule is held up by the session's own sleeps" (
   probe_every: Seconds,
   probes_each: ProbeCount,
@@ -422,7 +466,7 @@ test "no schedule is held up by the session's own sleeps" (
   plan = Schedule {
     length: 1s * probe_every * probes_each,
     probe_every: 1s * probe_every,
-    timeout: 1s * min(timeout, probe_every * 3),
+    timeout: min(1s * min(timeout, probe_every * 3), 250ms * tolerance),
     tolerance: 1ms * tolerance,
   }
 

@@ -18,6 +18,10 @@ fn overrun(time: Duration) -> Duration {
   if time < timer_rounding { 0s } else { timer_rounding + time / 200 }
 }
 
+// While a probe is in flight, a gap between two ticks is a holdup if it's longer than this and than
+// twice the tolerance. Timers are too coarse to show a shorter one, short of keeping a core busy.
+const finest_gap = 5ms
+
 // An interval whose counts may still change.
 type Bin { number: Size, span: Span, tally: Tally, first_probe: ProofOnly<Position> }
 
@@ -79,6 +83,11 @@ pub type Recorder {
   // happens meanwhile may bring that time forward.
   claim every pub method except [tick, resume] {
     if (old self).is_prompt() { @next_tick() >= (old self).next_tick() }
+  }
+
+  // Nor may it bring a check forward. A probe does, but it's sent before the sleep begins.
+  claim every pub method except [tick, resume, take_due_probe] {
+    @next_check() >= (old self).next_check()
   }
 
   // Only these methods set flags or read the wall clock, and each of them says when.
@@ -166,9 +175,9 @@ pub fn Recorder.next_tick(self) -> MonotonicTime {
     or not @is_prompt()
     or not @times_out_from(result + 1us)
 
-  // A session that wakes then isn't held up, even if it's late by the tolerance.
+  // A session that wakes then isn't late, even if it's behind by the tolerance.
   claim every now: MonotonicTime {
-    if @is_prompt() and now - result <= @schedule.tolerance { not @is_held_up(now) }
+    if @is_prompt() and now - result <= @schedule.tolerance { not @is_late(now) }
   }
 
   min(@next_probe_or_boundary(), @next_timeout())
@@ -179,12 +188,12 @@ pub fn Recorder.next_tick(self) -> MonotonicTime {
 pub fn Recorder.next_sleep(self, now: MonotonicTime) -> Duration {
   claim if now < @next_tick() { 0s < result <= @next_tick() - now }
 
-  // The timer alone never holds the session up, and leaves half of the tolerance for the machine.
+  // The timer alone never makes the session late, and leaves half of the tolerance for the machine.
   claim every woke: MonotonicTime {
     if @is_prompt()
         and now <= @next_tick()
         and woke - now <= result + overrun(result) + @schedule.tolerance / 2 {
-      not @is_held_up(woke)
+      not @is_late(woke)
     }
   }
 
@@ -192,6 +201,53 @@ pub fn Recorder.next_sleep(self, now: MonotonicTime) -> Duration {
   if overrun(left) <= @schedule.tolerance / 2 { return left }
   max(left - overrun(left), timer_rounding - 1us)
 }
+
+// Returns when the session next has to show that it hasn't been paused, by a `tick` with an
+// `estimate`. That's never, unless a probe is in flight.
+pub fn Recorder.next_check(self) -> MonotonicTime {
+  // A session that wakes then hasn't been away, even if its sleep overran and it was then paused
+  // for the whole tolerance.
+  claim every woke: MonotonicTime {
+    if woke - result <= overrun(result - @latest.steady) + @schedule.tolerance {
+      not @was_away(woke)
+    }
+  }
+
+  // It sees each probe time out, so that a pause after that isn't taken for one before it.
+  claim every probe in 0..@open.tally.sent {
+    if @open.tally.awaited(probe) is some(sent_at) { result <= sent_at + @schedule.timeout + 1us }
+  }
+
+  // Apart from that, it sleeps for over a millisecond, whatever the tolerance.
+  claim result >= @latest.steady + 1250us or result == @open.tally.next_timeout()
+
+  if not @is_waiting() { return MonotonicTime.distant_future() }
+
+  // This is what's left of the longest gap after a pause of the whole tolerance. The sleep takes
+  // half of it, and the rest is for its overrun.
+  spare = max(@schedule.tolerance, finest_gap - @schedule.tolerance)
+  check = @latest.steady + spare / 2
+  min(check, @open.tally.next_timeout() else check)
+}
+
+// Returns what the clocks would read at `now` if there had been no jump since the last tick. A
+// check doesn't read the wall clock, since that would split one jump into two steps, or close an
+// interval sooner after one.
+pub fn Recorder.estimate(self, now: MonotonicTime) -> Reading {
+  claim result.steady == now
+
+  // So a tick with this closes nothing, and leaves the next reading to show the same jump.
+  claim if @latest.steady <= now < @next_tick() {
+    @latest.wall <= result.wall < @open.span.end and every later: Reading {
+      jumps(result, later, @schedule.tolerance) == jumps(@latest, later, @schedule.tolerance)
+    }
+  }
+
+  Reading { wall: @latest.wall + (now - @latest.steady), steady: now }
+}
+
+// Whether a probe was in flight at the last tick, and hasn't been answered or lost its link since.
+fn Recorder.is_waiting(self) -> Bool { not @closing.is_empty() or not @open.tally.is_settled() }
 
 fn Recorder.next_probe_or_boundary(self) -> MonotonicTime {
   min(@next_due, @latest.steady + (@open.span.end - @latest.wall))
@@ -449,10 +505,13 @@ fn Recorder.notice_holdup(edit self, now: MonotonicTime) {
     }
   }
 
+  claim if (old self).was_away(now) { shows_holdup(old self, self) }
+
   // Only a loss makes the session wait out a timeout, so that timer's rounding mustn't flag it.
   is_on_time = now - @next_probe_or_boundary() <= @schedule.tolerance
     and now - @next_timeout() <= max(@schedule.tolerance, timer_rounding)
-  if is_on_time { return }
+  has_gap = @is_waiting() and now - @latest.steady > max(@schedule.tolerance * 2, finest_gap)
+  if is_on_time and not has_gap { return }
   @open.span.flags.is_partial = true
   for at in 0..@closing.size {
     invariant every done in 0..at {
@@ -466,7 +525,7 @@ fn Recorder.notice_holdup(edit self, now: MonotonicTime) {
 fn Recorder.expire(edit self, now: MonotonicTime) {
   claim every number in @taken..=@open.number { has_expired(old self, self, number, now) }
   claim every number in @released()..=@open.number { @bin(number).tally.is_fresh(now) }
-  claim keeps_flags(old self, self)
+  claim keeps_flags(old self, self) and keeps_settled(old self, self)
   claim if @has_time_left() { @open.tally.reach() < @schedule.counter.size }
 
   expire_each(edit @closing, now)
@@ -498,6 +557,7 @@ fn Recorder.count_answer(edit self, sequence: u32, now: MonotonicTime) {
   }
 
   claim keeps_flags(old self, self) and keeps_timeouts(old self, self)
+  claim keeps_settled(old self, self)
   claim if @has_time_left() { counts_answer(old self, self, sequence, now) }
   claim times_answer(old self, self, sequence, now)
   claim every number in @released()..=@open.number { not @bin(number).tally.awaits(sequence, now) }

@@ -14,8 +14,8 @@ fn at(time: Duration) -> Reading {
 
 // Ticks whenever the recorder asks, up to `until`, and answers probes at once if `is_answered`.
 fn Recorder.run_until(edit self, until: Duration, is_answered: Bool = true) {
-  while @next_tick() <= steady(until) {
-    now = at(@next_tick() - steady(0s))
+  while min(@next_tick(), @next_check()) <= steady(until) {
+    now = at(min(@next_tick(), @next_check()) - steady(0s))
     @tick(now)
     if @take_due_probe() is some(sequence) and is_answered { @answer(sequence, now.steady) }
   }
@@ -86,7 +86,7 @@ test "a timeout may be late by the tolerance or a timer's rounding, and no more"
   (tolerance, allowed) = each((100ms, 100ms), (10us, 1ms))
   excess = each(0s, 1us)
   var recorder = Recorder.new(Schedule { ..ten_seconds, timeout: 1500ms, tolerance }, at(0s))
-  recorder.run_until(10s, is_answered: false)
+  recorder.run_until(10_500ms, is_answered: false)
   recorder.tick(at(10_500ms + 1us + allowed + excess))
   expect recorder.take_ready()?.flags == Flags { is_partial: excess > 0s }
 }

@@ -53,6 +53,15 @@ spec fn keeps_flags(earlier: Recorder, later: Recorder) -> Bool {
   }
 }
 
+// Whether each interval that awaited no answer is as it was.
+spec fn keeps_settled(earlier: Recorder, later: Recorder) -> Bool {
+  every number in earlier.taken..=earlier.open.number {
+    if number < earlier.released() or earlier.bin(number).tally.is_settled() {
+      later.interval(number) == earlier.interval(number)
+    }
+  }
+}
+
 spec fn keeps_probes(earlier: Recorder, later: Recorder) -> Bool {
   later.released() >= earlier.released()
     and every number in later.released()..=earlier.open.number {
@@ -129,8 +138,17 @@ spec fn keeps_timeouts(earlier: Recorder, later: Recorder) -> Bool {
   }
 }
 
+spec fn Recorder.is_held_up(self, now: MonotonicTime) -> Bool { @is_late(now) or @was_away(now) }
+
+// Whether a probe is awaited, and `now` is over twice the tolerance and 5 ms after the last tick.
+spec fn Recorder.was_away(self, now: MonotonicTime) -> Bool {
+  now - @latest.steady > @schedule.tolerance * 2
+    and now - @latest.steady > 5ms
+    and any number in @released()..=@open.number { not @bin(number).tally.is_settled() }
+}
+
 // Whether `now` is too long after a probe, a boundary or a closed interval's timeout fell due.
-spec fn Recorder.is_held_up(self, now: MonotonicTime) -> Bool {
+spec fn Recorder.is_late(self, now: MonotonicTime) -> Bool {
   now - @next_due > @schedule.tolerance
     or now - (@latest.steady + (@open.span.end - @latest.wall)) > @schedule.tolerance
     or not @times_out_from(now - max(@schedule.tolerance, 1ms))

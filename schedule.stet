@@ -12,7 +12,8 @@ pub data Schedule {
   // A probe is lost unless it's answered within this time.
   timeout: Duration = 2s,
   counter: Counter = :bits32,
-  // How far the clock may step, or the session be held up, before an interval is suspect.
+  // How far the clock may step, or the session be held up, before an interval is suspect. A pause
+  // that makes the session late for nothing may last twice this, or 5 ms, before it's seen.
   tolerance: Duration = 100ms,
   // The pause before each new dial, when a link has broken or a dial has failed.
   redial_after: Duration = 1s,
