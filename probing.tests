@@ -311,6 +311,13 @@ test "intervals keep coming while the peer can't be dialed" {
   ]
 }
 
+test "a jump just before a stop is reported, even with no link" {
+  Peer.restart_after(10_500ms, down_for: 1h)
+  Clock.jump_after(30_200ms, 5s)
+  expect outline(measure(30_500ms)) == ["0: 11/31 partial restarted clock-jumped"]
+  expect Inbox.intervals[0].lost == 20
+}
+
 test "a slow dial holds up no interval" {
   sim.set_max_delay(0ms)
   Peer.restart_after(30_500ms)
