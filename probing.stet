@@ -141,6 +141,11 @@ fn stay_connected<Link: Owned>(
   redial_after: Duration,
   changed: tasks.Notify,
 ) {
+  // However a wait ends, the recorder is shown the clocks afterward, so no jump goes unseen.
+  claim after wait_for_tick returned _ {
+    any read_clocks returned now { Records.tick(now) called }
+  }
+
   if take first is some(link) { probe(link, changed) }
 
   // Intervals go on closing while there's no link, so that the handler hears of the outage.

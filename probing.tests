@@ -318,6 +318,38 @@ test "a jump just before a stop is reported, even with no link" {
   expect Inbox.intervals[0].lost == 20
 }
 
+// When the peer goes down, the clock jumps and the session stops, in tenths of a second.
+type Tenths = Int where 1 <= it <= 40
+
+// A dial takes time, so the stop may find the link up, or a dial awaited or under way. The handler
+// may still be at work too.
+test "a jump is reported if it comes before the stop, and not if it comes after" (
+  breaks: Tenths,
+  down_for: Tenths,
+  jumps: Tenths,
+  stops: Tenths,
+) {
+  sim.set_max_delay(0ms)
+  handling = each(0s, 2s)
+  Peer.restart_after(300ms + 100ms * breaks, down_for: 100ms * down_for)
+  Clock.jump_after(300ms + 100ms * jumps + 30ms, each(5s, -5s, 200ms))
+  runs.keeping(() => {
+    var session = Session.new(Schedule { length: 2s }, closed => {
+      Inbox.add(closed)
+      _ = tasks.sleep(handling)
+    })
+
+    tasks.limit_waits(300ms + 100ms * stops + 60ms, () => session.run(() => {
+      _ = tasks.sleep(300ms)
+      dial()
+    }))
+
+    session.finish()
+  })
+
+  expect Inbox.intervals.any(closed => closed.flags.clock_jumped) == (jumps <= stops)
+}
+
 test "a slow dial holds up no interval" {
   sim.set_max_delay(0ms)
   Peer.restart_after(30_500ms)
@@ -731,6 +763,12 @@ fn World.close_link(edit self) {
   @link = :pausing(@now.steady + @plan.redial_after)
 }
 
+// A session sees all that happened up to its stop, whether or not it has a link.
+fn World.stop(edit self) {
+  @close_link()
+  @model.read_clock(@now)
+}
+
 // Does all that's due by now.
 fn World.wake(edit self) {
   now = @now.steady
@@ -783,7 +821,7 @@ fn World.suffer(edit self, upset: Upset) {
       @pass(upset.time_away())
     }
     :stop(_) => {
-      @close_link()
+      @stop()
       @pass(upset.time_away())
       @end_dial()
       @model.resume(@now)
@@ -799,7 +837,7 @@ fn World.run_through(edit self, lead_in: Duration, events: [Event], lead_out: Du
   }
 
   @run(lead_out)
-  @close_link()
+  @stop()
   @deliveries.grow_to(@model.rows.size, @now.wall)
 }
 
