@@ -48,6 +48,8 @@
   as `length`, an interval with no flag can have no probes.
 - A jump is a step of more than `tolerance` between two readings of the clock. If a boundary also
   passed between them, both intervals are flagged.
+- A stop reads the clock, with or without a link, so it reports a jump that came before it. One that
+  comes after is reported if the session runs again, and not by `finish`.
 - If the clock goes back to no more than one length before the open interval's start, that interval
   stays open until its end comes round. If it goes further, the interval closes at once, and
   that counts as a jump however small the last step was.

@@ -153,6 +153,9 @@ fn stay_connected<Link: Owned>(
       is some(link) {
     probe(link, changed)
   }
+
+  // The stop may have come with no link to close, and after a jump that no tick has seen.
+  Records.tick(read_clocks())
 }
 
 fn connect<Link: Owned>(dial: fn() -> Probes.dial<Link>) -> Link? {
