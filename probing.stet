@@ -181,6 +181,13 @@ fn lose_probes(changed: tasks.Notify) {
 
 // Returns when the link breaks or the task is canceled.
 fn probe<Link: Owned>(take link: Link, changed: tasks.Notify) {
+  // A link that has failed one probe is given no more, and its probes are lost to a restart.
+  claim before Probes<Link>.send(_, _) {
+    every Probes<Link>.send returned outcome { outcome is :sent }
+  }
+
+  claim after Probes<Link>.send returned _ { Records.drop_link called }
+
   tasks.cancel_when(
     () => keep_time(changed, sequence => Probes<Link>.send(link, sequence) is :sent),
     () => receive_answers(link, changed),

@@ -298,6 +298,61 @@ test "a restart that costs no probe flags nothing" {
   expect Peer.dialed.size == 2
 }
 
+// How a link can fail with only one of its two tasks finding out.
+type Failure = send_broken | send_malformed | send_stuck | receive_broken
+
+// The first link fails at `fails_at`, and carries nothing after that. Later ones work.
+data HalfBroken { failure: Failure, fails_at: MonotonicTime }
+
+HalfBroken is Probes<FakeLink> {
+  forward dial
+
+  fn send(self, link: FakeLink, sequence: u32) -> Probes.send<FakeLink> {
+    if link.number > 0 or Clock.monotonic() < @fails_at {
+      return Probes<FakeLink>.send(link, sequence)
+    }
+
+    match @failure {
+      :send_broken => :broken
+      :send_malformed => :malformed
+      :send_stuck => if tasks.sleep(forever) is :timed_out { :timed_out } else { :canceled }
+      :receive_broken => :sent
+    }
+  }
+
+  fn receive(self, link: FakeLink) -> Probes.receive<FakeLink> {
+    if link.number > 0 or @failure is not :receive_broken { return Probes<FakeLink>.receive(link) }
+    outcome = tasks.limit_waits(@fails_at - Clock.monotonic(), () => Probes<FakeLink>.receive(link))
+    if outcome is :answer(sequence) { :answer(sequence) } else { :broken }
+  }
+}
+
+fn measure_with_failure(failure: Failure, after: Duration) -> List<Interval> {
+  with Probes = HalfBroken { failure, fails_at: Clock.monotonic() + after } {
+    measure(5m, Schedule { redial_after: 500ms })
+  }
+}
+
+test "a link that only `send` finds broken is dialed again" {
+  expect outline(measure_with_failure(:send_broken, 70s))[..3]
+    == ["0: 60/60", "1: 59/60 restarted", "2: 60/60"]
+  expect Peer.dialed.size == 2
+}
+
+type Minutes = Int where 0 <= it <= 2
+
+test "however a link fails, it's dialed again, and just what it loses is flagged" (
+  failure: Failure,
+  minutes: Minutes,
+  tenths: Tenths,
+) {
+  // This is within two seconds of a boundary, and never at the moment of a probe or an answer.
+  intervals = measure_with_failure(failure, 1m * minutes + 58s + 100ms * tenths + 10ms)
+  expect Peer.dialed.size == 2 and intervals.sum(closed => closed.lost) <= 2
+  for closed in intervals[..5] { expect closed.flags.was_restarted == (closed.lost > 0) }
+  expect outline(intervals)[4] == "4: 60/60"
+}
+
 test "a restart flags a closed interval that was waiting for an answer" {
   Peer.delay = 1500ms
   Peer.restart_after(60_200ms)
