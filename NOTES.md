@@ -1,23 +1,7 @@
 # Notes
 
 ## Open questions about the spec
-- **Is it enough to hand an interval to a handler that a stop has cut short?** Here it is, so a slow
-  handler loses intervals unless it asks for its own time, as README.md shows. The alternative is
-  for `finish` to return those whose handler ran out of time, which every caller would have to use.
-- **Is a `send` that blocks a holdup, or something that the network did?** Here it's a holdup. The
-  session waits for each `send`, so a slow one can flag an interval and delay its delivery, and
-  sends that are always slow can flag every interval. That matters to a provider whose sends wait
-  on a congested path, as over TCP. The alternative is to send in a task of its own.
-- **How late can an answer be?** Here a schedule is valid if the counter takes two timeouts to come
-  round. An answer or a duplicate that's a whole turn late passes for an answer to the newer probe,
-  so a very slow path can look fast and lossless, with no flag. At 8 bits and a probe every 10 ms,
-  a turn is 2.56 s. The alternative is to refuse a counter that comes round within a few minutes.
-- **Is a minute that's lived through twice suspect?** After the clock is set far back, only the
-  intervals on either side of the jump are flagged here. Later ones repeat a `start` with no flag,
-  so a handler that saves by `start` overwrites the earlier ones. The alternative is to flag them.
-- **Is a peer that can't be dialed a restart, or a loss?** Here it's a restart for as long as it
-  lasts, so a handler that skips suspect intervals won't see that outage. The alternative is to flag
-  only the interval in which the link broke.
+None.
 
 ## Rules that must always hold
 1. Every interval starts and ends on a multiple of the configured length, whenever the session
@@ -39,7 +23,9 @@
 ## Other rules
 - Delay is the round trip, timed on the steady clock, so a clock jump doesn't change it.
 - A probe belongs to the interval in which it was sent, even if its answer comes after the boundary.
-- An answer that comes after `timeout` is a loss.
+- An answer that comes after `timeout` is a loss. But an answer or a duplicate that's a whole turn
+  of the counter late passes for a newer probe's, with no flag. A schedule is valid if the counter
+  takes two timeouts to come round.
 - A run starts to measure, with a probe if one is due, as soon as its first dial has ended. One
   that's stopped before then records nothing.
 - Missed probes are never made up, so `sent` falls short if `probe_every` is finer than the
@@ -52,7 +38,8 @@
   comes after is reported if the session runs again, and not by `finish`.
 - If the clock goes back to no more than one length before the open interval's start, that interval
   stays open until its end comes round. If it goes further, the interval closes at once, and
-  that counts as a jump however small the last step was.
+  that counts as a jump however small the last step was. Only the intervals on either side of the
+  jump are flagged for it, so later ones repeat a `start` with no flag.
 - No interval is reported for time that the clock jumped over, or that the session spent wholly
   stopped or paused. The intervals on both sides of such a gap are partial.
 - An interval is also partial if the session was held up for more than `tolerance` past something it
@@ -70,13 +57,17 @@
 - The session's own sleeps aren't holdups, however long they are. But the machine's delay in waking
   it is one, so a `tolerance` of a millisecond or less can flag most intervals on an idle machine.
 - While there's no link, intervals still close. Each probe that falls due counts as sent and lost,
-  and its interval is flagged as restarted.
+  and its interval is flagged as restarted. So a peer that can't be dialed is a restart for as long
+  as that lasts.
 - Probes in flight when a link breaks or a session stops are lost, and flag their interval as
   restarted. A restart that costs no probe doesn't set that flag.
 - A stop that skips a probe, or delays one by `tolerance`, flags the interval that was open as
   restarted. It also flags the interval in which it ends, if that one is partial or had a probe
   skipped.
-- A `send` that takes over a second counts as a broken link.
+- The session waits for each `send`, so one that blocks is a holdup, if it makes the session late or
+  keeps a probe in flight for as long as a pause would have to. One that takes over a second also
+  counts as a broken link.
+- A handler that a stop cuts short has had its interval. A slow one has to ask for its own time.
 - A stopped session delivers nothing. What's left comes at `finish`, or once the next run's first
   dial has ended.
 - Intervals queue in memory for a slow handler, with no limit, and each is handed over.

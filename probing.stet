@@ -22,7 +22,8 @@ pub port Probes<Link> {
   dial(host: Host, port: Port) dials host within 10s -> connected(Link) | unreachable
 
   // A probe that the network drops or refuses has still been sent, and will be counted as lost.
-  // :broken means that the link is of no more use.
+  // :broken means that the link is of no more use. This mustn't wait on the path, since a send that
+  // blocks is a holdup, and flags its interval.
   send(link: Link, sequence: u32) within 1s -> sent | broken
 
   // Waits for the next answer, and returns the sequence number of the probe that it answers.

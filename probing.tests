@@ -1,6 +1,7 @@
 import runs
 import sim
 import ./model { Model, pause_limit }
+import ./sequence { Counter }
 
 shared port Inbox = Delivered { add }
 type Delivered { intervals: List<Interval> = [], times: List<Moment> = [] }
@@ -58,6 +59,14 @@ test "losses are counted through duplicates and a wrapping counter" {
 test "answers that come after the timeout are losses" {
   Peer.delay = 2001ms
   expect outline(measure(65_500ms))[0] == "0: 0/60"
+}
+
+// At 8 bits the counter comes round in 2.56s.
+test "an answer that's a whole turn of the counter late passes for a newer probe's" {
+  Peer.delay = 2580ms
+  (counter, second) = each((Counter.bits8, "0: 500/500"), (Counter.bits16, "0: 0/500"))
+  plan = Schedule { length: 5s, probe_every: 10ms, timeout: 1s, counter }
+  expect outline(measure(12s, plan))[1] == second
 }
 
 // Whether an interval reached the handler `time` after the fake clock's start. A test's timers
@@ -227,6 +236,18 @@ test "watching for pauses doesn't change how a jump is seen" {
   Clock.jump_after(115_200ms, 5s)
   expect outline(measure(3m))[..3]
     == ["0: 0/60 clock-jumped", "1: 0/56 clock-jumped", "2: 0/59 partial clock-jumped"]
+}
+
+test "minutes that are repeated after the clock is set far back aren't flagged for that" {
+  Clock.jump_after(210_500ms, -3m)
+  expect outline(measure(360_500ms))[1..7] == [
+    "1: 60/60",
+    "2: 60/60",
+    "3: 31/31 partial clock-jumped",
+    "0: 29/29 partial clock-jumped",
+    "1: 60/60",
+    "2: 60/60",
+  ]
 }
 
 test "reports go on after the clock jumps by years" {

@@ -11,6 +11,8 @@ pub data Schedule {
   probe_every: Duration = 1s,
   // A probe is lost unless it's answered within this time.
   timeout: Duration = 2s,
+  // Use the widest that the protocol has. An answer that's a whole turn late passes for a newer
+  // probe's.
   counter: Counter = :bits32,
   // How far the clock may step, or the session be held up, before an interval is suspect. A pause
   // that makes the session late for nothing may last twice this, or 5 ms, before it's seen.
