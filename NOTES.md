@@ -19,6 +19,13 @@ None.
    timed out, and the earlier intervals have been delivered.
 8. A pause of more than twice `tolerance`, and more than 5 ms, never adds delay or loss to an
    interval that has no flag.
+9. A summary of consecutive intervals has exactly the counts, delays, percentiles, jitter and bursts
+   of one interval that held the same probes.
+10. A percentile is never below the true value, nor more than 1% above it, nor above the greatest
+    delay.
+11. Memory doesn't keep growing with the number of probes or intervals, if the handler keeps up.
+    With the default timeout, a month's summary, or a day-long interval at 100 probes a second,
+    takes under 1 MB.
 
 ## Other rules
 - Delay is the round trip, timed on the steady clock, so a clock jump doesn't change it.
@@ -71,3 +78,11 @@ None.
 - A stopped session delivers nothing. What's left comes at `finish`, or once the next run's first
   dial has ended.
 - Intervals queue in memory for a slow handler, with no limit, and each is handed over.
+- A percentile is the true value rounded up to three significant digits of microseconds, or the
+  greatest delay if that's less. One that's out of range is refused even if nothing was received.
+- A summary joins intervals by their numbers alone. So a pair or a burst spans a stop, a pause or a
+  jump of the clock, however long, and two sessions' intervals aren't told apart.
+- A summary's start is its first interval's, and its end is its last one's, so the end can come
+  before the start after the clock is set far back.
+- An `Interval` that a program builds for itself has no percentile, jitter or burst. It adds its
+  counts, flags and times to a summary, and not its delay.
