@@ -1,7 +1,7 @@
 // What a handler is told about each interval.
 
+import ./round_trips { Delay, InvalidPercentile, Percent, RoundTrips }
 import ./span { Flags }
-import ./tally { Delay }
 
 // The probes that were sent from `start` up to, but not including, `end`.
 pub data Interval {
@@ -15,6 +15,14 @@ pub data Interval {
   // This is none if no probe was answered.
   delay: Delay?,
   flags: Flags,
+  // What the methods below read. The default is for a program that builds an interval for itself.
+  round_trips: RoundTrips = RoundTrips.new(),
+}
+
+// Returns the least round trip that at least `percent` of the received probes didn't exceed, or up
+// to 1% more. It's none if nothing was received, and fails unless `percent` is from 0.1 to 100.
+pub fn Interval.percentile(self, percent: Percent) -> Duration? fails InvalidPercentile {
+  @round_trips.percentile(percent)
 }
 
 pub fn Interval.is_suspect(self) -> Bool {

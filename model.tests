@@ -3,9 +3,9 @@
 // calls none of the package's code.
 
 import ./interval { Interval }
+import ./round_trips { Delay, InvalidPercentile, Percent }
 import ./schedule { Schedule }
 import ./span { Flags, Reading }
-import ./tally { Delay }
 
 data Probe { position: Size, interval: Size, sent: MonotonicTime }
 
@@ -154,4 +154,27 @@ fn summary(delays: [Duration]) -> Delay? {
   least = try delays.min()
   mean = 1us * (delays.sum(delay => delay.micros()) / delays.size)
   Delay { min: least, mean, max: try delays.max() }
+}
+
+// Compares an interval with one from `Model.finish`, and with the probes of its row.
+pub fn expect_as_recorded(closed: Interval, expected: Interval, row: Row) {
+  expect Interval { ..closed, round_trips: expected.round_trips } == expected
+  expect_percentiles(row.delays, percent => closed.percentile(percent))
+}
+
+// Tries the least and the greatest percentile that each of the delays is the true value of.
+pub fn expect_percentiles(
+  delays: [Duration],
+  percentile: fn(Percent) -> Duration? fails InvalidPercentile,
+) {
+  if delays.is_empty() { expect percentile(50) is none }
+  sorted = delays.sorted()
+  for at, exact in sorted {
+    (least, greatest) = (at * 1000 / delays.size + 1, (at + 1) * 1000 / delays.size)
+    if least > greatest { continue }
+    for tenths in [least, greatest] {
+      expect percentile(Percent.units(tenths)) is some(answer)
+        and exact <= answer <= min(exact + exact / 100, sorted[delays.size - 1])
+    }
+  }
 }

@@ -6,15 +6,17 @@ import net { Host, Port }
 import tasks
 import ./interval
 import ./recorder { Recorder }
+import ./round_trips
 import ./schedule { ValidSchedule }
 import ./span { Reading }
-import ./tally
 
 pub type Schedule = schedule.Schedule
 pub type InvalidSchedule = schedule.InvalidSchedule
 pub type Interval = interval.Interval
 pub type Flags = span.Flags
-pub type Delay = tally.Delay
+pub type Delay = round_trips.Delay
+pub type Percent = round_trips.Percent
+pub type InvalidPercentile = round_trips.InvalidPercentile
 
 // A probe protocol, which the program provides. A Link is whatever it keeps for one peer, such as
 // a socket. One task sends on a link while another is waiting in `receive`.

@@ -1,6 +1,6 @@
 import runs
 import sim
-import ./model { Model, pause_limit }
+import ./model { Model, expect_as_recorded, pause_limit }
 import ./sequence { Counter }
 
 shared port Inbox = Delivered { add }
@@ -937,7 +937,8 @@ fn expect_as_modeled(network: Network, plan: Schedule, calm_probes: Int, events:
   expect Inbox.intervals.size == fewest.size
   for number, closed in Inbox.intervals {
     expected = if closed.flags == most[number].flags { most[number] } else { fewest[number] }
-    expect (closed, Inbox.times[number]) == (expected, worlds[0].deliveries[number])
+    expect_as_recorded(closed, expected, worlds[0].model.rows[number])
+    expect Inbox.times[number] == worlds[0].deliveries[number]
   }
 }
 

@@ -4,10 +4,11 @@
 part recorder_terms
 
 import ./interval { Interval }
+import ./round_trips { is_summary }
 import ./schedule { ValidSchedule }
 import ./sequence { Counter }
 import ./span { Flags, Reading, Span, is_aligned, jumps }
-import ./tally { Tally, finds_by_number, is_summary }
+import ./tally { Tally, finds_by_number }
 
 // `tasks.sleep` may add this much to a sleep, unless the sleep is shorter than this.
 const timer_rounding = 1ms
@@ -149,6 +150,7 @@ fn Bin.report(self) -> Interval {
     lost: @tally.lost,
     delay: @tally.delay(),
     flags: @span.flags,
+    round_trips: @tally.round_trips,
   }
 }
 

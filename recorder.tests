@@ -1,8 +1,8 @@
 import clock
-import ./model { Model, pause_limit }
+import ./model { Model, expect_as_recorded, pause_limit }
+import ./round_trips { Delay }
 import ./schedule { Schedule }
 import ./span { Flags }
-import ./tally { Delay }
 
 const ten_seconds = Schedule { length: 10s, probe_every: 1s, timeout: 2s, counter: :bits8 }
 
@@ -213,7 +213,9 @@ test "it agrees with a plain model" (start_ms: u16, steps: Steps) {
   trial.drop_link()
   rows = trial.model.rows
   intervals = trial.intervals + trial.recorder.finish()
-  expect intervals == trial.model.finish()
+  expected = trial.model.finish()
+  expect intervals.size == expected.size
+  for number, interval in intervals { expect_as_recorded(interval, expected[number], rows[number]) }
 
   // These don't go by the model's rules.
   for number, interval in intervals {

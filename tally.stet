@@ -1,9 +1,7 @@
 // The probes that were sent in one interval, and what became of them.
 
+import ./round_trips { Delay, RoundTrips, is_summary }
 import ./sequence { Counter, Counts }
-
-// The round-trip times of the probes that were answered. The mean is rounded down to a microsecond.
-pub data Delay { min: Duration, mean: Duration, max: Duration }
 
 // Memory goes by the probes that are in flight, and not by the length of the interval.
 pub type Tally {
@@ -17,10 +15,7 @@ pub type Tally {
   pub readonly sent: Size = 0,
   pub readonly received: Size = 0,
   pub readonly lost: Size = 0,
-  min_delay: Duration = 0s,
-  max_delay: Duration = 0s,
-  // A Duration would be clamped once the sum was large enough, and give too low a mean.
-  total_micros: i128 = 0,
+  pub readonly round_trips: RoundTrips = RoundTrips.new(),
   // The round-trip time of each probe that has been received.
   pub readonly delays: ProofOnly<List<Duration>> = proof_only([]),
 }
@@ -36,9 +31,7 @@ pub type Tally {
   }
 
   // The running figures are those of `delays`.
-  claim @received == @delays.size and @total_micros == @delays.sum(delay => delay.micros())
-  claim every delay in @delays { @min_delay <= delay <= @max_delay }
-  claim @received == 0 or (@delays.has(@min_delay) and @delays.has(@max_delay))
+  claim @received == @delays.size and @round_trips.holds(@delays)
 
 // When a probe was sent, unless it has been received or lost. This counts the tally's probes
 // from 0.
@@ -112,10 +105,8 @@ pub fn Tally.answer(edit self, sequence: u32, now: MonotonicTime) {
   if delay > @timeout { return }
 
   @window[at] = none
-  if @received == 0 or delay < @min_delay { @min_delay = delay }
-  if @received == 0 or delay > @max_delay { @max_delay = delay }
   @received += 1
-  @total_micros += delay.micros()
+  @round_trips.add(delay)
   @delays = proof_only(@delays + [delay])
 }
 
@@ -241,20 +232,7 @@ pub fn Tally.delay(self) -> Delay? {
   claim is_summary(result, @delays)
   claim if result is some(delay) { delay.min <= delay.mean <= delay.max }
 
-  if @received == 0 { return none }
-  Delay { min: @min_delay, mean: 1us * Int(@total_micros / @received), max: @max_delay }
-}
-
-// Whether `summary` has the least, mean and greatest of `delays`, or is none if there are none.
-pub spec fn is_summary(summary: Delay?, delays: [Duration]) -> Bool {
-  if summary is some(delay) {
-    delays.has(delay.min)
-      and delays.has(delay.max)
-      and every one in delays { delay.min <= one <= delay.max }
-      and delay.mean.micros() == delays.sum(one => one.micros()) / delays.size
-  } else {
-    delays.is_empty()
-  }
+  @round_trips.delay()
 }
 
 // If the probes are numbered from `first`, a number finds the awaited probe that has it.
