@@ -2,6 +2,7 @@
 
 import ./round_trips { Delay, InvalidPercentile, Percent, RoundTrips }
 import ./span { Flags }
+import ./stretch { Bursts, Jitter, Stretch }
 
 // The probes that were sent from `start` up to, but not including, `end`.
 pub data Interval {
@@ -15,8 +16,9 @@ pub data Interval {
   // This is none if no probe was answered.
   delay: Delay?,
   flags: Flags,
-  // What the methods below read. The default is for a program that builds an interval for itself.
+  // What the methods below read. The defaults are for a program that builds an interval for itself.
   round_trips: RoundTrips = RoundTrips.new(),
+  stretch: Stretch = Stretch.new(),
 }
 
 // Returns the least round trip that at least `percent` of the received probes didn't exceed, or up
@@ -24,6 +26,11 @@ pub data Interval {
 pub fn Interval.percentile(self, percent: Percent) -> Duration? fails InvalidPercentile {
   @round_trips.percentile(percent)
 }
+
+// This is none if no two probes in a row were received.
+pub fn Interval.jitter(self) -> Jitter? { @stretch.jitter() }
+
+pub fn Interval.bursts(self) -> Bursts { @stretch.bursts() }
 
 pub fn Interval.is_suspect(self) -> Bool {
   claim result == (@flags != Flags {})

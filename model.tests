@@ -6,10 +6,12 @@ import ./interval { Interval }
 import ./round_trips { Delay, InvalidPercentile, Percent }
 import ./schedule { Schedule }
 import ./span { Flags, Reading }
+import ./stretch { Bursts, Jitter }
 
-data Probe { position: Size, interval: Size, sent: MonotonicTime }
+data Probe { position: Size, interval: Size, place: Size, sent: MonotonicTime }
 
-pub data Row { start: Moment, flags: Flags, sent: List<Moment> = [], delays: List<Duration> = [] }
+// `probes` has each one's round trip, in the order sent, or none if it hasn't been received.
+pub data Row { start: Moment, flags: Flags, sent: List<Moment> = [], probes: List<Duration?> = [] }
 
 pub type Model {
   plan: Schedule,
@@ -93,7 +95,9 @@ pub fn Model.read_clock(edit self, now: Reading) {
 pub fn Model.send(edit self) -> Size? {
   if @latest.steady < @due { return none }
   while @due <= @latest.steady { @due += @plan.probe_every }
-  @awaited.push(Probe { position: @probe_count, interval: @open(), sent: @latest.steady })
+  place = @rows[@open()].probes.size
+  @awaited.push(Probe { position: @probe_count, interval: @open(), place, sent: @latest.steady })
+  @rows[@open()].probes.push(none)
   @rows[@open()].sent.push(@latest.wall)
   @probe_count += 1
   @probe_count - 1
@@ -104,7 +108,7 @@ pub fn Model.answer(edit self, position: Size, now: MonotonicTime) {
   at = @awaited.find_where(probe => probe.position == position) else return
   if now > @awaited[at].sent + @plan.timeout { return }
   probe = @awaited.remove(at)
-  @rows[probe.interval].delays.push(now - probe.sent)
+  @rows[probe.interval].probes[probe.place] = now - probe.sent
 }
 
 pub fn Model.drop_link(edit self) {
@@ -136,7 +140,8 @@ pub fn Model.finish(take self) -> List<Interval> {
   @drop_link()
   @rows[@open()].flags.is_partial = true
   List.filled_by(@rows.size, number => {
-    Row { start, flags, sent, delays } = @rows[number]
+    Row { start, flags, sent, probes } = @rows[number]
+    delays = received(probes)
     Interval {
       number,
       start,
@@ -150,16 +155,40 @@ pub fn Model.finish(take self) -> List<Interval> {
   })
 }
 
-fn summary(delays: [Duration]) -> Delay? {
+pub fn received(probes: [Duration?]) -> List<Duration> { probes.filter_map(probe => probe) }
+
+pub fn summary(delays: [Duration]) -> Delay? {
   least = try delays.min()
   mean = 1us * (delays.sum(delay => delay.micros()) / delays.size)
   Delay { min: least, mean, max: try delays.max() }
 }
 
+// Each run has probes that were sent one after another, and nothing joins one run to the next.
+pub fn plain_jitter(runs: [List<Duration?>]) -> Jitter? {
+  var jitters = List<Duration>()
+  for probes in runs {
+    for at in 1..probes.size {
+      if probes[at - 1] is some(a) and probes[at] is some(b) { jitters.push(max(a, b) - min(a, b)) }
+    }
+  }
+
+  figures = try summary(jitters)
+  Jitter { pairs: jitters.size, mean: figures.mean, max: figures.max }
+}
+
+pub fn plain_bursts(runs: [List<Duration?>]) -> Bursts {
+  lengths =
+    runs.flat_map(probes => probes.split_where(probe => probe is not none).map(run => run.size))
+  Bursts { count: lengths.count(length => length > 0), longest: lengths.max() else 0 }
+}
+
 // Compares an interval with one from `Model.finish`, and with the probes of its row.
 pub fn expect_as_recorded(closed: Interval, expected: Interval, row: Row) {
-  expect Interval { ..closed, round_trips: expected.round_trips } == expected
-  expect_percentiles(row.delays, percent => closed.percentile(percent))
+  expect Interval { ..closed, round_trips: expected.round_trips, stretch: expected.stretch }
+    == expected
+  expect closed.jitter() == plain_jitter([row.probes])
+  expect closed.bursts() == plain_bursts([row.probes])
+  expect_percentiles(received(row.probes), percent => closed.percentile(percent))
 }
 
 // Tries the least and the greatest percentile that each of the delays is the true value of.

@@ -9,6 +9,7 @@ import ./recorder { Recorder }
 import ./round_trips
 import ./schedule { ValidSchedule }
 import ./span { Reading }
+import ./stretch
 
 pub type Schedule = schedule.Schedule
 pub type InvalidSchedule = schedule.InvalidSchedule
@@ -17,6 +18,8 @@ pub type Flags = span.Flags
 pub type Delay = round_trips.Delay
 pub type Percent = round_trips.Percent
 pub type InvalidPercentile = round_trips.InvalidPercentile
+pub type Jitter = stretch.Jitter
+pub type Bursts = stretch.Bursts
 
 // A probe protocol, which the program provides. A Link is whatever it keeps for one peer, such as
 // a socket. One task sends on a link while another is waiting in `receive`.

@@ -151,6 +151,7 @@ fn Bin.report(self) -> Interval {
     delay: @tally.delay(),
     flags: @span.flags,
     round_trips: @tally.round_trips,
+    stretch: @tally.stretch(),
   }
 }
 

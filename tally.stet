@@ -2,14 +2,24 @@
 
 import ./round_trips { Delay, RoundTrips, is_summary }
 import ./sequence { Counter, Counts }
+import ./stretch { Outcome, Stretch }
+
+// When a probe was sent, or its round trip once it has been answered.
+type Entry = awaited(MonotonicTime) | answered(Duration)
+
+// A probe that leaves the window unanswered is lost.
+fn Entry.outcome(self) -> Outcome {
+  if self is :answered(delay) { :received(delay) } else { :lost }
+}
 
 // Memory goes by the probes that are in flight, and not by the length of the interval.
 pub type Tally {
   pub readonly counter: Counter,
   pub readonly timeout: Duration,
-  // When each probe was sent, from the oldest that may still be answered to the newest. An entry
-  // is none once its probe has been answered.
-  window: Deque<MonotonicTime?> = Deque(),
+  // Each probe, from the oldest that may still be answered to the newest.
+  window: Deque<Entry> = Deque(),
+  // The probes that have left the window. They do so in the order sent, however the answers came.
+  passed: Stretch = Stretch.new(),
   // The sequence number of the probe at the front of the window.
   front: u32,
   pub readonly sent: Size = 0,
@@ -20,13 +30,15 @@ pub type Tally {
   pub readonly delays: ProofOnly<List<Duration>> = proof_only([]),
 }
   // Each probe is in exactly one state: received, lost or awaited.
-  claim @sent == @received + @lost + @window.count(entry => entry is not none)
+  claim @sent == @received + @lost + @window.count(entry => entry is :awaited(_))
 
   // The window is in order of time.
   claim @window.size <= @sent
   claim every second in 0..@window.size {
     every first in 0..second {
-      if @window[first] is some(earlier) and @window[second] is some(later) { earlier <= later }
+      if @window[first] is :awaited(earlier) and @window[second] is :awaited(later) {
+        earlier <= later
+      }
     }
   }
 
@@ -37,7 +49,7 @@ pub type Tally {
 // from 0.
 pub spec fn Tally.awaited(self, probe: Int) -> MonotonicTime? {
   at = probe - (@sent - @window.size)
-  if 0 <= at < @window.size { @window[at] } else { none }
+  if 0 <= at < @window.size and @window[at] is :awaited(sent_at) { sent_at } else { none }
 }
 
 // How many of the latest probes an answer is matched against.
@@ -45,7 +57,7 @@ pub spec fn Tally.reach(self) -> Int { @window.size }
 
 // How many awaited probes were sent more than the timeout before `now`.
 pub spec fn Tally.overdue(self, now: MonotonicTime) -> Int {
-  @window.count(entry => entry is some(sent_at) and now - sent_at > @timeout)
+  @window.count(entry => entry is :awaited(sent_at) and now - sent_at > @timeout)
 }
 
 pub spec fn Tally.is_sent_by(self, time: MonotonicTime) -> Bool {
@@ -87,7 +99,7 @@ internal fn Tally.send(edit self, now: MonotonicTime) -> u32 {
   claim every probe in 0..old @sent { @awaited(probe) == (old self).awaited(probe) }
 
   sequence = @next_sequence()
-  @window.push_back(now)
+  @window.push_back(:awaited(now))
   @sent += 1
   sequence
 }
@@ -100,11 +112,11 @@ pub fn Tally.answer(edit self, sequence: u32, now: MonotonicTime) {
 
   at = @counter.steps_to(@front, sequence) else return
   if at >= @window.size { return }
-  sent_at = @window[at] else return
+  :awaited(sent_at) = @window[at] else return
   delay = now - sent_at
   if delay > @timeout { return }
 
-  @window[at] = none
+  @window[at] = :answered(delay)
   @received += 1
   @round_trips.add(delay)
   @delays = proof_only(@delays + [delay])
@@ -140,8 +152,10 @@ pub spec fn Tally.awaits(self, sequence: u32, now: MonotonicTime) -> Bool {
 
 // When the probe with this number was sent, unless it has been received or lost.
 pub spec fn Tally.sent_time(self, sequence: u32) -> MonotonicTime? {
-  if @counter.steps_to(@front, sequence) is some(at) and at < @window.size {
-    @window[at]
+  if @counter.steps_to(@front, sequence) is some(at)
+      and at < @window.size
+      and @window[at] is :awaited(sent_at) {
+    sent_at
   } else {
     none
   }
@@ -164,7 +178,7 @@ pub fn Tally.expire(edit self, now: MonotonicTime) {
 
     decreases @window.size
 
-    if @window[0] is some(sent_at) and now - sent_at <= @timeout { return }
+    if @window[0] is :awaited(sent_at) and now - sent_at <= @timeout { return }
     @drop_oldest()
   }
 }
@@ -188,8 +202,9 @@ pub fn Tally.abandon(edit self) {
   claim @is_settled() and @sent == old @sent and @received == old @received
   claim @has_same_probes(old self)
 
+  @passed = @stretch()
   @front = @next_sequence()
-  @lost += @window.count(entry => entry is not none)
+  @lost += @window.count(entry => entry is :awaited(_))
   @window.clear()
 }
 
@@ -197,7 +212,8 @@ fn Tally.drop_oldest(edit self) {
   require not @window.is_empty()
   claim @next_sequence() == (old self).next_sequence()
 
-  if @window[0] is not none { @lost += 1 }
+  if @window[0] is :awaited(_) { @lost += 1 }
+  @passed.add(@window[0].outcome())
   @window.pop_front()
   @front = @counter.after(@front, 1)
   prove every at in 0..@window.size { @window[at] == (old @window)[at + 1] }
@@ -219,7 +235,7 @@ pub fn Tally.next_timeout(self) -> MonotonicTime? {
   }
 
   for entry in @window {
-    if entry is some(sent_at) { return sent_at + @timeout + 1us }
+    if entry is :awaited(sent_at) { return sent_at + @timeout + 1us }
   }
 
   none
@@ -233,6 +249,13 @@ pub fn Tally.delay(self) -> Delay? {
   claim if result is some(delay) { delay.min <= delay.mean <= delay.max }
 
   @round_trips.delay()
+}
+
+// Returns the jitter and bursts of all the probes, with any that's still awaited taken as lost.
+internal fn Tally.stretch(self) -> Stretch {
+  var stretch = copy @passed
+  for entry in @window { stretch.add(entry.outcome()) }
+  stretch
 }
 
 // If the probes are numbered from `first`, a number finds the awaited probe that has it.
