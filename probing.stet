@@ -10,6 +10,7 @@ import ./round_trips
 import ./schedule { ValidSchedule }
 import ./span { Reading }
 import ./stretch
+import ./summary
 
 pub type Schedule = schedule.Schedule
 pub type InvalidSchedule = schedule.InvalidSchedule
@@ -20,6 +21,8 @@ pub type Percent = round_trips.Percent
 pub type InvalidPercentile = round_trips.InvalidPercentile
 pub type Jitter = stretch.Jitter
 pub type Bursts = stretch.Bursts
+pub type Summary = summary.Summary
+pub type OutOfOrder = summary.OutOfOrder
 
 // A probe protocol, which the program provides. A Link is whatever it keeps for one peer, such as
 // a socket. One task sends on a link while another is waiting in `receive`.

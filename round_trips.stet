@@ -44,6 +44,15 @@ internal fn RoundTrips.add(edit self, delay: Duration) {
   add_bucket(edit @buckets, Bucket { top: rounded_up(delay), count: 1 })
 }
 
+internal fn RoundTrips.join(edit self, other: RoundTrips) {
+  if other.count == 0 { return }
+  if @count == 0 or other.min < @min { @min = other.min }
+  if @count == 0 or other.max > @max { @max = other.max }
+  @count += other.count
+  @total_micros += other.total_micros
+  for bucket in other.buckets { add_bucket(edit @buckets, bucket) }
+}
+
 fn add_bucket(edit buckets: List<Bucket>, added: Bucket) {
   at = buckets.partition_point(bucket => bucket.top < added.top)
   if at < buckets.size and buckets[at].top == added.top {

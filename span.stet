@@ -14,6 +14,14 @@ pub data Flags {
   clock_jumped: Bool = false,
 }
 
+internal fn Flags.union(self, other: Flags) -> Flags {
+  Flags {
+    is_partial: @is_partial or other.is_partial,
+    was_restarted: @was_restarted or other.was_restarted,
+    clock_jumped: @clock_jumped or other.clock_jumped,
+  }
+}
+
 // Whether these have every flag that `earlier` has.
 pub spec fn Flags.includes(self, earlier: Flags) -> Bool {
   (@is_partial or not earlier.is_partial)
