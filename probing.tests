@@ -705,6 +705,126 @@ test "an interval that a program builds for itself has none of these figures" {
   expect built.percentile(50) is none and built.jitter() is none and built.bursts().count == 0
 }
 
+// What follows tests summaries of a session's intervals.
+
+fn summary_of(intervals: [Interval]) -> Summary {
+  var summary = Summary.new()
+  for closed in intervals { summary.add(closed) }
+  summary
+}
+
+fn lose_ten_probes_across_a_boundary(plan: Schedule) -> List<Interval> {
+  Peer.drops = List.filled_by(10, at => 55 + at)
+  measure_route(usual_except([(119, 50ms)], _), plan)
+}
+
+fn expect_three_minutes(summary: Summary) {
+  expect summary.start == fake_start and summary.end == fake_start + 3m
+  expect (summary.received, summary.sent, summary.lost) == (170, 180, 10)
+  expect summary.delay() == Delay { min: 20ms, mean: 20_176us, max: 50ms }
+  expect summary.bursts() == Bursts { count: 1, longest: 10 }
+  expect summary.jitter() == Jitter { pairs: 168, mean: 357us, max: 30ms }
+  expect is_near(summary.percentile(99.4), 20ms) and summary.percentile(99.5) == 50ms
+}
+
+test "a summary joins a burst and a pair across boundaries" {
+  minutes = lose_ten_probes_across_a_boundary(Schedule {})
+  for minute in minutes[..2] {
+    expect minute.jitter()?.pairs == 54 and minute.bursts() == Bursts { count: 1, longest: 5 }
+  }
+
+  expect minutes[2].jitter() == Jitter { pairs: 59, mean: 0s, max: 0s }
+  expect_three_minutes(summary_of(minutes[..3]))
+}
+
+test "one long interval has the same figures as that summary" {
+  long = lose_ten_probes_across_a_boundary(Schedule { length: 3m })[0]
+  summary = summary_of([long])
+  expect_three_minutes(summary)
+  expect (long.delay, long.jitter(), long.bursts())
+    == (summary.delay(), summary.jitter(), summary.bursts())
+  expect long.percentile(99.4) == summary.percentile(99.4) and long.percentile(99.5) == 50ms
+}
+
+test "a burst spans a dark interval, but not one that's left out" {
+  Peer.drops = List.filled_by(70, at => 55 + at)
+  minutes = measure(6m)
+  expect minutes[1].percentile(50) is none and minutes[1].jitter() is none
+  expect minutes[1].bursts() == Bursts { count: 1, longest: 60 }
+  whole = summary_of(minutes[..3])
+  expect (whole.received, whole.sent) == (110, 180)
+  expect whole.bursts() == Bursts { count: 1, longest: 70 }
+
+  var ends = summary_of([minutes[0], minutes[2]])
+  for number in [1, 2] {
+    expect ends.add(minutes[number]) fails OutOfOrder { number, last: 2 }
+  }
+
+  expect (ends.intervals, ends.received, ends.sent) == (2, 110, 120)
+  expect ends.jitter()?.pairs == 108 and ends.bursts() == Bursts { count: 2, longest: 5 }
+}
+
+test "late answers and restarts make bursts, and a summary has its intervals' flags" {
+  Peer.restart_after(20_010ms, down_for: 3500ms)
+  minutes = measure_route(usual_except([(10, 2500ms)], _))
+  expect outline(minutes)[0] == "0: 54/60 restarted" and minutes[0].jitter()?.pairs == 51
+  expect minutes[0].bursts() == Bursts { count: 2, longest: 5 }
+  expect minutes[0].percentile(100) == 20ms
+  summary = summary_of(minutes[..2])
+  expect (summary.intervals, summary.suspect_intervals) == (2, 1)
+  expect summary.flags == Flags { was_restarted: true }
+  expect (summary.received, summary.sent) == (114, 120) and summary.jitter()?.pairs == 111
+}
+
+test "intervals of one probe have no jitter, but their summary does" {
+  route = usual_except([(1, 30ms), (2, 25ms), (3, 45ms)], _)
+  seconds = measure_route(route, Schedule { length: 1s })[..4]
+  var summary = Summary.new()
+  expect summary.intervals == 0 and summary.start is none and summary.end is none
+  expect summary.percentile(50) is none
+  for second in seconds {
+    expect second.sent == 1 and second.jitter() is none
+    summary.add(second)
+  }
+
+  expect summary.jitter() == Jitter { pairs: 3, mean: 11_666us, max: 20ms }
+  expect summary.delay()?.mean == 30ms
+}
+
+test "a summary joins consecutive intervals across a long stop" {
+  Peer.drops = [10, 11]
+  expect measure_with_gap(10_500ms, 3m, 50s)[1] == "3: 49/50 partial restarted"
+  expect summary_of(Inbox.intervals).bursts() == Bursts { count: 1, longest: 2 }
+}
+
+shared port Period = Summary { add, jitter }
+
+test "another task can read a summary while the handler adds to it" {
+  sim.set_max_delay(0ms)
+  simulate(only: [], () => with Period = Summary.new() {
+    runs.keeping(() => {
+      var session = Session.new(Schedule { length: 2s }, closed => {
+        Period.add(closed) catch e { panic("{e}") }
+      })
+
+      tasks.cancel_when(
+        () => tasks.limit_waits(7500ms, () => session.run(dial)),
+        () => for second in 1..=8 {
+          if tasks.sleep(1s) is not :woke { return }
+
+          // At a boundary, this may run before the handler or after it.
+          probes = if Period.jitter() is some(jitter) { jitter.pairs + 1 } else { 0 }
+          expect probes % 2 == 0 and second - 2 <= probes <= second
+        },
+      )
+
+      session.finish()
+    })
+
+    expect Period.jitter()?.pairs == 7
+  })
+}
+
 // What follows runs a session over any network, and works out from the network alone what the
 // handler should get, and when.
 
@@ -1051,6 +1171,12 @@ fn expect_as_modeled(network: Network, plan: Schedule, calm_probes: Int, events:
     expect_as_recorded(closed, expected, worlds[0].model.rows[number])
     expect Inbox.times[number] == worlds[0].deliveries[number]
   }
+
+  probes = worlds[0].model.rows.flat_map(row => row.probes)
+  summary = summary_of(Inbox.intervals)
+  expect summary.jitter() == model.plain_jitter([probes])
+  expect summary.bursts() == model.plain_bursts([probes])
+  model.expect_percentiles(model.received(probes), percent => summary.percentile(percent))
 }
 
 test "whatever disturbs a session, the handler gets what the model says, and when" (
