@@ -2,7 +2,7 @@
 set -e
 
 # Adds the package to a new program with just the grants that README.md names, and builds the first
-# example there. The package's own tests can't show that its users needn't trust it.
+# two examples there. The package's own tests can't show that its users needn't trust it.
 package=$PWD
 app=$(mktemp -d)
 trap 'rm -rf "$app"' EXIT
@@ -17,3 +17,39 @@ awk '/^```/ { fences += 1; next } fences == 1' "$package/README.md" > src/main.s
 stet add "$package" acme/probing || [ $? -eq 3 ]
 echo '  may use Clock, tasks' >> package.stet
 stet build src/main.stet --dev -o app
+
+# The second example prints a summary for each quarter of an hour, and it's run on the fake peer.
+awk '/^```/ { fences += 1; next } fences == 3' "$package/README.md" > src/main.stet
+cat > src/main.tests <<'END'
+import acme/probing { FakeLink, Peer }
+import sim
+import system { FakeStdout }
+import tasks
+
+with probing, Console = FakeStdout.new(), Quarters = Quarter {}
+
+test "each quarter is printed as it ends, or once the clock has jumped out of it" {
+  sim.set_max_delay(0ms)
+  Peer.drops = [58, 59, 60]
+  Clock.jump_after(20m + 30_500ms, 30m)
+  runs.keeping(() => {
+    var session = Session.new(Schedule {}, interval => Quarters.add(interval))
+    tasks.limit_waits(30m + 500ms, () => {
+      session.run(() => Probes<FakeLink>.dial("site-b.example", 7))
+    })
+
+    expect Console.out.utf8_lossy().count("\n") == 3
+    session.finish()
+  })
+
+  Quarters.flush()
+  expect Console.out.utf8_lossy().lines() == [
+    "2027-03-01T09:00:00.000Z received=897/900 p99=20ms jitter=0s longest_burst=3 suspect=0/15",
+    "2027-03-01T09:15:00.000Z received=331/331 p99=20ms jitter=0s longest_burst=0 suspect=1/6",
+    "2027-03-01T09:50:00.000Z received=569/569 p99=20ms jitter=0s longest_burst=0 suspect=1/10",
+    "2027-03-01T10:00:00.000Z received=1/1 p99=20ms longest_burst=0 suspect=1/1",
+  ]
+}
+END
+stet build src/main.stet --dev -o app
+stet test src/main.tests
