@@ -1,8 +1,8 @@
 // What a handler is told about each interval.
 
-import ./round_trips { Delay, InvalidPercentile, Percent, RoundTrips }
+import ./round_trips { Delay, InvalidPercentile, Percent, RoundTrips, is_percentile }
 import ./span { Flags }
-import ./stretch { Bursts, Jitter, Stretch }
+import ./stretch { Bursts, Jitter, Outcome, Stretch, is_bursts, is_jitter, jitters }
 
 // The probes that were sent from `start` up to, but not including, `end`.
 pub data Interval {
@@ -24,13 +24,30 @@ pub data Interval {
 // Returns the least round trip that at least `percent` of the received probes didn't exceed, or up
 // to 1% more. It's none if nothing was received, and fails unless `percent` is from 0.1 to 100.
 pub fn Interval.percentile(self, percent: Percent) -> Duration? fails InvalidPercentile {
+  claim fails == (percent < 0.1 or percent > 100)
+  claim every delays: [Duration] {
+    if succeeds and @round_trips.holds(delays) { is_percentile(result, delays, percent) }
+  }
+
   @round_trips.percentile(percent)
 }
 
 // This is none if no two probes in a row were received.
-pub fn Interval.jitter(self) -> Jitter? { @stretch.jitter() }
+pub fn Interval.jitter(self) -> Jitter? {
+  claim every outcomes: [Outcome] {
+    if @stretch.describes(outcomes) { is_jitter(result, jitters(outcomes)) }
+  }
 
-pub fn Interval.bursts(self) -> Bursts { @stretch.bursts() }
+  @stretch.jitter()
+}
+
+pub fn Interval.bursts(self) -> Bursts {
+  claim every outcomes: [Outcome] {
+    if @stretch.describes(outcomes) { is_bursts(result, outcomes) }
+  }
+
+  @stretch.bursts()
+}
 
 pub fn Interval.is_suspect(self) -> Bool {
   claim result == (@flags != Flags {})

@@ -140,6 +140,7 @@ fn Bin.report(self) -> Interval {
   claim (result.number, result.start, result.end) == (@number, @span.start, @span.end)
   claim (result.sent, result.received, result.lost) == (@tally.sent, @tally.received, @tally.lost)
   claim is_summary(result.delay, @tally.delays) and result.flags == @span.flags
+  claim result.round_trips.holds(@tally.delays) and result.stretch.describes(@tally.outcomes)
 
   Interval {
     number: @number,
@@ -314,6 +315,12 @@ pub fn Recorder.tick(edit self, now: Reading) {
     }
 
     @closing.push_back(replace(edit @open, next))
+  }
+
+  prove every number in @taken..=old @open.number {
+    (was, recorded) = ((old self).interval(number), @interval(number))
+    identical(recorded, Interval { ..was, flags: recorded.flags })
+      and recorded.flags.includes(was.flags)
   }
 
   @expire(now.steady)

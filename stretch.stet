@@ -1,5 +1,7 @@
 // Jitter and bursts, which depend on the order in which probes were sent.
 
+part stretch_terms
+
 // A pair is two probes that were sent one straight after the other, and were both received. Its
 // jitter is the difference between their round trips. The mean is rounded down to a microsecond.
 pub data Jitter { pairs: Size, mean: Duration, max: Duration }
@@ -12,7 +14,7 @@ internal type Outcome = received(Duration) | lost | hole
 
 // The figures of some outcomes in a row, with enough about its two ends to join it to another.
 internal type Stretch {
-  size: Size = 0,
+  pub readonly size: Size = 0,
   first: Outcome = :hole,
   last: Outcome = :hole,
   // How many losses it begins with, and how many it ends with.
@@ -24,14 +26,33 @@ internal type Stretch {
   burst_count: Size = 0,
   longest_burst: Size = 0,
 }
+  // So that nothing overflows before the size does.
+  claim @leading <= @size and @trailing <= @size and @longest_burst <= @size
+  claim Int(@trailing > 0) <= @burst_count <= @size
+  claim @pairs < @size or (@pairs == 0 and @first is :hole and @last is :hole)
+  claim @max_jitter >= 0s and 0 <= @total_jitter_micros <= @pairs * (1 << 60)
 
 Stretch is Equal
 
-internal fn Stretch.new() -> Stretch { Stretch {} }
+internal fn Stretch.new() -> Stretch {
+  claim result.describes([])
+
+  Stretch {}
+}
 
 internal fn Stretch.add(edit self, outcome: Outcome) {
+  claim every earlier: [Outcome] {
+    if (old self).describes(earlier) { @describes(earlier + [outcome]) }
+  }
+
+  @join(Stretch.of(outcome))
+}
+
+fn Stretch.of(outcome: Outcome) -> Stretch {
+  claim result.describes([outcome])
+
   losses = Int(outcome is :lost)
-  @join(Stretch {
+  Stretch {
     size: 1,
     first: outcome,
     last: outcome,
@@ -39,11 +60,23 @@ internal fn Stretch.add(edit self, outcome: Outcome) {
     trailing: losses,
     burst_count: losses,
     longest_burst: losses,
-  })
+  }
 }
 
 // Adds the outcomes that came straight after these.
 internal fn Stretch.join(edit self, next: Stretch) {
+  claim every a: [Outcome] {
+    every b: [Outcome] {
+      if (old self).describes(a) and next.describes(b) { @describes(a + b) }
+    }
+  } by {
+    spec between = pair(a.last() else :hole, b.first() else :hole)
+    bursts_join(a, b)
+    jitters_join(a, b)
+    greatest_joins(jitters(a), between)
+    greatest_joins(jitters(a) + between, jitters(b))
+  }
+
   if next.size == 0 { return }
 
   @pairs += next.pairs
@@ -68,10 +101,22 @@ internal fn Stretch.join(edit self, next: Stretch) {
 }
 
 internal fn Stretch.jitter(self) -> Jitter? {
+  claim every outcomes: [Outcome] {
+    if @describes(outcomes) { is_jitter(result, jitters(outcomes)) }
+  } by {
+    greatest_is_a_pair(outcomes)
+  }
+
   if @pairs == 0 { return none }
   Jitter { pairs: @pairs, mean: 1us * Int(@total_jitter_micros / @pairs), max: @max_jitter }
 }
 
 internal fn Stretch.bursts(self) -> Bursts {
+  claim every outcomes: [Outcome] {
+    if @describes(outcomes) { is_bursts(result, outcomes) }
+  } by {
+    longest_is_an_outage(outcomes)
+  }
+
   Bursts { count: @burst_count, longest: @longest_burst }
 }

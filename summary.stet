@@ -1,9 +1,12 @@
 // The figures of a period that's longer than one interval.
 
 import ./interval { Interval }
-import ./round_trips { Delay, InvalidPercentile, Percent, RoundTrips }
+import ./round_trips {
+  Delay, InvalidPercentile, Percent, RoundTrips, has_one_percentile, is_percentile, is_summary,
+  order_is_ignored,
+}
 import ./span { Flags }
-import ./stretch { Bursts, Jitter, Stretch }
+import ./stretch { Bursts, Jitter, Outcome, Stretch, is_bursts, is_jitter, jitters }
 
 // An interval's `number` wasn't above `last`, the number of the last one that was added.
 pub data OutOfOrder { number: Size, last: Size }
@@ -29,14 +32,46 @@ pub type Summary {
   stretch: Stretch = Stretch.new(),
 }
 
-pub fn Summary.new() -> Summary { Summary {} }
+pub fn Summary.new() -> Summary {
+  claim result.round_trips.holds([]) and result.stretch.describes([])
+
+  Summary {}
+}
 
 // A pair or a burst can span two intervals if their numbers are consecutive. A failure changes
 // nothing.
 pub fn Summary.add(edit self, interval: Interval) fails OutOfOrder {
+  claim fails == (old @last_number is some(previous) and interval.number <= previous)
+  claim if fails { identical(self, old self) } else { @has_counted(old self, interval) }
+
+  // Whichever probes the two had, it now has those of both.
+  claim every a: [Duration] {
+    every b: [Duration] {
+      if succeeds and (old @round_trips).holds(a) and interval.round_trips.holds(b) {
+        @round_trips.holds(a + b)
+      }
+    }
+  }
+
+  // An `every` only covers lists of up to 2^48 items, and a hole makes one more.
+  claim every a: [Outcome] {
+    every b: [Outcome] {
+      if succeeds
+          and a.size < 1 << 48
+          and (old @stretch).describes(a)
+          and interval.stretch.describes(b) {
+        @stretch.describes((old self).leading_to(interval, a) + b)
+      }
+    }
+  }
+
   if @last_number is some(last) {
     if interval.number <= last { fail OutOfOrder { number: interval.number, last } }
     if interval.number > last + 1 { @stretch.add(:hole) }
+  }
+
+  prove every a: [Outcome] {
+    if (old @stretch).describes(a) { @stretch.describes((old self).leading_to(interval, a)) }
   }
 
   @last_number = interval.number
@@ -52,16 +87,86 @@ pub fn Summary.add(edit self, interval: Interval) fails OutOfOrder {
   @stretch.join(interval.stretch)
 }
 
+// The outcomes that come before the interval's, which end in a hole if one was left out.
+spec fn Summary.leading_to(self, interval: Interval, outcomes: [Outcome]) -> [Outcome] {
+  opaque
+
+  if @last_number is some(last) and interval.number != last + 1 {
+    outcomes + [:hole]
+  } else {
+    outcomes
+  }
+}
+
+// Whether this is `earlier` with the interval's number, counts, flags and times added.
+spec fn Summary.has_counted(self, earlier: Summary, interval: Interval) -> Bool {
+  @last_number == interval.number
+    and @intervals == earlier.intervals + 1
+    and @suspect_intervals == earlier.suspect_intervals + Int(interval.flags != Flags {})
+    and @flags.is_partial == (earlier.flags.is_partial or interval.flags.is_partial)
+    and @flags.was_restarted == (earlier.flags.was_restarted or interval.flags.was_restarted)
+    and @flags.clock_jumped == (earlier.flags.clock_jumped or interval.flags.clock_jumped)
+    and @start == (earlier.start else interval.start)
+    and @end == interval.end
+    and @sent == earlier.sent + interval.sent
+    and @received == earlier.received + interval.received
+    and @lost == earlier.lost + interval.lost
+}
+
 // This is none if no probe was answered.
-pub fn Summary.delay(self) -> Delay? { @round_trips.delay() }
+pub fn Summary.delay(self) -> Delay? {
+  claim every delays: [Duration] {
+    if @round_trips.holds(delays) { is_summary(result, delays) }
+  }
+
+  @round_trips.delay()
+}
 
 // Returns the least round trip that at least `percent` of the received probes didn't exceed, or up
 // to 1% more. It's none if nothing was received, and fails unless `percent` is from 0.1 to 100.
 pub fn Summary.percentile(self, percent: Percent) -> Duration? fails InvalidPercentile {
+  claim fails == (percent < 0.1 or percent > 100)
+  claim every delays: [Duration] {
+    if succeeds and @round_trips.holds(delays) { is_percentile(result, delays, percent) }
+  }
+
   @round_trips.percentile(percent)
 }
 
 // This is none if no two probes in a row were received.
-pub fn Summary.jitter(self) -> Jitter? { @stretch.jitter() }
+pub fn Summary.jitter(self) -> Jitter? {
+  claim every outcomes: [Outcome] {
+    if @stretch.describes(outcomes) { is_jitter(result, jitters(outcomes)) }
+  }
 
-pub fn Summary.bursts(self) -> Bursts { @stretch.bursts() }
+  @stretch.jitter()
+}
+
+pub fn Summary.bursts(self) -> Bursts {
+  claim every outcomes: [Outcome] {
+    if @stretch.describes(outcomes) { is_bursts(result, outcomes) }
+  }
+
+  @stretch.bursts()
+}
+
+// A summary has exactly the figures of one interval with the same probes, even if their answers
+// came in another order.
+internal proof fn matches_one_interval(
+  summary: Summary,
+  interval: Interval,
+  outcomes: [Outcome],
+  delays: [Duration],
+  reordered: [Duration],
+  percent: Percent,
+) {
+  require summary.stretch.describes(outcomes), interval.stretch.describes(outcomes)
+  require summary.round_trips.holds(delays), interval.round_trips.holds(reordered)
+  require is_permutation(delays, reordered), is_summary(interval.delay, reordered)
+  claim summary.delay() == interval.delay
+  claim summary.jitter() == interval.jitter() and summary.bursts() == interval.bursts()
+  claim if 0.1 <= percent <= 100 { summary.percentile(percent) == interval.percentile(percent) }
+
+  order_is_ignored(summary.round_trips, delays, reordered)
+  has_one_percentile(summary.round_trips, interval.round_trips, reordered, percent)
+}

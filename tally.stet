@@ -28,6 +28,8 @@ pub type Tally {
   pub readonly round_trips: RoundTrips = RoundTrips.new(),
   // The round-trip time of each probe that has been received.
   pub readonly delays: ProofOnly<List<Duration>> = proof_only([]),
+  // What became of each probe, in the order sent. One that's still awaited is :lost so far.
+  pub readonly outcomes: ProofOnly<List<Outcome>> = proof_only([]),
 }
   // Each probe is in exactly one state: received, lost or awaited.
   claim @sent == @received + @lost + @window.count(entry => entry is :awaited(_))
@@ -44,6 +46,18 @@ pub type Tally {
 
   // The running figures are those of `delays`.
   claim @received == @delays.size and @round_trips.holds(@delays)
+  claim @accounts_for_outcomes()
+
+// Whether each of `outcomes` is either in `passed` or in the window, and every loss is among them.
+spec fn Tally.accounts_for_outcomes(self) -> Bool {
+  opaque
+
+  @outcomes.size == @sent
+    and @passed.size == @sent - @window.size
+    and @passed.describes(@outcomes[..@passed.size])
+    and every at in 0..@window.size { @outcomes[@passed.size + at] == @window[at].outcome() }
+    and @outcomes.count(outcome => outcome is :lost) == @sent - @received
+}
 
 // When a probe was sent, unless it has been received or lost. This counts the tally's probes
 // from 0.
@@ -97,10 +111,12 @@ internal fn Tally.send(edit self, now: MonotonicTime) -> u32 {
   claim @awaited(old @sent) == now and @reach() == (old self).reach() + 1
   claim result == (old self).next_sequence() and @next_sequence() == (result + 1) % @counter.size
   claim every probe in 0..old @sent { @awaited(probe) == (old self).awaited(probe) }
+  claim @outcomes == old @outcomes + [:lost]
 
   sequence = @next_sequence()
   @window.push_back(:awaited(now))
   @sent += 1
+  @outcomes = proof_only(@outcomes + [:lost])
   sequence
 }
 
@@ -109,6 +125,13 @@ pub fn Tally.answer(edit self, sequence: u32, now: MonotonicTime) {
   claim @has_answered(old self, sequence, now)
   claim @received == old @received + Int((old self).awaits(sequence, now))
   claim not @awaits(sequence, now)
+
+  // The round trip goes to the place of the probe that had that number, whenever its answer came.
+  claim if (old self).awaits(sequence, now) {
+    @counter.steps_to(@front, sequence) is some(steps)
+      and (old self).awaited(@passed.size + steps) is some(time)
+      and @outcomes == (old @outcomes).with_item_at(@passed.size + steps, :received(now - time))
+  }
 
   at = @counter.steps_to(@front, sequence) else return
   if at >= @window.size { return }
@@ -120,6 +143,7 @@ pub fn Tally.answer(edit self, sequence: u32, now: MonotonicTime) {
   @received += 1
   @round_trips.add(delay)
   @delays = proof_only(@delays + [delay])
+  @outcomes = proof_only(@outcomes.with_item_at(@passed.size + at, :received(delay)))
 }
 
 // Whether this is `earlier` after an answer, which adds its probe's round trip or else does
@@ -190,6 +214,7 @@ pub spec fn Tally.has_expired(self, earlier: Tally, now: MonotonicTime) -> Bool 
     and (@reach() == 0 or @awaited(@sent - @reach()) is not none)
     and @delays == earlier.delays
     and @delay() == earlier.delay()
+    and @has_same_figures(earlier)
     and every probe in 0..@sent {
       if earlier.awaited(probe) is some(sent_at) {
         (@awaited(probe) is none) == (now - sent_at > @timeout)
@@ -197,13 +222,20 @@ pub spec fn Tally.has_expired(self, earlier: Tally, now: MonotonicTime) -> Bool 
     }
 }
 
+// Whether this would report the percentiles, jitter and bursts that `earlier` would.
+pub spec fn Tally.has_same_figures(self, earlier: Tally) -> Bool {
+  @outcomes == earlier.outcomes
+    and @round_trips == earlier.round_trips
+    and @stretch() == earlier.stretch()
+}
+
 // Counts as lost each probe that's still awaited.
 pub fn Tally.abandon(edit self) {
   claim @is_settled() and @sent == old @sent and @received == old @received
-  claim @has_same_probes(old self)
+  claim @has_same_probes(old self) and @has_same_figures(old self)
 
-  @passed = @stretch()
   @front = @next_sequence()
+  @passed = @stretch()
   @lost += @window.count(entry => entry is :awaited(_))
   @window.clear()
 }
@@ -213,6 +245,7 @@ fn Tally.drop_oldest(edit self) {
   claim @next_sequence() == (old self).next_sequence()
 
   if @window[0] is :awaited(_) { @lost += 1 }
+  prove @outcomes[..@passed.size + 1] == @outcomes[..@passed.size] + [@window[0].outcome()]
   @passed.add(@window[0].outcome())
   @window.pop_front()
   @front = @counter.after(@front, 1)
@@ -253,8 +286,18 @@ pub fn Tally.delay(self) -> Delay? {
 
 // Returns the jitter and bursts of all the probes, with any that's still awaited taken as lost.
 internal fn Tally.stretch(self) -> Stretch {
+  claim never panics
+  claim terminates
+  claim result.describes(@outcomes)
+
   var stretch = copy @passed
-  for entry in @window { stretch.add(entry.outcome()) }
+  for at, entry in @window {
+    invariant stretch.size == @passed.size + at and stretch.describes(@outcomes[..stretch.size])
+
+    prove @outcomes[..stretch.size + 1] == @outcomes[..stretch.size] + [entry.outcome()]
+    stretch.add(entry.outcome())
+  }
+
   stretch
 }
 
