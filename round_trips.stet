@@ -45,6 +45,7 @@ fn rounded_up(delay: Duration) -> Duration {
 
   var step = 1us
   while delay > step * 1000 {
+    // A step is under 1% of the delay, unless it's too fine to round anything.
     invariant step == 1us or (step > 1us and step.micros() * 100 < delay.micros())
     decreases delay.micros() - step.micros()
 
@@ -87,15 +88,7 @@ fn add_buckets(edit buckets: List<Bucket>, added: [Bucket]) {
     count_up_to(buckets, limit) == count_up_to(old buckets, limit) + count_up_to(added, limit)
   }
 
-  for at, bucket in added {
-    invariant if is_tidy(old buckets) and is_tidy(added) { is_tidy(buckets) }
-    invariant every limit: Duration {
-      count_up_to(buckets, limit)
-        == count_up_to(old buckets, limit) + count_up_to(added[..at], limit)
-    }
-
-    add_bucket(edit buckets, bucket)
-  }
+  for bucket in added { add_bucket(edit buckets, bucket) }
 }
 
 fn add_bucket(edit buckets: List<Bucket>, added: Bucket) {
@@ -133,9 +126,6 @@ internal fn RoundTrips.percentile(self, percent: Percent) -> Duration? fails Inv
     if succeeds and @holds(delays) {
       spec longest = 1us * (1 << 60)
       prove delays.count(delay => rounded_up(delay) <= longest) == delays.size
-      prove count_up_to(@buckets, longest) == @count
-      prove (result is none) == delays.is_empty()
-      prove is_rounded_percentile(result, delays, percent)
       rounding_is_close(result, delays, percent)
     }
   }
@@ -143,7 +133,6 @@ internal fn RoundTrips.percentile(self, percent: Percent) -> Duration? fails Inv
   if not 0.1 <= percent <= 100 { fail InvalidPercentile {} }
   if @count == 0 { return none }
   rank = Int((i128(@count) * percent.units + 999) / 1000)
-  prove 1 <= rank <= @count
   min(try top_at_rank(@buckets, rank), @max)
 }
 

@@ -72,10 +72,12 @@ proof fn rounding_is_close(answer: Duration?, delays: [Duration], percent: Perce
   require 0.1 <= percent <= 100, is_rounded_percentile(answer, delays, percent)
   claim is_percentile(answer, delays, percent)
 
+  // No delay is rounded down, so the answer isn't below the true value.
   prove every limit: Duration {
     delays.count(delay => rounded_up(delay) <= limit) <= delays.count(delay => delay <= limit)
   }
 
+  // None is rounded up by more than 1%, so the answer isn't either.
   prove every limit: Duration {
     delays.count(delay => delay <= limit)
       <= delays.count(delay => rounded_up(delay) <= one_percent_above(limit))
@@ -96,11 +98,6 @@ pub spec fn is_summary(summary: Delay?, delays: [Duration]) -> Bool {
   } else {
     delays.is_empty()
   }
-}
-
-internal proof fn order_is_ignored(round_trips: RoundTrips, a: [Duration], b: [Duration]) {
-  require round_trips.holds(a), is_permutation(a, b)
-  claim round_trips.holds(b)
 }
 
 internal proof fn has_one_percentile(

@@ -121,28 +121,19 @@ proof fn bursts_join(a: [Outcome], b: [Outcome]) {
   claim longest_burst(a + b)
     == max(max(longest_burst(a), longest_burst(b)), trailing(a) + leading(b))
 
-  if b.size > 0 {
-    bursts_join(a, b[..b.size - 1])
-    prove (a + b)[..a.size + b.size - 1] == a + b[..b.size - 1]
-  }
+  if b.size > 0 { bursts_join(a, b[..b.size - 1]) }
 }
 
 proof fn jitters_join(a: [Outcome], b: [Outcome]) {
   claim jitters(a + b) == jitters(a) + pair(a.last() else :hole, b.first() else :hole) + jitters(b)
 
-  if b.size > 0 {
-    jitters_join(a, b[..b.size - 1])
-    prove (a + b)[..a.size + b.size - 1] == a + b[..b.size - 1]
-  }
+  if b.size > 0 { jitters_join(a, b[..b.size - 1]) }
 }
 
 proof fn greatest_joins(a: [Duration], b: [Duration]) {
   claim greatest(a + b) == max(greatest(a), greatest(b))
 
-  if b.size > 0 {
-    greatest_joins(a, b[..b.size - 1])
-    prove (a + b)[..a.size + b.size - 1] == a + b[..b.size - 1]
-  }
+  if b.size > 0 { greatest_joins(a, b[..b.size - 1]) }
 }
 
 proof fn greatest_is_a_pair(outcomes: [Outcome]) {

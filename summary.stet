@@ -3,7 +3,6 @@
 import ./interval { Interval }
 import ./round_trips {
   Delay, InvalidPercentile, Percent, RoundTrips, has_one_percentile, is_percentile, is_summary,
-  order_is_ignored,
 }
 import ./span { Flags }
 import ./stretch { Bursts, Jitter, Outcome, Stretch, is_bursts, is_jitter, jitters }
@@ -68,10 +67,6 @@ pub fn Summary.add(edit self, interval: Interval) fails OutOfOrder {
   if @last_number is some(last) {
     if interval.number <= last { fail OutOfOrder { number: interval.number, last } }
     if interval.number > last + 1 { @stretch.add(:hole) }
-  }
-
-  prove every a: [Outcome] {
-    if (old @stretch).describes(a) { @stretch.describes((old self).leading_to(interval, a)) }
   }
 
   @last_number = interval.number
@@ -167,6 +162,5 @@ internal proof fn matches_one_interval(
   claim summary.jitter() == interval.jitter() and summary.bursts() == interval.bursts()
   claim if 0.1 <= percent <= 100 { summary.percentile(percent) == interval.percentile(percent) }
 
-  order_is_ignored(summary.round_trips, delays, reordered)
   has_one_percentile(summary.round_trips, interval.round_trips, reordered, percent)
 }
