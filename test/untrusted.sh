@@ -21,7 +21,7 @@ stet build src/main.stet --dev -o app
 # The second example prints a summary for each quarter of an hour, and it's run on the fake peer.
 awk '/^```/ { fences += 1; next } fences == 3' "$package/README.md" > src/main.stet
 cat > src/main.tests <<'END'
-import acme/probing { FakeLink, Peer }
+import acme/probing { FakeLink, Flags, Peer }
 import sim
 import system { FakeStdout }
 import tasks
@@ -49,6 +49,13 @@ test "each quarter is printed as it ends, or once the clock has jumped out of it
     "2027-03-01T09:50:00.000Z received=569/569 p99=20ms jitter=0s longest_burst=0 suspect=1/10",
     "2027-03-01T10:00:00.000Z received=1/1 p99=20ms longest_burst=0 suspect=1/1",
   ]
+}
+
+test "a program can still build intervals, compare them and keep them in a set" {
+  (start, flags) = (Moment.epoch(), Flags {})
+  built =
+    Interval { number: 0, start, end: start, sent: 1, received: 0, lost: 1, delay: none, flags }
+  expect Set.of([built, built]).size == 1 and built != Interval { ..built, number: 1 }
 }
 END
 stet build src/main.stet --dev -o app
