@@ -1,7 +1,10 @@
 # Notes
 
 ## Open questions about the spec
-None.
+- Is it close enough to "today's handlers keep working unchanged" that `Interval` has two new
+  fields? A pattern that lists every field now needs `..`, and an interval that's built by hand is
+  no longer `==` to a session's. The figures can't reach the same handler without a new field, so
+  I took it to be. Reading, printing, storing and building intervals are as they were.
 
 ## Rules that must always hold
 1. Every interval starts and ends on a multiple of the configured length, whenever the session

@@ -5,7 +5,7 @@ part round_trips_terms
 // The round-trip times of the probes that were answered. The mean is rounded down to a microsecond.
 pub data Delay { min: Duration, mean: Duration, max: Duration }
 
-// A share of the received probes, in hundredths, such as 99.9.
+// A percentage in tenths, such as 99.9.
 pub type Percent = Decimal(1)
 
 pub data InvalidPercentile {}
