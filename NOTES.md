@@ -1,10 +1,10 @@
 # Notes
 
 ## Open questions about the spec
-- Is it close enough to "today's handlers keep working unchanged" that `Interval` has two new
-  fields? A pattern that lists every field now needs `..`, and an interval that's built by hand is
-  no longer `==` to a session's. The figures can't reach the same handler without a new field, so
-  I took it to be. Reading, printing, storing and building intervals are as they were.
+- Where should a late answer count if its probe's interval has already gone to the handler? Waiting
+  for it would break rule 7, and leaving it out would break rule 12. So I count it in the next
+  interval to be delivered, which may then have more `late` than `lost`. On the default schedule
+  that can only happen to the probes of a minute's last 4 s.
 
 ## Rules that must always hold
 1. Every interval starts and ends on a multiple of the configured length, whenever the session
@@ -29,6 +29,10 @@
 11. Memory doesn't keep growing with the number of probes or intervals, if the handler keeps up.
     With the default timeout, a month's summary, or a day-long interval at 100 probes a second,
     takes under 1 MB.
+12. Each late answer that a session receives is counted exactly once.
+13. A late answer never makes its probe received, and adds to no delay, percentile or jitter.
+14. An interval may gain fields, but handlers that read, print, store or build intervals keep
+    working.
 
 ## Other rules
 - Delay is the round trip, timed on the steady clock, so a clock jump doesn't change it.
@@ -36,6 +40,16 @@
 - An answer that comes after `timeout` is a loss. But an answer or a duplicate that's a whole turn
   of the counter late passes for a newer probe's, with no flag. A schedule is valid if the counter
   takes two timeouts to come round.
+- An answer is late if it's its probe's first, and comes more than `timeout` after the probe was
+  sent, and no more than twice `timeout`. The probe is still lost and in its burst, and no flag is
+  set.
+- An answer to a probe that was lost to a restart isn't late. One to a probe that had timed out
+  before the restart can be, if the next link or run brings it.
+- A late answer counts in its probe's interval, unless that's already ready for the handler. Then it
+  counts in the oldest interval that isn't, however slow the handler is. One that comes at the very
+  moment that an interval becomes ready may count in that one or the next.
+- Lateness goes by when the session reads an answer. So a pause can make an answer late, or too late
+  to count, and the flags for that pause may be on an earlier interval than the count.
 - A run starts to measure, with a probe if one is due, as soon as its first dial has ended. One
   that's stopped before then records nothing.
 - Missed probes are never made up, so `sent` falls short if `probe_every` is finer than the
@@ -87,5 +101,6 @@
   jump of the clock, however long, and two sessions' intervals aren't told apart.
 - A summary's start is its first interval's, and its end is its last one's, so the end can come
   before the start after the clock is set far back.
-- An `Interval` that a program builds for itself has no percentile, jitter or burst. It adds its
-  counts, flags and times to a summary, and not its delay.
+- An `Interval` that a program builds for itself has no percentile, jitter or burst, and no late
+  answer unless it's given a count. It adds its counts, flags and times to a summary, and not its
+  delay.
