@@ -13,6 +13,9 @@ pub data Interval {
   sent: Size,
   received: Size,
   lost: Size,
+  // How many answers came after the timeout, but within twice that. Their probes are still lost,
+  // and may be those of an earlier interval that was ready for the handler before they came.
+  late: Size = 0,
   // This is none if no probe was answered.
   delay: Delay?,
   flags: Flags,
@@ -58,6 +61,7 @@ pub fn Interval.is_suspect(self) -> Bool {
 pub Interval is Shown {
   fn text(self) -> Text {
     var line = "{@start} sent={@sent} received={@received} lost={@lost}"
+    if @late > 0 { line.add(" late={@late}") }
     if @delay is some(delay) {
       line.add(" min={delay.min} mean={delay.mean} max={delay.max}")
     }

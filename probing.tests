@@ -705,6 +705,27 @@ test "an interval that a program builds for itself has none of these figures" {
   expect built.percentile(50) is none and built.jitter() is none and built.bursts().count == 0
 }
 
+test "an interval that a program builds has no late answer, unless it's given a count" {
+  (start, flags) = (fake_start, Flags { is_partial: true })
+  built = Interval {
+    number: 0,
+    start,
+    end: start,
+    sent: 3,
+    received: 0,
+    lost: 3,
+    delay: none,
+    flags,
+  }
+
+  expect built.late == 0
+  expect "{built}" == "2027-03-01T09:00:00.000Z sent=3 received=0 lost=3 suspect: partial"
+
+  given = Interval { ..built, late: 2 }
+  expect "{given}" == "2027-03-01T09:00:00.000Z sent=3 received=0 lost=3 late=2 suspect: partial"
+  expect summary_of([given]).late == 2
+}
+
 // What follows tests summaries of a session's intervals.
 
 fn summary_of(intervals: [Interval]) -> Summary {

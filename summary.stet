@@ -26,6 +26,7 @@ pub type Summary {
   pub readonly sent: Size = 0,
   pub readonly received: Size = 0,
   pub readonly lost: Size = 0,
+  pub readonly late: Size = 0,
   last_number: Size? = none,
   round_trips: RoundTrips = RoundTrips.new(),
   stretch: Stretch = Stretch.new(),
@@ -78,6 +79,7 @@ pub fn Summary.add(edit self, interval: Interval) fails OutOfOrder {
   @sent += interval.sent
   @received += interval.received
   @lost += interval.lost
+  @late += interval.late
   @round_trips.join(interval.round_trips)
   @stretch.join(interval.stretch)
 }
@@ -106,6 +108,7 @@ spec fn Summary.has_counted(self, earlier: Summary, interval: Interval) -> Bool 
     and @sent == earlier.sent + interval.sent
     and @received == earlier.received + interval.received
     and @lost == earlier.lost + interval.lost
+    and @late == earlier.late + interval.late
 }
 
 // This is none if no probe was answered.

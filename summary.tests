@@ -33,7 +33,7 @@ fn summary_of(intervals: [Interval]) -> Summary {
 test "an empty summary has nothing to report" {
   empty = Summary.new()
   expect (empty.intervals, empty.suspect_intervals, empty.flags) == (0, 0, Flags {})
-  expect (empty.sent, empty.received, empty.lost) == (0, 0, 0)
+  expect (empty.sent, empty.received, empty.lost, empty.late) == (0, 0, 0, 0)
   expect empty.start is none and empty.end is none
   expect empty.delay() is none and empty.percentile(50) is none and empty.jitter() is none
   expect empty.bursts() == Bursts { count: 0, longest: 0 }
@@ -61,7 +61,7 @@ test "the times are the first and the last interval's, even if the clock went ba
 // An interval's number is that of the last one added plus its `step`, but can't be below 0.
 type NumberStep = Int where -1 <= it <= 2
 type Probes = List<u16?> where it.size <= 5
-data Offer { step: NumberStep, probes: Probes, flags: Flags }
+data Offer { step: NumberStep, probes: Probes, late: u8, flags: Flags }
 type Offers = List<Offer> where it.size <= 12
 
 test "after each interval, a summary has the figures of a plain list of probes" (offers: Offers) {
@@ -69,7 +69,8 @@ test "after each interval, a summary has the figures of a plain list of probes" 
   for offer in offers {
     last = added.last()?.number else 1
     probes = offer.probes.map(probe => probe.map(micros => 7us * micros))
-    interval = interval_of(max(last + offer.step, 0), probes, offer.flags)
+    number = max(last + offer.step, 0)
+    interval = Interval { ..interval_of(number, probes, offer.flags), late: offer.late }
     if offer.step < 1 and not added.is_empty() {
       before = summary
       expect summary.add(interval) fails OutOfOrder { number: interval.number, last }
@@ -97,6 +98,7 @@ fn expect_plain(summary: Summary, added: [Interval], runs: [List<Duration?>]) {
   expect summary.start == added.first()?.start and summary.end == added.last()?.end
   (sent, delays) = (runs.sum(probes => probes.size), runs.flat_map(model.received))
   expect (summary.sent, summary.received, summary.lost) == (sent, delays.size, sent - delays.size)
+  expect summary.late == added.sum(one => one.late)
   expect summary.delay() == model.summary(delays)
   expect summary.jitter() == model.plain_jitter(runs)
   expect summary.bursts() == model.plain_bursts(runs)
