@@ -11,7 +11,13 @@ import ./stretch { Bursts, Jitter }
 data Probe { position: Size, interval: Size, place: Size, sent: MonotonicTime }
 
 // `probes` has each one's round trip, in the order sent, or none if it hasn't been received.
-pub data Row { start: Moment, flags: Flags, sent: List<Moment> = [], probes: List<Duration?> = [] }
+pub data Row {
+  start: Moment,
+  flags: Flags,
+  sent: List<Moment> = [],
+  probes: List<Duration?> = [],
+  late: Size = 0,
+}
 
 pub type Model {
   plan: Schedule,
@@ -20,6 +26,8 @@ pub type Model {
   // There's a row for each interval, and the last is the open one.
   pub readonly rows: List<Row>,
   awaited: List<Probe> = [],
+  // Every probe that has had no answer and wasn't lost to a restart, however old it is.
+  unanswered: List<Probe> = [],
   pub readonly probe_count: Size = 0,
 }
 
@@ -96,15 +104,26 @@ pub fn Model.send(edit self) -> Size? {
   if @latest.steady < @due { return none }
   while @due <= @latest.steady { @due += @plan.probe_every }
   place = @rows[@open()].probes.size
-  @awaited.push(Probe { position: @probe_count, interval: @open(), place, sent: @latest.steady })
+  probe = Probe { position: @probe_count, interval: @open(), place, sent: @latest.steady }
+  @awaited.push(probe)
+  @unanswered.push(probe)
   @rows[@open()].probes.push(none)
   @rows[@open()].sent.push(@latest.wall)
   @probe_count += 1
   @probe_count - 1
 }
 
+fn Model.look_for_lateness(edit self, position: Size, now: MonotonicTime) {
+  probe = @unanswered.remove(@unanswered.find_where(one => one.position == position) else return)
+  timed_out = probe.sent + @plan.timeout
+  if timed_out < now <= timed_out + @plan.timeout {
+    @rows[max(probe.interval, @delivered())].late += 1
+  }
+}
+
 pub fn Model.answer(edit self, position: Size, now: MonotonicTime) {
   @look_for_holdup(now)
+  @look_for_lateness(position, now)
   at = @awaited.find_where(probe => probe.position == position) else return
   if now > @awaited[at].sent + @plan.timeout { return }
   probe = @awaited.remove(at)
@@ -113,6 +132,7 @@ pub fn Model.answer(edit self, position: Size, now: MonotonicTime) {
 
 pub fn Model.drop_link(edit self) {
   for probe in @awaited { @rows[probe.interval].flags.was_restarted = true }
+  @unanswered.retain(probe => not @awaited.has(probe))
   @awaited.clear()
 }
 
@@ -140,7 +160,7 @@ pub fn Model.finish(take self) -> List<Interval> {
   @drop_link()
   @rows[@open()].flags.is_partial = true
   List.filled_by(@rows.size, number => {
-    Row { start, flags, sent, probes } = @rows[number]
+    Row { start, flags, sent, probes, late } = @rows[number]
     delays = received(probes)
     Interval {
       number,
@@ -149,6 +169,7 @@ pub fn Model.finish(take self) -> List<Interval> {
       sent: sent.size,
       received: delays.size,
       lost: sent.size - delays.size,
+      late,
       delay: summary(delays),
       flags,
     }

@@ -996,10 +996,17 @@ fn play_until_stop(events: [Event], edit next: Size) -> Event? {
 }
 
 // A session may read the clock more often than it has to, and then sees a jump sooner. Whether it
-// does can depend on the order of its tasks, so the model is told of each reading.
-shared port Readings = ReadingLog { add }
-type ReadingLog { times: List<MonotonicTime> = [] }
-fn ReadingLog.add(edit self, time: MonotonicTime) { @times.push(time) }
+// does can depend on the order of its tasks, so the model is told of each reading. That order also
+// decides where a late answer counts if it ties with a boundary, so each says how many came first.
+shared port Readings = ReadingLog { add, count_answer }
+data Glance { time: MonotonicTime, earlier_answers: Size }
+type ReadingLog { glances: List<Glance> = [], answers: Size = 0 }
+
+fn ReadingLog.add(edit self, time: MonotonicTime) {
+  @glances.push(Glance { time, earlier_answers: @answers })
+}
+
+fn ReadingLog.count_answer(edit self) { @answers += 1 }
 
 with Readings = ReadingLog {}
 
@@ -1011,6 +1018,18 @@ WatchedClock is Clock {
   fn now(self) -> Moment {
     Readings.add(Clock.monotonic())
     Clock.now()
+  }
+}
+
+data WatchedProbes {}
+
+WatchedProbes is Probes<FakeLink> {
+  forward dial, send
+
+  fn receive(self, link: FakeLink) -> Probes.receive<FakeLink> {
+    outcome = Probes<FakeLink>.receive(link)
+    if outcome is :answer(_) { Readings.count_answer() }
+    outcome
   }
 }
 
@@ -1032,7 +1051,9 @@ fn run_through(plan: Schedule, lead_in: Duration, events: [Event], lead_out: Dur
         if stop is none { _ = tasks.sleep(lead_out) }
         stop
       },
-      (edit lent) => with Clock = WatchedClock {} { lent.run(dial_slowly) },
+      (edit lent) => with Clock = WatchedClock {}, Probes = WatchedProbes {} {
+        lent.run(dial_slowly)
+      },
     ) is some(stop) {
       _ = tasks.sleep(stop.upset.time_away() - dial_time)
       calm = stop.time_after()
@@ -1053,12 +1074,14 @@ type World {
   network: Network,
   model: Model,
   now: Reading,
-  readings: Deque<MonotonicTime>,
+  readings: Deque<Glance>,
   // A pause that's longer than this counts, if a probe is in flight.
   ignored_pause: Duration,
   link: LinkState = :up(MonotonicTime.distant_future()),
   outages: List<(MonotonicTime, MonotonicTime)> = [],
+  // These are in order of time.
   arrivals: List<Arrival> = [],
+  answer_count: Size = 0,
   deliveries: List<Moment> = [],
 }
 
@@ -1070,7 +1093,7 @@ fn World.deliver(edit self) { @deliveries.grow_to(@model.delivered(), @now.wall)
 
 fn World.next_reading(self) -> MonotonicTime {
   duty = @now.steady + (@model.next_duty() - @now.steady).round_up(1ms)
-  min(duty, @readings.first() else duty)
+  min(duty, @readings.first()?.time else duty)
 }
 
 fn World.end_dial(edit self) {
@@ -1097,6 +1120,14 @@ fn World.stop(edit self) {
   @model.read_clock(@now)
 }
 
+// Gives the model the answers that have come, until it has had `limit` of them in all.
+fn World.receive(edit self, limit: Int = Int.max_value()) {
+  while @answer_count < limit and @arrivals.first() is some(next) and next.time <= @now.steady {
+    @model.answer(@arrivals.remove(0).position, @now.steady)
+    @answer_count += 1
+  }
+}
+
 // Does all that's due by now.
 fn World.wake(edit self) {
   now = @now.steady
@@ -1107,22 +1138,24 @@ fn World.wake(edit self) {
   }
 
   if @next_reading() <= now {
+    @receive(limit: @readings.first()?.earlier_answers else 0)
     @model.read_clock(@now)
     if @model.send() is some(position) {
       if @link is :up(_) {
         for trip in @network.round_trips(position % 256) {
           @arrivals.push(Arrival { time: now + trip, position })
         }
+
+        @arrivals.sort_with((a, b) => a.time < b.time)
       } else {
         @model.drop_link()
       }
     }
 
-    while @readings.first() is some(time) and time <= now { @readings.pop_front() }
+    while @readings.first() is some(glance) and glance.time <= now { @readings.pop_front() }
   }
 
-  for arrival in @arrivals.filter(one => one.time <= now) { @model.answer(arrival.position, now) }
-  @arrivals.retain(arrival => arrival.time > now)
+  @receive()
   @deliver()
 }
 
@@ -1179,7 +1212,7 @@ fn expect_as_modeled(network: Network, plan: Schedule, calm_probes: Int, events:
   // A pause between these two lengths may go either way, so they give the fewest flags and the
   // most.
   worlds = [pause_limit(plan), plan.tolerance].map(ignored_pause => {
-    readings = Deque.of(Readings.times)
+    readings = Deque.of(Readings.glances)
     var world = World { plan, network, model: Model.new(plan, now), now, readings, ignored_pause }
     world.run_through(lead_in, events, lead_out)
     world
@@ -1195,6 +1228,7 @@ fn expect_as_modeled(network: Network, plan: Schedule, calm_probes: Int, events:
 
   probes = worlds[0].model.rows.flat_map(row => row.probes)
   summary = summary_of(Inbox.intervals)
+  expect summary.late == worlds[0].model.rows.sum(row => row.late)
   expect summary.jitter() == model.plain_jitter([probes])
   expect summary.bursts() == model.plain_bursts([probes])
   model.expect_percentiles(model.received(probes), percent => summary.percentile(percent))

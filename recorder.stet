@@ -9,6 +9,7 @@ import ./schedule { ValidSchedule }
 import ./sequence { Counter }
 import ./span { Flags, Reading, Span, is_aligned, jumps }
 import ./tally { Tally, finds_by_number }
+import ./unanswered { Probe, Unanswered }
 
 // `tasks.sleep` may add this much to a sleep, unless the sleep is shorter than this.
 const timer_rounding = 1ms
@@ -24,7 +25,13 @@ fn overrun(time: Duration) -> Duration {
 const finest_gap = 5ms
 
 // An interval whose counts may still change.
-type Bin { number: Size, span: Span, tally: Tally, first_probe: ProofOnly<Position> }
+type Bin {
+  number: Size,
+  span: Span,
+  tally: Tally,
+  late: Size = 0,
+  first_probe: ProofOnly<Position>,
+}
 
 // Each interval moves from `open` through `closing` to `ready`, and none overtakes another.
 pub type Recorder {
@@ -36,6 +43,7 @@ pub type Recorder {
   closing: Deque<Bin> = Deque(),
   ready: Deque<Interval> = Deque(),
   pub readonly taken: Size = 0,
+  unanswered: Unanswered,
 }
   claim every at in 0..@ready.size {
     @ready[at].number == @taken + at and is_sound(@ready[at], @schedule.length)
@@ -149,6 +157,7 @@ fn Bin.report(self) -> Interval {
     sent: @tally.sent,
     received: @tally.received,
     lost: @tally.lost,
+    late: @late,
     delay: @tally.delay(),
     flags: @span.flags,
     round_trips: @tally.round_trips,
@@ -165,7 +174,8 @@ pub fn Recorder.new(schedule: ValidSchedule, now: Reading) -> Recorder {
   span = Span.first(schedule, now.wall)
   tally = Tally.new(schedule.counter, schedule.timeout, 0)
   open = Bin { number: 0, span, tally, first_probe: proof_only(Position { value: 0 }) }
-  Recorder { schedule, latest: now, next_due: now.steady, open }
+  unanswered = Unanswered.new(schedule.counter, schedule.timeout)
+  Recorder { schedule, latest: now, next_due: now.steady, open, unanswered }
 }
 
 // Returns when `tick` next has to be called.
@@ -324,6 +334,7 @@ pub fn Recorder.tick(edit self, now: Reading) {
   }
 
   @expire(now.steady)
+  @unanswered.expire(now.steady)
   @latest = now
   @release_settled()
 }
@@ -344,10 +355,12 @@ pub fn Recorder.take_due_probe(edit self) -> u32? {
 
   // Probes that were missed are skipped, since a burst would disturb what's being measured.
   @next_due += overdue.round_down(@schedule.probe_every) + @schedule.probe_every
+  @unanswered.send(Probe { interval: @open.number, sent_at: @latest.steady })
   @open.tally.send(@latest.steady)
 }
 
-// An answer counts in the interval in which its probe was sent, even if that has closed since.
+// An answer counts in the interval in which its probe was sent, even if that has closed since. A
+// late one does too, unless that interval is already ready.
 pub fn Recorder.answer(edit self, sequence: u32, now: MonotonicTime) {
   claim if @has_time_left() { counts_answer(old self, self, sequence, now) }
   claim times_answer(old self, self, sequence, now)
@@ -377,6 +390,7 @@ pub fn Recorder.answer(edit self, sequence: u32, now: MonotonicTime) {
 
   @notice_holdup(now)
   @count_answer(sequence, now)
+  if @unanswered.answer(sequence, now) is some(sent_in) { @count_late(sent_in) }
   @release_settled()
   prove if (old self).is_prompt() { @times_out_from((old self).next_timeout()) }
 }
@@ -435,6 +449,7 @@ pub fn Recorder.drop_link(edit self) {
   }
 
   @open.abandon()
+  @unanswered.abandon(@latest.steady)
 }
 
 // Moves on to `now` after the session has been stopped for a while.
@@ -600,6 +615,14 @@ fn answer_each(edit bins: Deque<Bin>, sequence: u32, now: MonotonicTime) {
 
     bins[at].tally.answer(sequence, now)
   }
+}
+
+// No interval waits for a late answer, so the probe's own may be ready by now. The oldest that
+// isn't ready then takes the count. That's where a longer interval would have it, which the open
+// one may not be.
+fn Recorder.count_late(edit self, sent_in: Size) {
+  at = max(sent_in - (@taken + @ready.size), 0)
+  if at < @closing.size { @closing[at].late += 1 } else { @open.late += 1 }
 }
 
 fn Recorder.release_settled(edit self) {

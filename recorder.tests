@@ -63,6 +63,14 @@ test "an interval doesn't overtake one that's still waiting" {
     == [(0, 1), (1, 0), (2, 0), (3, 0), (4, 0)]
 }
 
+test "a late answer counts in its probe's interval, or else in the next to be ready" {
+  var recorder = Recorder.new(Schedule { ..ten_seconds, length: 1s, timeout: 5s }, at(0s))
+  recorder.run_until(6500ms, is_answered: false)
+  recorder.answer(0, steady(6500ms))
+  recorder.answer(3, steady(8500ms))
+  expect recorder.finish().map(interval => interval.late) == [0, 0, 1, 1, 0, 0, 0]
+}
+
 test "a pause makes its interval partial, and isn't followed by a burst of probes" {
   var recorder = Recorder.new(ten_seconds, at(0s))
   recorder.run_until(2s)
