@@ -846,6 +846,79 @@ test "another task can read a summary while the handler adds to it" {
   })
 }
 
+// What follows tests the count of late answers.
+
+test "late answers are told from dropped ones, and are still lost" {
+  (drops, late, printed) = each((List<Size>(), 3, " late=3"), ([10, 11, 12], 0, ""))
+  Peer.drops = drops
+  minutes = measure_route(usual_except([(10, 2500ms), (11, 2500ms), (12, 2500ms)], _))
+  expect (minutes[0].late, minutes[1].late) == (late, 0) and not minutes[0].is_suspect()
+  expect minutes[0].bursts() == Bursts { count: 1, longest: 3 }
+  expect minutes[0].jitter() == Jitter { pairs: 55, mean: 0s, max: 0s }
+  expect minutes[0].percentile(100) == 20ms
+  expect "{minutes[0]}"
+    == "2027-03-01T09:00:00.000Z sent=60 received=57 lost=3{printed} min=20ms mean=20ms max=20ms"
+}
+
+test "an answer is late after one timeout, and up to two" {
+  minute = measure_route(usual_except([(10, 2s), (20, 2001ms), (30, 4s), (40, 4001ms)], _))[0]
+  expect outline([minute]) == ["0: 57/60"] and minute.late == 2
+  expect minute.bursts().count == 3 and minute.delay?.max == 2s
+}
+
+// Answers each probe once for each time that it's listed, or else after 20 ms.
+data Script { answers: List<(u32, Duration)> }
+
+Script is Probes<FakeLink> {
+  forward dial, receive
+
+  fn send(self, link: FakeLink, sequence: u32) -> Probes.send<FakeLink> {
+    listed = @answers.filter(answer => answer.0 == sequence).map(answer => answer.1)
+    for round_trip in if listed.is_empty() { [20ms] } else { listed } {
+      Peer.delay = round_trip
+      Peer.accept(link, sequence)
+    }
+
+    :sent
+  }
+}
+
+test "a copy isn't late, whether or not the first answer came in time" {
+  script = Script { answers: [(10, 2500ms), (10, 3s), (20, 20ms), (20, 3s)] }
+  minute = with Probes = script { measure(6m)[0] }
+  expect outline([minute]) == ["0: 59/60"] and minute.late == 1 and minute.delay?.max == 20ms
+}
+
+test "late answers are counted where the counter wraps" {
+  route = usual_except([(255, 3500ms), (256, 3500ms)], _)
+  minute = measure_route(route, Schedule { counter: :bits8 })[4]
+  expect outline([minute]) == ["4: 58/60"] and minute.late == 2
+}
+
+fn answer_three_late_and_drop_one(plan: Schedule) -> List<Interval> {
+  Peer.drops = [130]
+  measure_route(usual_except([(10, 2500ms), (11, 2500ms), (70, 3s)], _), plan)
+}
+
+test "a summary has the total of its intervals' late answers" {
+  minutes = answer_three_late_and_drop_one(Schedule {})
+  (three, two) = (summary_of(minutes[..3]), summary_of(minutes[1..3]))
+  expect (three.received, three.sent, three.late) == (176, 180, 3)
+  expect (two.received, two.sent, two.late) == (118, 120, 1)
+  expect Summary.new().late == 0
+}
+
+test "one long interval has the same late answers as that summary" {
+  long = answer_three_late_and_drop_one(Schedule { length: 3m })[0]
+  expect (long.received, long.sent, long.late) == (176, 180, 3)
+}
+
+test "a restart doesn't add to the late answers, or take from them" {
+  Peer.restart_after(20_010ms, down_for: 3500ms)
+  minutes = measure_route(usual_except([(10, 2500ms)], _))
+  expect outline(minutes)[0] == "0: 54/60 restarted" and minutes[0].late == 1
+}
+
 // What follows runs a session over any network, and works out from the network alone what the
 // handler should get, and when.
 
