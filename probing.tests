@@ -919,6 +919,56 @@ test "a restart doesn't add to the late answers, or take from them" {
   expect outline(minutes)[0] == "0: 54/60 restarted" and minutes[0].late == 1
 }
 
+// The probe at 0:59 times out at 1:01, and its answer comes at 1:01.5.
+test "an interval doesn't wait for a late answer, which counts in the next" {
+  minutes = measure_route(usual_except([(59, 2500ms)], _))
+  expect outline(minutes)[..2] == ["0: 59/60", "1: 60/60"] and came_at(0, 61s)
+  expect minutes[..3].map(minute => minute.late) == [0, 1, 0]
+}
+
+// The answer to the probe at 0:58 comes at 1:00.5, and the next one at 1:00.9.
+test "a late answer counts in a closed interval that's still waiting for another" {
+  minutes = measure_route(usual_except([(58, 2500ms), (59, 1900ms)], _))
+  expect outline(minutes)[..2] == ["0: 59/60", "1: 60/60"] and came_at(0, 60_900ms)
+  expect minutes[..3].map(minute => minute.late) == [1, 0, 0]
+}
+
+// The first minute is ready at 1:01, and the answer to its last probe comes at 1:01.5.
+test "a late answer that comes just before a stop is reported by `finish`" {
+  Peer.delay = 2500ms
+  expect measure(61_600ms).map(closed => closed.late) == [59, 1]
+}
+
+// The fake peer's answers go with their link. Here a later link brings one, as a real one might.
+data Straggler { sequence: u32, arrives: MonotonicTime }
+
+Straggler is Probes<FakeLink> {
+  forward dial, send
+
+  fn receive(self, link: FakeLink) -> Probes.receive<FakeLink> {
+    wait = @arrives - Clock.monotonic()
+    if link.number == 0 or wait <= 0s { return Probes<FakeLink>.receive(link) }
+    outcome = tasks.limit_waits(wait, () => Probes<FakeLink>.receive(link))
+    if outcome is :answer(sequence) { :answer(sequence) } else { :answer(@sequence) }
+  }
+}
+
+// At 0:12.1, probe 10 has timed out and probe 11 is in flight.
+test "an answer after a restart is late only if its probe had timed out before that" {
+  (sequence, late) = each((u32(10), 1), (u32(11), 0))
+  Peer.drops = [10, 11]
+  with Probes = Straggler { sequence, arrives: Clock.monotonic() + 13_500ms } {
+    if each(true, false) {
+      Peer.restart_after(12_100ms)
+      _ = measure(2m, Schedule { redial_after: 200ms })
+    } else {
+      _ = measure_with_gap(12_100ms, 200ms, 2m)
+    }
+  }
+
+  expect outline(Inbox.intervals)[0] == "0: 58/60 restarted" and Inbox.intervals[0].late == late
+}
+
 // What follows runs a session over any network, and works out from the network alone what the
 // handler should get, and when.
 
@@ -975,6 +1025,17 @@ fn expect_undisturbed(network: Network, plan: Schedule) {
     expect (closed.end, closed.received, closed.lost) == (end, delays.size, lost)
     expect closed.delay?.min == delays.min() and closed.delay?.max == delays.max()
   }
+
+  // Wherever they count, the late answers that came before the stop are all there, and once each.
+  var late = 0
+  for sent in 0..=time / plan.probe_every {
+    first = network.round_trips(sent).min() else continue
+    if plan.timeout < first <= plan.timeout * 2 and plan.probe_every * sent + first < time {
+      late += 1
+    }
+  }
+
+  expect intervals.sum(closed => closed.late) == late
 }
 
 test "no network flags an interval or keeps it from the handler" (
@@ -1004,6 +1065,30 @@ test "no flag comes of losing every other probe, with a timeout as long as an in
 test "no flag comes of losing every probe, with the least tolerance" {
   plan = Schedule { length: 10ms, probe_every: 10ms, timeout: 10ms, tolerance: 1us }
   expect_undisturbed(Network { fates: [[]] }, plan)
+}
+
+// The sessions start 3 ms past a boundary, so that no answer ties with one.
+test "however short the intervals, their summary has the late answers of one long one" (
+  network: Network,
+  length: Tens,
+  timeout: Tens,
+) {
+  plan = Schedule { length: 10ms * length, probe_every: 10ms, timeout: 10ms * timeout }
+  [short, long] = [1, 3].map(factor => {
+    Clock.ms += 3 - Clock.now().ms()
+    Inbox.intervals = []
+    with Probes = network {
+      measure(plan.length * 9 + plan.timeout + 5ms, Schedule {
+        ..plan,
+        length: plan.length * factor,
+      })
+    }
+  }) else panic("there are two sessions")
+
+  for number in 0..3 {
+    summary = summary_of(short[number * 3..number * 3 + 3])
+    expect (summary.sent, summary.late) == (long[number].sent, long[number].late)
+  }
 }
 
 // A pause doesn't begin at a whole ten of milliseconds or just after, where it would tie with an

@@ -8,9 +8,11 @@ import ../schedule { Schedule, ValidSchedule }
 import ../span { Reading }
 import ../summary { Summary }
 
-// Of each thousand probes, the last three are lost. The round trips of the others are spread over
-// the whole timeout, and their answers overtake one another.
+// Of each thousand probes, the last three are lost, and the very last is answered late. The
+// round trips of the others are spread over the whole timeout, and their answers overtake one
+// another.
 fn round_trip(probe: Int) -> Duration? {
+  if probe % 1000 == 999 { return 2500ms }
   if probe % 1000 >= 997 { none } else { 1us * (probe * 1_234_567 % 2_000_000) }
 }
 
@@ -51,6 +53,8 @@ fn check(summary: Summary, intervals: Int, probes: Int) {
   Console.print("{summary.received}/{summary.sent} median={median} {summary.bursts()}")
   is_right = (summary.intervals, summary.suspect_intervals) == (intervals, 0)
     and (summary.sent, summary.lost) == (probes, thousands * 3)
+    // The last late answer comes after the last interval is ready.
+    and summary.late == thousands - 1
     and (summary.bursts().count, summary.bursts().longest) == (thousands, 3)
     and summary.jitter()?.pairs == thousands * 996
     and summary.jitter()?.max == 1_234_567us
