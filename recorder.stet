@@ -80,6 +80,20 @@ pub type Recorder {
     @open.tally.reach() < @schedule.counter.size
   }
 
+  // `unanswered` agrees with the tallies about each probe that they await.
+  claim @unanswered.counter == @schedule.counter and @unanswered.timeout == @schedule.timeout
+  claim @unanswered.sent == @open.end_probe()
+  claim every number in @released()..=@open.number { @bin(number).agrees_with(@unanswered) }
+  claim every position in 0..@unanswered.sent {
+    if @unanswered.kept(position) is some(probe) { probe.interval <= @open.number }
+  }
+
+  // A probe's answer can be late until it has had one, is lost to a restart or is two timeouts old,
+  // and never again after that. `answer` and `drop_link` say which probes they forget.
+  claim every pub method except [answer, drop_link] {
+    @unanswered.has_expired(old @unanswered, @latest.steady)
+  }
+
   // A probe keeps its number and its time, and once it's received or lost it isn't awaited again.
   claim every method { keeps_probes(old self, self) }
 
@@ -112,7 +126,7 @@ pub type Recorder {
     }
   }
 
-  // Only a probe adds to `sent`, and only an answer to `received`.
+  // Only a probe adds to `sent`, and only an answer to `received` or `late`.
   claim every pub method except [take_due_probe] {
     every number in @taken..=old @open.number {
       @interval(number).sent == (old self).interval(number).sent
@@ -121,8 +135,10 @@ pub type Recorder {
   claim every pub method except [answer] {
     every number in @taken..=old @open.number {
       @interval(number).received == (old self).interval(number).received
+        and @interval(number).late == (old self).interval(number).late
     }
   }
+  claim every pub method { @open.number == old @open.number or @open.late == 0 }
 
   // Nothing is taken back, and an interval that's ready doesn't change.
   claim every method except [take_ready] {
@@ -148,6 +164,7 @@ fn Bin.report(self) -> Interval {
   claim (result.number, result.start, result.end) == (@number, @span.start, @span.end)
   claim (result.sent, result.received, result.lost) == (@tally.sent, @tally.received, @tally.lost)
   claim is_summary(result.delay, @tally.delays) and result.flags == @span.flags
+  claim result.late == @late
   claim result.round_trips.holds(@tally.delays) and result.stretch.describes(@tally.outcomes)
 
   Interval {
@@ -168,7 +185,7 @@ fn Bin.report(self) -> Interval {
 // The first probe is due at once.
 pub fn Recorder.new(schedule: ValidSchedule, now: Reading) -> Recorder {
   claim result.taken == 0 and result.open.number == 0 and result.latest == now
-  claim result.is_prompt()
+  claim result.is_prompt() and result.interval(0).late == 0
   claim result.interval(0).flags == Flags { is_partial: now.wall != result.interval(0).start }
 
   span = Span.first(schedule, now.wall)
@@ -327,6 +344,14 @@ pub fn Recorder.tick(edit self, now: Reading) {
     @closing.push_back(replace(edit @open, next))
   }
 
+  prove every number in @released()..=old @open.number {
+    (was, bin) = ((old self).bin(number), @bin(number))
+    identical(bin.tally, was.tally)
+      and (bin.number, bin.late, bin.span.start, bin.span.end)
+        == (was.number, was.late, was.span.start, was.span.end)
+      and bin.span.flags.includes(was.span.flags)
+  }
+
   prove every number in @taken..=old @open.number {
     (was, recorded) = ((old self).interval(number), @interval(number))
     identical(recorded, Interval { ..was, flags: recorded.flags })
@@ -334,7 +359,6 @@ pub fn Recorder.tick(edit self, now: Reading) {
   }
 
   @expire(now.steady)
-  @unanswered.expire(now.steady)
   @latest = now
   @release_settled()
 }
@@ -348,6 +372,8 @@ pub fn Recorder.take_due_probe(edit self) -> u32? {
   claim if result is some(sequence) {
     sequence == (old @open).end_probe() % @schedule.counter.size
       and @open.tally.awaited(old @open.tally.sent) == @latest.steady
+      and @unanswered.kept((old @open).end_probe())
+        == Probe { interval: @open.number, sent_at: @latest.steady }
   }
 
   overdue = @latest.steady - @next_due
@@ -366,6 +392,18 @@ pub fn Recorder.answer(edit self, sequence: u32, now: MonotonicTime) {
   claim times_answer(old self, self, sequence, now)
   claim every number in @released()..=@open.number { not @bin(number).tally.awaits(sequence, now) }
   claim blames_no_pause(old self, self, now)
+
+  claim counts_late(old self, self, sequence, now)
+
+  // No copy of it can be late, and it makes no difference to the answers of other probes.
+  claim @unanswered.has_answered(old @unanswered, sequence)
+
+  // If it's counted as late anywhere, no interval gains a received probe, a delay or any figure.
+  claim every late in @taken..=@open.number {
+    if @has_time_left() and @interval(late).late != (old self).interval(late).late {
+      keeps_figures(old self, self)
+    }
+  }
 
   // It counts in one interval at most, even if the counter has wrapped.
   claim every second in @taken..=@open.number {
@@ -390,7 +428,21 @@ pub fn Recorder.answer(edit self, sequence: u32, now: MonotonicTime) {
 
   @notice_holdup(now)
   @count_answer(sequence, now)
-  if @unanswered.answer(sequence, now) is some(sent_in) { @count_late(sent_in) }
+  prove identical(@unanswered, old @unanswered) and @released() == (old self).released()
+  prove every number in @taken..=@open.number {
+    @interval(number).late == (old self).interval(number).late
+  }
+
+  prove if @has_time_left() and @unanswered.late_probe(sequence, now) is not none {
+    keeps_figures(old self, self)
+  }
+
+  @count_late(sequence, now)
+  prove counts_late(old self, self, sequence, now)
+  prove if @has_time_left() and (old @unanswered).late_probe(sequence, now) is not none {
+    keeps_figures(old self, self)
+  }
+
   @release_settled()
   prove if (old self).is_prompt() { @times_out_from((old self).next_timeout()) }
 }
@@ -430,6 +482,8 @@ pub fn Recorder.drop_link(edit self) {
   claim every number in @taken..=@open.number {
     is_abandoned((old self).interval(number), @interval(number))
   }
+
+  claim forgets_awaited(old self, self)
 
   while not @closing.is_empty() {
     invariant @open.number == old @open.number and @taken == old @taken
@@ -520,7 +574,10 @@ fn Recorder.notice_holdup(edit self, now: MonotonicTime) {
   claim every number in @released()..=@open.number {
     identical(@bin(number).tally, (old self).bin(number).tally)
       and @bin(number).first_probe == (old self).bin(number).first_probe
+      and @bin(number).late == (old self).bin(number).late
   }
+
+  claim keeps_figures(old self, self)
 
   claim if (old self).is_prompt() {
     if (old self).is_held_up(now) {
@@ -552,9 +609,11 @@ fn Recorder.expire(edit self, now: MonotonicTime) {
   claim every number in @released()..=@open.number { @bin(number).tally.is_fresh(now) }
   claim keeps_flags(old self, self) and keeps_settled(old self, self)
   claim if @has_time_left() { @open.tally.reach() < @schedule.counter.size }
+  claim @unanswered.has_expired(old @unanswered, now)
 
   expire_each(edit @closing, now)
   @open.tally.expire(now)
+  @unanswered.expire(now)
 }
 
 fn expire_each(edit bins: Deque<Bin>, now: MonotonicTime) {
@@ -579,6 +638,12 @@ fn Recorder.count_answer(edit self, sequence: u32, now: MonotonicTime) {
   claim every number in @taken..=@open.number {
     @interval(number).lost == (old self).interval(number).lost
       and @interval(number).sent == (old self).interval(number).sent
+      and @interval(number).late == (old self).interval(number).late
+  }
+
+  // If it's late, no tally takes it.
+  claim if @has_time_left() and @unanswered.late_probe(sequence, now) is not none {
+    keeps_figures(old self, self)
   }
 
   claim keeps_flags(old self, self) and keeps_timeouts(old self, self)
@@ -593,6 +658,14 @@ fn Recorder.count_answer(edit self, sequence: u32, now: MonotonicTime) {
     }
   } by {
     finds_by_number(@bin(number).tally, @bin(number).first_probe.value, sequence)
+  }
+
+  prove every number in @released()..=@open.number {
+    if @has_time_left() and @unanswered.late_probe(sequence, now) is not none {
+      not @bin(number).expects(sequence, now)
+    }
+  } by {
+    if @has_time_left() { expected_or_late(self, number, sequence, now) }
   }
 
   answer_each(edit @closing, sequence, now)
@@ -620,7 +693,30 @@ fn answer_each(edit bins: Deque<Bin>, sequence: u32, now: MonotonicTime) {
 // No interval waits for a late answer, so the probe's own may be ready by now. The oldest that
 // isn't ready then takes the count. That's where a longer interval would have it, which the open
 // one may not be.
-fn Recorder.count_late(edit self, sent_in: Size) {
+fn Recorder.count_late(edit self, sequence: u32, now: MonotonicTime) {
+  claim identical(self, Recorder {
+    ..old self,
+    open: @open,
+    closing: @closing,
+    unanswered: @unanswered,
+  })
+
+  claim @closing.size == old @closing.size
+  claim every number in @released()..=@open.number {
+    identical(@bin(number), Bin { ..(old self).bin(number), late: @bin(number).late })
+  }
+
+  claim every number in @taken..=@open.number {
+    identical(@interval(number), Interval {
+      ..(old self).interval(number),
+      late: @interval(number).late,
+    })
+  }
+
+  claim counts_late(old self, self, sequence, now) and keeps_timeouts(old self, self)
+  claim @unanswered.has_answered(old @unanswered, sequence)
+
+  sent_in = @unanswered.answer(sequence, now) else return
   at = max(sent_in - (@taken + @ready.size), 0)
   if at < @closing.size { @closing[at].late += 1 } else { @open.late += 1 }
 }

@@ -40,11 +40,15 @@ spec fn follows(earlier: Interval, later: Interval) -> Bool {
     and later.sent >= earlier.sent
     and later.received >= earlier.received
     and later.lost >= earlier.lost
+    and later.late >= earlier.late
     and (later.received > earlier.received or later.delay == earlier.delay)
 }
 
 spec fn Bin.is_same_interval(self, earlier: Bin) -> Bool {
-  @number == earlier.number and @span == earlier.span and @first_probe == earlier.first_probe
+  @number == earlier.number
+    and @span == earlier.span
+    and @first_probe == earlier.first_probe
+    and @late == earlier.late
 }
 
 spec fn keeps_flags(earlier: Recorder, later: Recorder) -> Bool {
@@ -78,6 +82,7 @@ spec fn has_expired(earlier: Recorder, later: Recorder, number: Int, now: Monoto
   overdue = if number < earlier.released() { 0 } else { earlier.bin(number).tally.overdue(now) }
   (before, after) = (earlier.interval(number), later.interval(number))
   after.lost == before.lost + overdue
+    and after.late == before.late
     and after.sent == before.sent
     and after.received == before.received
 }
@@ -116,6 +121,55 @@ spec fn times_answer(
       is_summary(later.interval(number).delay, tally.delays + [now - sent_at])
     }
   }
+}
+
+// Late answers.
+
+// Whether a late answer counted once, in its probe's interval or else in the oldest that wasn't
+// ready, and any other answer didn't count as late.
+spec fn counts_late(earlier: Recorder, later: Recorder, sequence: u32, now: MonotonicTime) -> Bool {
+  every number in earlier.taken..=earlier.open.number {
+    counts_here = earlier.unanswered.late_probe(sequence, now) is some(probe)
+      and number == max(probe.interval, earlier.released())
+    later.interval(number).late == earlier.interval(number).late + Int(counts_here)
+  }
+}
+
+// Whether each interval is as it was, apart from its flags and its late answers.
+spec fn keeps_figures(earlier: Recorder, later: Recorder) -> Bool {
+  every number in earlier.taken..=earlier.open.number {
+    (before, after) = (earlier.interval(number), later.interval(number))
+    identical(after, Interval { ..before, late: after.late, flags: after.flags })
+  }
+}
+
+// Whether each awaited probe was sent on the latest link, and is kept as it was sent, if at all.
+spec fn Bin.agrees_with(self, unanswered: Unanswered) -> Bool {
+  every probe in 0..@tally.sent {
+    if @tally.awaited(probe) is some(sent_at) {
+      position = @first_probe.value + probe
+      position >= unanswered.first_on_link
+        and if unanswered.kept(position) is some(kept) { kept.sent_at == sent_at }
+    }
+  }
+}
+
+// Whether no answer to a probe that was awaited can now be late, while one to a probe that had
+// timed out still can.
+spec fn forgets_awaited(earlier: Recorder, later: Recorder) -> Bool {
+  (before, after) = (earlier.unanswered, later.unanswered)
+  every number in earlier.released()..=earlier.open.number {
+    bin = earlier.bin(number)
+    every probe in 0..bin.tally.sent {
+      if bin.tally.awaited(probe) is not none { after.kept(bin.first_probe.value + probe) is none }
+    }
+  }
+    and every position in 0..before.sent {
+      after.kept(position) == before.kept(position)
+        or (after.kept(position) is none
+          and before.kept(position) is some(probe)
+          and earlier.latest.steady - probe.sent_at <= earlier.schedule.timeout)
+    }
 }
 
 // Being on time.
@@ -230,4 +284,11 @@ proof fn expected_once(
       and recorder.bin(second).expects(sequence, now)) by {
     cases recorder.schedule.counter
   }
+}
+
+// An answer that an interval expects is never taken for an older probe's late one as well.
+proof fn expected_or_late(recorder: Recorder, number: Int, sequence: u32, now: MonotonicTime) {
+  require recorder.has_time_left() and recorder.released() <= number <= recorder.open.number
+  claim not recorder.bin(number).expects(sequence, now)
+    or recorder.unanswered.late_probe(sequence, now) is none
 }
