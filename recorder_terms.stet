@@ -281,9 +281,7 @@ proof fn expected_once(
 ) {
   require recorder.has_time_left() and recorder.released() <= first < second <= recorder.open.number
   claim not (recorder.bin(first).expects(sequence, now)
-      and recorder.bin(second).expects(sequence, now)) by {
-    cases recorder.schedule.counter
-  }
+    and recorder.bin(second).expects(sequence, now))
 }
 
 // An answer that an interval expects is never taken for an older probe's late one as well.

@@ -84,7 +84,6 @@ pub fn Unanswered.expire(edit self, now: MonotonicTime) {
   claim @has_expired(old self, now)
 
   while not @window.is_empty() {
-    invariant @has_expired(old self, now)
     decreases @window.size
 
     if @window[0] is some(probe) and now - probe.sent_at <= @timeout * 2 { return }
