@@ -39,7 +39,8 @@
 - A probe belongs to the interval in which it was sent, even if its answer comes after the boundary.
 - An answer that comes after `timeout` is a loss. But an answer or a duplicate that's a whole turn
   of the counter late passes for a newer probe's, with no flag. A schedule is valid if the counter
-  takes two timeouts to come round.
+  takes two timeouts to come round. If it barely does, and a probe went out behind time, even a late
+  answer can be a whole turn late. It isn't counted as late then, since that could break rule 3.
 - An answer is late if it's its probe's first, and comes more than `timeout` after the probe was
   sent, and no more than twice `timeout`. The probe is still lost and in its burst, and no flag is
   set.
