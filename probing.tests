@@ -818,6 +818,57 @@ test "a summary joins consecutive intervals across a long stop" {
   expect summary_of(Inbox.intervals).bursts() == Bursts { count: 1, longest: 2 }
 }
 
+// Returns what a handler would log, if the summary refuses the interval.
+fn offer(edit summary: Summary, interval: Interval) -> Text? {
+  summary.add(interval) catch e { return "{e}" }
+  none
+}
+
+fn slow_second_minute(probe: Size) -> Duration {
+  if 60 <= probe < 120 { 900ms } else { 20ms }
+}
+
+fn lose_a_probe_on_each_side_of_a_slow_minute() -> List<Interval> {
+  Peer.drops = [59, 120]
+  measure_route(slow_second_minute)
+}
+
+test "a summary refuses an interval that was rebuilt from its fields, and takes the real one" {
+  minutes = lose_a_probe_on_each_side_of_a_slow_minute()
+  Interval { number, start, end, sent, received, lost, late, delay, flags, .. } = minutes[1]
+  rebuilt = Interval { number, start, end, sent, received, lost, late, delay, flags }
+  var summary = summary_of(minutes[..1])
+  expect offer(edit summary, rebuilt)
+    == "interval 1 can't be added without the figures of the probes that it counts"
+
+  for minute in minutes[1..3] { summary.add(minute) }
+  expect (summary.intervals, summary.received, summary.sent) == (3, 178, 180)
+  expect summary.delay()?.max == 900ms and summary.bursts() == Bursts { count: 2, longest: 1 }
+  expect summary.add(rebuilt) fails OutOfOrder { number: 1, last: 2 }
+}
+
+test "a summary refuses changed counts, but takes other changes and an interval with no probes" {
+  minute = lose_a_probe_on_each_side_of_a_slow_minute()[0]
+  var summary = Summary.new()
+  expect offer(edit summary, Interval { ..minute, received: 60, lost: 0 }) is not none
+  expect summary == Summary.new()
+
+  (start, flags) = (fake_start + 1h, Flags { is_partial: true })
+  summary.add(Interval { ..minute, number: 7, flags, late: 3 })
+  summary.add(Interval {
+    number: 9,
+    start,
+    end: start + 1m,
+    sent: 0,
+    received: 0,
+    lost: 0,
+    delay: none,
+    flags,
+  })
+
+  expect (summary.intervals, summary.received, summary.sent) == (2, 59, 60)
+}
+
 shared port Period = Summary { add, jitter }
 
 test "another task can read a summary while the handler adds to it" {
