@@ -18,7 +18,7 @@ pub InvalidPercentile is Shown {
 data Bucket { top: Duration, count: Size }
 
 internal type RoundTrips {
-  count: Size = 0,
+  pub readonly count: Size = 0,
   min: Duration = 0s,
   max: Duration = 0s,
   // A Duration would be clamped once the sum was large enough, and give too low a mean.

@@ -31,6 +31,12 @@ pub type Summary {
   round_trips: RoundTrips = RoundTrips.new(),
   stretch: Stretch = Stretch.new(),
 }
+  // The figures cover every probe that's counted. `stretch` also has an outcome for each hole.
+  claim @round_trips.count == @received and @received + @lost == @sent
+  claim every method {
+    has_hole = old @last_number is some(last) and @last_number is some(next) and next > last + 1
+    @stretch.size - @sent == old (@stretch.size - @sent) + Int(has_hole)
+  }
 
 pub fn Summary.new() -> Summary {
   claim result.round_trips.holds([]) and result.stretch.describes([])

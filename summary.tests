@@ -86,6 +86,37 @@ test "after each interval, a summary has the figures of a plain list of probes" 
   }
 }
 
+// How far a count has been changed.
+type Slip = Int where -1 <= it <= 1
+
+test "a summary has the figures of all that it counts, or else refuses and is unchanged" (
+  probes: Probes,
+  a: Slip,
+  b: Slip,
+) {
+  own = interval_of(each(1, 2), probes.map(probe => probe.map(micros => 7us * micros)))
+  empty = interval_of(own.number, [])
+  (sent, received, lost) = each((a, b, a - b), (a, b, 0), (0, 0, a))
+
+  // An interval that's built from fields has the figures of one with no probes.
+  figures = each(own, empty)
+  offered = Interval {
+    ..figures,
+    sent: max(own.sent + sent, 0),
+    received: max(own.received + received, 0),
+    lost: max(own.lost + lost, 0),
+  }
+
+  first = interval_of(0, [none])
+  var summary = summary_of([first])
+  summary.add(offered) catch _ {
+    expect offered != own and offered != empty and summary == summary_of([first])
+    return
+  }
+
+  expect summary == summary_of([first, figures])
+}
+
 fn expect_plain(summary: Summary, added: [Interval], runs: [List<Duration?>]) {
   expect summary.intervals == added.size
   expect summary.suspect_intervals == added.count(one => one.flags != Flags {})
