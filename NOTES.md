@@ -33,6 +33,8 @@
 13. A late answer never makes its probe received, and adds to no delay, percentile or jitter.
 14. An interval may gain fields, but handlers that read, print, store or build intervals keep
     working.
+15. A summary's figures cover every probe that it counts, and it accepts a session's own intervals,
+    in order.
 
 ## Other rules
 - Delay is the round trip, timed on the steady clock, so a clock jump doesn't change it.
@@ -102,6 +104,5 @@
   jump of the clock, however long, and two sessions' intervals aren't told apart.
 - A summary's start is its first interval's, and its end is its last one's, so the end can come
   before the start after the clock is set far back.
-- An `Interval` that a program builds for itself has no percentile, jitter or burst, and no late
-  answer unless it's given a count. It adds its counts, flags and times to a summary, and not its
-  delay.
+- A summary never reads an interval's `delay`, so changing that field changes nothing in it. An
+  interval that's built with another's `round_trips` and `stretch` counts as that one.

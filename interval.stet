@@ -52,6 +52,12 @@ pub fn Interval.bursts(self) -> Bursts {
   @stretch.bursts()
 }
 
+// Whether the counts are those of the probes that the figures cover. That's false of one that was
+// built from fields, unless it has no probes, and of one whose counts have been changed.
+internal fn Interval.has_figures(self) -> Bool {
+  @stretch.size == @sent and @round_trips.count == @received and @lost == @sent - @received
+}
+
 pub fn Interval.is_suspect(self) -> Bool {
   claim result == (@flags != Flags {})
 

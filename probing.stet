@@ -23,6 +23,7 @@ pub type Jitter = stretch.Jitter
 pub type Bursts = stretch.Bursts
 pub type Summary = summary.Summary
 pub type OutOfOrder = summary.OutOfOrder
+pub type MissingFigures = summary.MissingFigures
 
 // A probe protocol, which the program provides. A Link is whatever it keeps for one peer, such as
 // a socket. One task sends on a link while another is waiting in `receive`.

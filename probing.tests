@@ -723,7 +723,7 @@ test "an interval that a program builds has no late answer, unless it's given a 
 
   given = Interval { ..built, late: 2 }
   expect "{given}" == "2027-03-01T09:00:00.000Z sent=3 received=0 lost=3 late=2 suspect: partial"
-  expect summary_of([given]).late == 2
+  expect summary_of([Interval { ..given, sent: 0, lost: 0 }]).late == 2
 }
 
 // What follows tests summaries of a session's intervals.
@@ -850,7 +850,10 @@ test "a summary refuses an interval that was rebuilt from its fields, and takes 
 test "a summary refuses changed counts, but takes other changes and an interval with no probes" {
   minute = lose_a_probe_on_each_side_of_a_slow_minute()[0]
   var summary = Summary.new()
-  expect offer(edit summary, Interval { ..minute, received: 60, lost: 0 }) is not none
+  expect summary.add(Interval { ..minute, received: 60, lost: 0 }) fails MissingFigures {
+    number: 0,
+  }
+
   expect summary == Summary.new()
 
   (start, flags) = (fake_start + 1h, Flags { is_partial: true })

@@ -19,6 +19,7 @@ spec fn Bin.fits(self, length: Duration) -> Bool { is_aligned(@span.start, @span
 pub spec fn is_sound(interval: Interval, length: Duration) -> Bool {
   is_aligned(interval.start, interval.end, length)
     and interval.received + interval.lost == interval.sent
+    and interval.has_figures()
     and if interval.delay is some(delay) {
       interval.received > 0 and delay.min <= delay.mean <= delay.max
     } else {

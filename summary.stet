@@ -14,6 +14,15 @@ pub OutOfOrder is Shown {
   fn text(self) -> Text { "interval {@number} can't be added after interval {@last}" }
 }
 
+// An interval with probes was built from fields, or its `sent`, `received` or `lost` was changed.
+pub data MissingFigures { number: Size }
+
+pub MissingFigures is Shown {
+  fn text(self) -> Text {
+    "interval {@number} can't be added without the figures of the probes that it counts"
+  }
+}
+
 // The probes of any of one session's intervals, taken together. It can be read at any time.
 pub type Summary {
   pub readonly intervals: Size = 0,
@@ -46,8 +55,9 @@ pub fn Summary.new() -> Summary {
 
 // A pair or a burst can span two intervals if their numbers are consecutive. A failure changes
 // nothing.
-pub fn Summary.add(edit self, interval: Interval) fails OutOfOrder {
-  claim fails == (old @last_number is some(previous) and interval.number <= previous)
+pub fn Summary.add(edit self, interval: Interval) fails OutOfOrder | MissingFigures {
+  claim (fails OutOfOrder) == (old @last_number is some(previous) and interval.number <= previous)
+  claim fails == (fails OutOfOrder or not interval.has_figures())
   claim if fails { identical(self, old self) } else { @has_counted(old self, interval) }
 
   // Whichever probes the two had, it now has those of both.
@@ -71,11 +81,13 @@ pub fn Summary.add(edit self, interval: Interval) fails OutOfOrder {
     }
   }
 
-  if @last_number is some(last) {
-    if interval.number <= last { fail OutOfOrder { number: interval.number, last } }
-    if interval.number > last + 1 { @stretch.add(:hole) }
+  if @last_number is some(last) and interval.number <= last {
+    fail OutOfOrder { number: interval.number, last }
   }
 
+  if not interval.has_figures() { fail MissingFigures { number: interval.number } }
+
+  if @last_number is some(last) and interval.number > last + 1 { @stretch.add(:hole) }
   @last_number = interval.number
   @intervals += 1
   @suspect_intervals += Int(interval.is_suspect())
