@@ -949,6 +949,20 @@ test "late answers are counted where the counter wraps" {
   expect outline([minute]) == ["4: 58/60"] and minute.late == 2
 }
 
+// The pause holds up the probe at 1:10, and every answer is as late as one can be and still count.
+test "a late answer isn't taken for a newer probe's, even on the narrowest counter" {
+  (timeout, round_trip, pause) = each((12_750ms, 25_500ms, 109ms), (12_799ms, 25_590ms, 60ms))
+  Peer.delay = round_trip
+  plan = Schedule { probe_every: 100ms, timeout, counter: :bits8 }
+  minutes = measure_with_pause(200s, plan, 69_990ms, pause) catch :counter_too_narrow {
+    expect timeout > 12_750ms
+    return
+  }
+
+  expect minutes[1] == "1: 0/600"
+  expect Inbox.intervals[1].late == 600 and Inbox.intervals[1].delay is none
+}
+
 fn answer_three_late_and_drop_one(plan: Schedule) -> List<Interval> {
   Peer.drops = [130]
   measure_route(usual_except([(10, 2500ms), (11, 2500ms), (70, 3s)], _), plan)
