@@ -88,6 +88,12 @@ pub type Recorder {
     if @unanswered.kept(position) is some(probe) { probe.interval <= @open.number }
   }
 
+  // No number is used again while an answer to its last probe could still be late.
+  claim if @has_time_left() {
+    @unanswered.reach() + Int(@next_due <= @latest.steady) <= @schedule.counter.size
+      and is_spaced(@unanswered, @next_due, @schedule)
+  }
+
   // A probe's answer can be late until it has had one, is lost to a restart or is two timeouts old,
   // and never again after that. `answer` and `drop_link` say which probes they forget.
   claim every pub method except [answer, drop_link] {
@@ -378,6 +384,7 @@ pub fn Recorder.take_due_probe(edit self) -> u32? {
 
   overdue = @latest.steady - @next_due
   if overdue < 0s { return none }
+  proof few_in_a_timeout(@schedule)
 
   // Probes that were missed are skipped, since a burst would disturb what's being measured.
   @next_due += overdue.round_down(@schedule.probe_every) + @schedule.probe_every
@@ -394,6 +401,14 @@ pub fn Recorder.answer(edit self, sequence: u32, now: MonotonicTime) {
   claim blames_no_pause(old self, self, now)
 
   claim counts_late(old self, self, sequence, now)
+
+  // Whichever probe a late answer is for, it counts as that one's, and never as received.
+  claim every position in 0..@unanswered.sent {
+    if @has_time_left() and (old @unanswered).is_late_for(position, sequence, now) {
+      (old @unanswered).late_probe(sequence, now) == (old @unanswered).kept(position)
+        and keeps_figures(old self, self)
+    }
+  }
 
   // No copy of it can be late, and it makes no difference to the answers of other probes.
   claim @unanswered.has_answered(old @unanswered, sequence)
@@ -610,6 +625,7 @@ fn Recorder.expire(edit self, now: MonotonicTime) {
   claim keeps_flags(old self, self) and keeps_settled(old self, self)
   claim if @has_time_left() { @open.tally.reach() < @schedule.counter.size }
   claim @unanswered.has_expired(old @unanswered, now)
+  claim if @has_time_left() and @next_due <= now { @unanswered.reach() < @schedule.counter.size }
 
   expire_each(edit @closing, now)
   @open.tally.expire(now)

@@ -263,12 +263,37 @@ spec fn Bin.is_recent(
   }
 }
 
+// Whether each probe that has followed a kept one put off the next.
+spec fn is_spaced(
+  unanswered: Unanswered,
+  next_due: MonotonicTime,
+  schedule: ValidSchedule,
+) -> Bool {
+  every position in 0..unanswered.sent {
+    if unanswered.kept(position) is some(probe) {
+      followers = unanswered.sent - 1 - position
+      followers * schedule.probe_every.micros() < (next_due - probe.sent_at).micros()
+    }
+  }
+}
+
 // Whether this awaits a probe with that sequence number, whose timeout hasn't run out at `now`.
 spec fn Bin.expects(self, sequence: u32, now: MonotonicTime) -> Bool {
   any probe in 0..@tally.sent {
     (@first_probe.value + probe) % @tally.counter.size == sequence
       and @tally.awaited(probe) is some(sent_at)
       and now - sent_at <= @tally.timeout
+  }
+}
+
+// Fewer than half of the counter's numbers are used in one timeout.
+proof fn few_in_a_timeout(schedule: ValidSchedule) {
+  claim every count: Int {
+    if count * schedule.probe_every.micros() < schedule.timeout.micros() {
+      count < schedule.counter.size / 2
+    }
+  } by {
+    cases schedule.counter
   }
 }
 

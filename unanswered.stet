@@ -24,6 +24,9 @@ pub spec fn Unanswered.kept(self, position: Int) -> Probe? {
   if 0 <= at < @window.size { @window[at] } else { none }
 }
 
+// How many of the latest probes it may still keep.
+pub spec fn Unanswered.reach(self) -> Int { @window.size }
+
 // The position of the newest probe with this number, which is below 0 if there's none.
 pub spec fn Unanswered.newest(self, sequence: u32) -> Int {
   claim result < @sent
@@ -44,6 +47,13 @@ pub spec fn Unanswered.late_probe(self, sequence: u32, now: MonotonicTime) -> Pr
   probe = try @kept(@newest(sequence))
   overdue = (now - probe.sent_at).micros() - @timeout.micros()
   if 0 < overdue <= @timeout.micros() { probe } else { none }
+}
+
+// Whether this would be a late answer to the probe at a position, whatever has been sent since.
+pub spec fn Unanswered.is_late_for(self, position: Int, sequence: u32, now: MonotonicTime) -> Bool {
+  position % @counter.size == sequence
+    and @kept(position) is some(probe)
+    and @timeout.micros() < (now - probe.sent_at).micros() <= @timeout.micros() * 2
 }
 
 pub fn Unanswered.new(counter: Counter, timeout: Duration) -> Unanswered {
@@ -81,7 +91,9 @@ pub spec fn Unanswered.has_answered(self, earlier: Unanswered, sequence: u32) ->
 // Forgets the oldest probes, as far as the first whose answer could still count as late.
 pub fn Unanswered.expire(edit self, now: MonotonicTime) {
   claim terminates
-  claim @has_expired(old self, now)
+  claim @has_expired(old self, now) and @reach() <= (old self).reach()
+  claim @reach() == 0
+    or (@kept(@sent - @reach()) is some(oldest) and now - oldest.sent_at <= @timeout * 2)
 
   while not @window.is_empty() {
     decreases @window.size
