@@ -29,7 +29,7 @@
 11. Memory doesn't keep growing with the number of probes or intervals, if the handler keeps up.
     With the default timeout, a month's summary, or a day-long interval at 100 probes a second,
     takes under 1 MB.
-12. Each late answer that a session receives is counted exactly once.
+12. Each late answer that a session receives is counted exactly once, on every valid schedule.
 13. A late answer never makes its probe received, and adds to no delay, percentile or jitter.
 14. An interval may gain fields, but handlers that read, print, store or build intervals keep
     working.
@@ -40,9 +40,8 @@
 - Delay is the round trip, timed on the steady clock, so a clock jump doesn't change it.
 - A probe belongs to the interval in which it was sent, even if its answer comes after the boundary.
 - An answer that comes after `timeout` is a loss. But an answer or a duplicate that's a whole turn
-  of the counter late passes for a newer probe's, with no flag. A schedule is valid if the counter
-  takes two timeouts to come round. If it barely does, and a probe went out behind time, even a late
-  answer can be a whole turn late. It isn't counted as late then, since that could break rule 3.
+  of the counter late passes for a newer probe's, with no flag. A turn always takes more than two
+  timeouts.
 - An answer is late if it's its probe's first, and comes more than `timeout` after the probe was
   sent, and no more than twice `timeout`. The probe is still lost and in its burst, and no flag is
   set.

@@ -27,7 +27,7 @@ pub table InvalidSchedule | reason: Str {
   timeout                 | "timeout must be above zero"
   tolerance               | "tolerance must be above zero"
   redial_after            | "redial_after must be above zero"
-  counter_too_narrow      | "the counter must have twice as many numbers as are sent in one timeout"
+  counter_too_narrow      | "the counter must have one number more than are sent in two timeouts"
 }
 
 pub InvalidSchedule is Shown {
@@ -43,7 +43,9 @@ pub fn Schedule.problem(self) -> InvalidSchedule? {
   if @tolerance <= 0s { return :tolerance }
   if @redial_after <= 0s { return :redial_after }
 
-  // Otherwise a number could be used again while an answer to it may still be on its way.
-  if @timeout / @probe_every >= @counter.size / 2 { return :counter_too_narrow }
+  // Otherwise a number could be used again while an answer to it can still be late. A probe may go
+  // out just before the next is due, so a turn of the counter can be one probe short.
+  shortest_turn = i128(@probe_every.micros()) * (@counter.size - 1)
+  if @timeout.micros() * 2 > shortest_turn { return :counter_too_narrow }
   none
 }

@@ -33,7 +33,7 @@ test "a restart forgets the probes in flight, but not those that had timed out" 
   expect [0, 1, 2].map(sequence => probes.answer(u32(sequence), at(3500))) == [0, none, none]
 }
 
-// Probes that go out behind time can bring a number round in a little under two timeouts.
+// No valid schedule brings a number round this soon, but this type doesn't rely on that.
 test "a number that has been used again is the newer probe's" {
   var probes = sent_at(List.filled_by(257, probe => max(probe * 10, 9)), timeout: 1279ms)
   for ms in [2561, 2562] { expect probes.answer(0, at(ms)) is none }
