@@ -215,6 +215,14 @@ test "a pause flags nothing if it comes just after a timeout" {
   expect measure_with_pause(5m, plan, 72_012ms, 3s)[1] == "1: 5/6"
 }
 
+// The last probe of the first minute times out at 1:01, and the timer for that fires at 1:01.001.
+test "a pause of the tolerance flags nothing at a timeout, and one of over twice that does" {
+  Peer.drops = [59]
+  (before, pause, flags) = each((61_001ms, 100ms, ""), (60_900ms, 201ms, " partial"))
+  expect measure_with_pause(5m, Schedule {}, before, pause)[..3]
+    == ["0: 59/60{flags}", "1: 60/60{flags}", "2: 60/60"]
+}
+
 test "a long wait for an answer isn't taken for a pause" {
   Peer.delay = 1900ms
   Peer.drops = [7, 8]
