@@ -65,7 +65,7 @@ fn Model.hold_up(edit self) {
 }
 
 fn Model.look_for_holdup(edit self, now: MonotonicTime) {
-  if now > @probe_or_boundary() + @plan.tolerance or now > @timeout() + max(@plan.tolerance, 1ms) {
+  if now > @probe_or_boundary() + @plan.tolerance or now > @timeout() + @plan.tolerance + 1ms {
     @hold_up()
   }
 }

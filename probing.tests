@@ -1192,6 +1192,28 @@ test "no long pause adds delay or loss without a flag, and no harmless one sets 
   expect next.flags == Flags {} and next.delay?.max == delay
 }
 
+// The pause begins at each millisecond around a probe, a boundary or a timeout, where it may tie
+// with a timer. An interval is longer than the tolerance, so that the pause can't skip one.
+test "whatever is lost, no pause within the tolerance flags an interval" (
+  network: Network,
+  probe_every: Tens,
+  timeout: Tens,
+  tolerance: Millis,
+) {
+  plan = Schedule {
+    length: 250ms,
+    probe_every: 10ms * probe_every,
+    timeout: 10ms * timeout,
+    tolerance: 1ms * tolerance,
+  }
+
+  last_probe = (plan.length - 1ms).round_down(plan.probe_every)
+  begins =
+    each(plan.length, last_probe + plan.probe_every, last_probe + plan.timeout) + 1ms * each(-1..=2)
+  _ = with Probes = network { measure_with_pause(1s, plan, begins, plan.tolerance) }
+  for closed in Inbox.intervals[..3] { expect closed.flags == Flags {} }
+}
+
 // What follows also disturbs the session, and compares it with the model in model.tests.
 
 // A restart's number is how long the peer stays down. The numbers are tens of milliseconds.

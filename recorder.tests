@@ -90,8 +90,8 @@ test "an answer that's read after a pause flags the closed interval that it comp
   expect recorder.take_ready()?.flags == Flags { is_partial: true }
 }
 
-test "a timeout may be late by the tolerance or a timer's rounding, and no more" {
-  (tolerance, allowed) = each((100ms, 100ms), (10us, 1ms))
+test "a timeout may be late by the tolerance and a timer's rounding, and no more" {
+  (tolerance, allowed) = each((100ms, 101ms), (10us, 1010us))
   excess = each(0s, 1us)
   var recorder = Recorder.new(Schedule { ..ten_seconds, timeout: 1500ms, tolerance }, at(0s))
   recorder.run_until(10_500ms, is_answered: false)

@@ -206,7 +206,7 @@ spec fn Recorder.was_away(self, now: MonotonicTime) -> Bool {
 spec fn Recorder.is_late(self, now: MonotonicTime) -> Bool {
   now - @next_due > @schedule.tolerance
     or now - (@latest.steady + (@open.span.end - @latest.wall)) > @schedule.tolerance
-    or not @times_out_from(now - max(@schedule.tolerance, 1ms))
+    or not @times_out_from(now - (@schedule.tolerance + 1ms))
 }
 
 // Whether the open interval of `earlier`, and each that awaited an answer, is partial in `later`.
