@@ -71,7 +71,7 @@
 - An interval is also partial if the session was held up for more than `tolerance` past something it
   had to do: send a probe, close an interval, or time out any probe of an interval that has closed.
   That flags the open interval, and each closed one that still awaits an answer. Timers round up,
-  so a timeout may be a millisecond late even if `tolerance` is less.
+  so a timeout may be a millisecond later than that.
 - A probe is in flight from when it's sent until it's answered, times out or loses its link. A pause
   that begins then is a holdup if it lasts more than twice `tolerance`, and more than 5 ms. A
   handler that blocks the core is such a pause. One of no more than `tolerance` flags nothing, and

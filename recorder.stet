@@ -604,9 +604,10 @@ fn Recorder.notice_holdup(edit self, now: MonotonicTime) {
 
   claim if (old self).was_away(now) { shows_holdup(old self, self) }
 
-  // Only a loss makes the session wait out a timeout, so that timer's rounding mustn't flag it.
+  // Only a loss makes the session wait out a timeout, so that timer's rounding mustn't use up any
+  // of the tolerance.
   is_on_time = now - @next_probe_or_boundary() <= @schedule.tolerance
-    and now - @next_timeout() <= max(@schedule.tolerance, timer_rounding)
+    and now - @next_timeout() <= @schedule.tolerance + timer_rounding
   has_gap = @is_waiting() and now - @latest.steady > max(@schedule.tolerance * 2, finest_gap)
   if is_on_time and not has_gap { return }
   @open.span.flags.is_partial = true
