@@ -453,6 +453,39 @@ test "a session that's stopped before it has dialed reports nothing" {
   expect measure(0s).is_empty()
 }
 
+// A dial that takes `time` to connect, or to fail.
+fn dial_for(time: Duration, connects: Bool = true) -> Probes.dial<FakeLink> {
+  if tasks.sleep(time) is :woke and connects { dial() } else { :unreachable }
+}
+
+test "an outage is reported even if each run is shorter than its dial" {
+  sim.set_max_delay(0ms)
+  runs.keeping(() => {
+    var session = Session.new(Schedule {}, closed => Inbox.add(closed))
+    for _ in 0..15 {
+      tasks.limit_waits(8s, () => session.run(() => dial_for(10s, connects: false)))
+    }
+
+    session.finish()
+  })
+
+  expect outline(Inbox.intervals)
+    == ["0: 0/44 partial restarted", "1: 0/46 partial restarted", "2: 0/0 partial"]
+  expect Inbox.intervals.map(closed => closed.lost) == [44, 46, 0]
+}
+
+test "a run waits 2 s for its first dial, and uses the link if that comes later" {
+  sim.set_max_delay(0ms)
+  (time, first) = each((3500ms, "0: 56/58 partial restarted"), (1500ms, "0: 59/59 partial"))
+  runs.keeping(() => {
+    var session = Session.new(Schedule {}, closed => Inbox.add(closed))
+    tasks.limit_waits(130s, () => session.run(() => dial_for(time)))
+    session.finish()
+  })
+
+  expect outline(Inbox.intervals)[..2] == [first, "1: 60/60"] and Peer.dialed.size == 1
+}
+
 // Runs a session for `before`, leaves it stopped for `gap`, and then runs it for `after`.
 fn measure_with_gap(
   before: Duration,
