@@ -486,6 +486,45 @@ test "a run waits 2 s for its first dial, and uses the link if that comes later"
   expect outline(Inbox.intervals)[..2] == [first, "1: 60/60"] and Peer.dialed.size == 1
 }
 
+// How long a run lasts, and how long each of its dials takes, in tenths of a second.
+data Attempt { length: Tenths, dialing: Tenths, connects: Bool }
+type Attempts = List<Attempt> where it.size <= 4
+
+test "whatever its dials do, a run counts each probe that falls due after its first 2 s" (
+  attempts: Attempts,
+) {
+  sim.set_max_delay(0ms)
+  Peer.delay = 0s
+  var due: Moment? = none, sent = 0, received = 0
+  runs.keeping(() => {
+    var session = Session.new(Schedule { length: 2s }, closed => Inbox.add(closed))
+    for at, attempt in attempts {
+      // The odd milliseconds keep a stop, the end of a dial and a probe from tying.
+      length = 200ms * attempt.length + 1ms
+      dialing = 100ms * attempt.dialing + 10ms * at - 50ms
+      (began, delivered) = (Clock.now(), Inbox.intervals.size)
+      tasks.limit_waits(length, () => session.run(() => dial_for(dialing, attempt.connects)))
+
+      var now = began + min(dialing, 2s)
+      if now > began + length { expect Inbox.intervals.size == delivered }
+      while max(now, due else now) < began + length {
+        next = due else now
+        now = max(now, next)
+        sent += 1
+        received += Int(attempt.connects and now >= began + dialing)
+        due = next + (now - next).round_down(1s) + 1s
+      }
+    }
+
+    session.finish()
+  })
+
+  summary = summary_of(Inbox.intervals)
+  expect (summary.sent, summary.received) == (sent, received)
+  expect (summary.intervals == 0) == (sent == 0)
+  for closed in Inbox.intervals { expect closed.flags.was_restarted or closed.lost == 0 }
+}
+
 // Runs a session for `before`, leaves it stopped for `gap`, and then runs it for `after`.
 fn measure_with_gap(
   before: Duration,
