@@ -52,8 +52,8 @@
   moment that an interval becomes ready may count in that one or the next.
 - Lateness goes by when the session reads an answer. So a pause can make an answer late, or too late
   to count, and the flags for that pause may be on an earlier interval than the count.
-- A run starts to measure, with a probe if one is due, as soon as its first dial has ended. One
-  that's stopped before then records nothing.
+- A run starts to measure, with a probe if one is due, as soon as its first dial has ended or has
+  taken 2 s. Until then the session counts as stopped, so it counts no probe and closes no interval.
 - Missed probes are never made up, so `sent` falls short if `probe_every` is finer than the
   machine's timers.
 - A probe that's late within `tolerance` may cross a boundary. So if `probe_every` is about as long
@@ -94,8 +94,8 @@
   keeps a probe in flight for as long as a pause would have to. One that takes over a second also
   counts as a broken link.
 - A handler that a stop cuts short has had its interval. A slow one has to ask for its own time.
-- A stopped session delivers nothing. What's left comes at `finish`, or once the next run's first
-  dial has ended.
+- A stopped session delivers nothing. What's left comes at `finish`, or once the next run starts
+  to measure.
 - Intervals queue in memory for a slow handler, with no limit, and each is handed over.
 - A percentile is the true value rounded up to three significant digits of microseconds, or the
   greatest delay if that's less. One that's out of range is refused even if nothing was received.

@@ -7,6 +7,7 @@ import tasks
 import ./interval
 import ./recorder { Recorder }
 import ./round_trips
+import ./run { Run }
 import ./schedule { ValidSchedule }
 import ./span { Reading }
 import ./stretch
@@ -43,12 +44,16 @@ pub port Probes<Link> {
 pub unique type Session {
   schedule: ValidSchedule,
   handler: later fn(Interval),
-  // This is none until the session first runs.
+  // This is none until the session first measures.
   recorder: Recorder? = none,
 } must finish
 
+// How long a run waits for its first dial, before it measures as with no link.
+const first_dial_wait = 2s
+
 // A running session's tasks share its recorder through this port.
-shared port Records = Recorder {
+shared port Records = Run {
+  start,
   tick,
   next_sleep,
   next_check,
@@ -63,6 +68,7 @@ shared port Records = Recorder {
 
 // So that the claims of `deliver` and `finish` cover every interval that leaves the recorder.
 claim never uses Records.take_ready except [deliver]
+claim never uses Recorder.take_ready except [Run.take_ready]
 claim never uses hand_over except [deliver, Session.finish]
 
 // The handler is given one interval at a time. It may wait, which doesn't hold up the probes.
@@ -79,22 +85,13 @@ pub fn Session.run<Link: Owned>(edit self, dial: fn() -> Probes.dial<Link>)
     uses Probes, Clock, tasks {
   // One task delivers, and what it leaves is kept for the next run or for `finish`.
   claim deliver.calls.size <= 1
-  claim if old @recorder is not none { Recorder.new never called }
-  claim (deliver never called and identical(@recorder, old @recorder))
-    or (last Recorder.snapshot returned kept
-      and @recorder is some(recorder)
-      and identical(recorder, kept))
+  claim before Run.new(_, kept) { identical(kept, old @recorder) }
+  claim last Run.snapshot returned kept and identical(@recorder, kept)
 
-  // Measuring begins after the first dial, or every session would start by losing a probe.
-  var link = connect(dial)
-  if tasks.is_canceled() { return }
-
-  now = read_clocks()
-  if edit @recorder is some(stopped) { stopped.resume(now) }
   changed = tasks.Notify.new()
-  with Records = (@recorder.take() else Recorder.new(@schedule, now)) {
+  with Records = Run.new(@schedule, @recorder.take()) {
     tasks.cancel_when(
-      () => stay_connected(link.take(), dial, @schedule.redial_after, changed),
+      () => stay_connected(dial, @schedule.redial_after, changed),
       () => deliver(changed, @handler),
     )
 
@@ -146,7 +143,6 @@ fn hand_over(handler: later fn(Interval), interval: Interval) {
 
 // Probes over one link after another, until the task is canceled.
 fn stay_connected<Link: Owned>(
-  take first: Link?,
   dial: fn() -> Probes.dial<Link>,
   redial_after: Duration,
   changed: tasks.Notify,
@@ -156,16 +152,37 @@ fn stay_connected<Link: Owned>(
     any read_clocks returned now { Records.tick(now) called }
   }
 
-  if take first is some(link) { probe(link, changed) }
+  first = connect_first(dial, changed)
+  if not tasks.is_canceled() {
+    start_measuring(changed)
+    if take first is some(link) { probe(link, changed) }
 
-  // Intervals go on closing while there's no link, so that the handler hears of the outage.
-  while tasks.cancel_when(() => redial(dial, redial_after), () => lose_probes(changed))
-      is some(link) {
-    probe(link, changed)
+    // Intervals go on closing while there's no link, so that the handler hears of the outage.
+    while tasks.cancel_when(() => redial(dial, redial_after), () => lose_probes(changed))
+        is some(link) {
+      probe(link, changed)
+    }
   }
 
   // The stop may have come with no link to close, and after a jump that no tick has seen.
   Records.tick(read_clocks())
+}
+
+// Measuring waits for this dial, or every session would start by losing a probe. But it doesn't
+// wait for long, or a dial that hangs would hide an outage.
+fn connect_first<Link: Owned>(dial: fn() -> Probes.dial<Link>, changed: tasks.Notify) -> Link? {
+  tasks.cancel_when(
+    () => connect(dial),
+    () => if tasks.sleep(first_dial_wait) is :woke {
+      start_measuring(changed)
+      lose_probes(changed)
+    },
+  )
+}
+
+fn start_measuring(changed: tasks.Notify) {
+  Records.start(read_clocks())
+  changed.wake_all()
 }
 
 fn connect<Link: Owned>(dial: fn() -> Probes.dial<Link>) -> Link? {

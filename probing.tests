@@ -486,6 +486,22 @@ test "a run waits 2 s for its first dial, and uses the link if that comes later"
   expect outline(Inbox.intervals)[..2] == [first, "1: 60/60"] and Peer.dialed.size == 1
 }
 
+// The handler has the first interval from 4 s to 14 s, and the dial connects at 5.5 s.
+test "a first dial that ends while the handler is at work disturbs neither it nor the probes" {
+  sim.set_max_delay(0ms)
+  runs.keeping(() => {
+    var session = Session.new(Schedule { length: 4s }, closed => {
+      if closed.number > 0 or tasks.sleep(10s) is :woke { Inbox.add(closed) }
+    })
+
+    tasks.limit_waits(15_500ms, () => session.run(() => dial_for(5500ms)))
+    session.finish()
+  })
+
+  expect outline(Inbox.intervals)
+    == ["0: 0/2 partial restarted", "0: 2/4 restarted", "0: 4/4", "0: 4/4 partial"]
+}
+
 // How long a run lasts, and how long each of its dials takes, in tenths of a second.
 data Attempt { length: Tenths, dialing: Tenths, connects: Bool }
 type Attempts = List<Attempt> where it.size <= 4

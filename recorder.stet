@@ -555,9 +555,6 @@ pub fn Recorder.resume(edit self, now: Reading) {
   if has_lost_probe or @open.span.flags.is_partial { @open.span.flags.was_restarted = true }
 }
 
-// A port owns the recorder while a session runs, and this is how the session gets it back.
-pub fn Recorder.snapshot(self) -> Recorder { self }
-
 // Returns every interval that hasn't been taken, ending with the open one.
 pub fn Recorder.finish(take self) -> List<Interval> {
   claim result.size == old (@open.number + 1 - @taken)
