@@ -193,6 +193,24 @@ test "a handler that blocks the core flags the interval whose answer it delays" 
   expect Inbox.intervals[1].delay?.max == 500ms
 }
 
+// The intervals queue up behind the lost probe's, and are all ready at once when it times out.
+test "a loss flags nothing, however many intervals the handler then has to catch up on" {
+  sim.set_max_delay(0ms)
+  timeout = each(100ms, 1s, 10s)
+  Peer.drops = [3]
+  runs.keeping(() => {
+    var session = Session.new(Schedule { length: 50ms, probe_every: 50ms, timeout }, closed => {
+      sim.block_core(2ms)
+      Inbox.add(closed)
+    })
+
+    tasks.limit_waits(timeout + 2030ms, () => session.run(dial))
+    expect Inbox.intervals.size == (timeout + 2s) / 50ms
+    expect Inbox.intervals.count(closed => closed.is_suspect()) == 0
+    session.finish()
+  })
+}
+
 test "a pause flags nothing if it comes after the answer, or is within the tolerance" {
   intervals = tasks.cancel_when(
     () => measure(5m),
