@@ -126,7 +126,8 @@ fn deliver(changed: tasks.Notify, handler: later fn(Interval)) {
   claim before Records.take_ready() { hand_over.calls.size == taken_count() }
   claim hand_over.calls.size == taken_count()
 
-  while changed.wait_until(forever, () => Records.has_ready()) and not tasks.is_canceled() {
+  // One timeout can make any number of intervals ready, and the probes mustn't wait for them all.
+  while changed.wait_until(forever, () => Records.has_ready()) and tasks.yield_now() {
     if Records.take_ready() is some(ready) { hand_over(handler, ready) }
   }
 }

@@ -30,7 +30,8 @@ type Bin {
   span: Span,
   tally: Tally,
   late: Size = 0,
-  first_probe: ProofOnly<Position>,
+  // The position of its first probe among all of the session's. Unlike a number, that never wraps.
+  first_probe: Size,
 }
 
 // Each interval moves from `open` through `closing` to `ready`, and none overtakes another.
@@ -44,6 +45,8 @@ pub type Recorder {
   ready: Deque<Interval> = Deque(),
   pub readonly taken: Size = 0,
   unanswered: Unanswered,
+  // The interval that was open at the latest holdup.
+  last_held_up: Size = 0,
 }
   claim every at in 0..@ready.size {
     @ready[at].number == @taken + at and is_sound(@ready[at], @schedule.length)
@@ -59,6 +62,12 @@ pub type Recorder {
   // No probe is still awaited after a tick that's past its timeout.
   claim every number in @released()..=@open.number { @bin(number).tally.is_fresh(@latest.steady) }
 
+  // So that no holdup has to go back over the intervals that an earlier one flagged.
+  claim @last_held_up <= @open.number
+  claim every number in @released()..@last_held_up {
+    @bin(number).tally.is_settled() or @bin(number).span.flags.is_partial
+  }
+
   // So that the first of `closing` has the earliest timeout.
   claim every later in @released()..=@open.number {
     every earlier in @released()..later { @bin(earlier).tally.precedes(@bin(later).tally) }
@@ -67,9 +76,7 @@ pub type Recorder {
   // A probe's sequence number is its position, wrapped. The awaited ones are too few to share one.
   claim every number in @released()..=@open.number { @bin(number).is_numbered(@schedule.counter) }
   claim every later in @released()..=@open.number {
-    every earlier in @released()..later {
-      @bin(earlier).end_probe() <= @bin(later).first_probe.value
-    }
+    every earlier in @released()..later { @bin(earlier).end_probe() <= @bin(later).first_probe }
   }
   claim if @has_time_left() {
     every number in @released()..=@open.number {
@@ -196,7 +203,7 @@ pub fn Recorder.new(schedule: ValidSchedule, now: Reading) -> Recorder {
 
   span = Span.first(schedule, now.wall)
   tally = Tally.new(schedule.counter, schedule.timeout, 0)
-  open = Bin { number: 0, span, tally, first_probe: proof_only(Position { value: 0 }) }
+  open = Bin { number: 0, span, tally, first_probe: 0 }
   unanswered = Unanswered.new(schedule.counter, schedule.timeout)
   Recorder { schedule, latest: now, next_due: now.steady, open, unanswered }
 }
@@ -340,13 +347,7 @@ pub fn Recorder.tick(edit self, now: Reading) {
   @notice_holdup(now.steady)
   if @open.span.follow(@schedule, @latest, now) is some(span) {
     tally = Tally.new(@schedule.counter, @schedule.timeout, @open.tally.next_sequence())
-    next = Bin {
-      number: @open.number + 1,
-      span,
-      tally,
-      first_probe: proof_only(Position { value: @open.end_probe() }),
-    }
-
+    next = Bin { number: @open.number + 1, span, tally, first_probe: @unanswered.sent }
     @closing.push_back(replace(edit @open, next))
   }
 
@@ -581,7 +582,13 @@ pub fn Recorder.finish(take self) -> List<Interval> {
 // A process that was paused has missed probes, and reads its answers late, which would pass for
 // delay or loss in the network.
 fn Recorder.notice_holdup(edit self, now: MonotonicTime) {
-  claim identical(self, Recorder { ..old self, open: @open, closing: @closing })
+  claim identical(self, Recorder {
+    ..old self,
+    open: @open,
+    closing: @closing,
+    last_held_up: @last_held_up,
+  })
+
   claim @closing.size == old @closing.size and keeps_timeouts(old self, self)
   claim every number in @released()..=@open.number {
     identical(@bin(number).tally, (old self).bin(number).tally)
@@ -608,13 +615,15 @@ fn Recorder.notice_holdup(edit self, now: MonotonicTime) {
   has_gap = @is_waiting() and now - @latest.steady > max(@schedule.tolerance * 2, finest_gap)
   if is_on_time and not has_gap { return }
   @open.span.flags.is_partial = true
-  for at in 0..@closing.size {
+  for at in max(@last_held_up - (@taken + @ready.size), 0)..@closing.size {
     invariant every done in 0..at {
       @closing[done].tally.is_settled() or @closing[done].span.flags.is_partial
     }
 
     if not @closing[at].tally.is_settled() { @closing[at].span.flags.is_partial = true }
   }
+
+  @last_held_up = @open.number
 }
 
 fn Recorder.expire(edit self, now: MonotonicTime) {
@@ -625,12 +634,13 @@ fn Recorder.expire(edit self, now: MonotonicTime) {
   claim @unanswered.has_expired(old @unanswered, now)
   claim if @has_time_left() and @next_due <= now { @unanswered.reach() < @schedule.counter.size }
 
-  expire_each(edit @closing, now)
+  expire_oldest(edit @closing, now)
   @open.tally.expire(now)
   @unanswered.expire(now)
 }
 
-fn expire_each(edit bins: Deque<Bin>, now: MonotonicTime) {
+// Stops at the first bin with a probe that still has time, since the later bins' probes do too.
+fn expire_oldest(edit bins: Deque<Bin>, now: MonotonicTime) {
   claim bins.size == old bins.size
   claim every at in 0..bins.size {
     bins[at].is_same_interval((old bins)[at])
@@ -645,6 +655,7 @@ fn expire_each(edit bins: Deque<Bin>, now: MonotonicTime) {
     }
 
     bins[at].tally.expire(now)
+    if not bins[at].tally.is_settled() { return }
   }
 }
 
@@ -671,7 +682,7 @@ fn Recorder.count_answer(edit self, sequence: u32, now: MonotonicTime) {
       @bin(number).tally.awaits(sequence, now) == @bin(number).expects(sequence, now)
     }
   } by {
-    finds_by_number(@bin(number).tally, @bin(number).first_probe.value, sequence)
+    finds_by_number(@bin(number).tally, @bin(number).first_probe, sequence)
   }
 
   prove every number in @released()..=@open.number {
@@ -682,26 +693,34 @@ fn Recorder.count_answer(edit self, sequence: u32, now: MonotonicTime) {
     if @has_time_left() { expected_or_late(self, number, sequence, now) }
   }
 
-  answer_each(edit @closing, sequence, now)
-  @open.tally.answer(sequence, now)
+  at = find_probe(@closing, @unanswered.position_of(sequence))
+  if at < @closing.size {
+    @closing[at].tally.answer(sequence, now)
+  } else {
+    @open.tally.answer(sequence, now)
+  }
 }
 
-fn answer_each(edit bins: Deque<Bin>, sequence: u32, now: MonotonicTime) {
-  claim bins.size == old bins.size
-  claim every at in 0..bins.size {
-    bins[at].is_same_interval((old bins)[at])
-      and bins[at].tally.has_answered((old bins)[at].tally, sequence, now)
+// Returns the index of the only bin that could have the probe at a position, or their count if the
+// probe came after them all.
+fn find_probe(bins: Deque<Bin>, position: Int) -> Size {
+  claim terminates
+  claim result <= bins.size
+  claim result == 0 or bins[result - 1].end_probe() <= position
+  claim result == bins.size or position < bins[result].end_probe()
+
+  var low = 0, high = bins.size
+  while low < high {
+    invariant low == 0 or bins[low - 1].end_probe() <= position
+    invariant high == bins.size or position < bins[high].end_probe()
+    decreases high - low
+
+    middle = (low + high) / 2
+    bin = bins[middle]
+    if bin.first_probe + bin.tally.sent <= position { low = middle + 1 } else { high = middle }
   }
 
-  for at in 0..bins.size {
-    invariant every left in at..bins.size { identical(bins[left], (old bins)[left]) }
-    invariant every done in 0..at {
-      bins[done].is_same_interval((old bins)[done])
-        and bins[done].tally.has_answered((old bins)[done].tally, sequence, now)
-    }
-
-    bins[at].tally.answer(sequence, now)
-  }
+  low
 }
 
 // No interval waits for a late answer, so the probe's own may be ready by now. The oldest that

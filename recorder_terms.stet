@@ -148,7 +148,7 @@ spec fn keeps_figures(earlier: Recorder, later: Recorder) -> Bool {
 spec fn Bin.agrees_with(self, unanswered: Unanswered) -> Bool {
   every probe in 0..@tally.sent {
     if @tally.awaited(probe) is some(sent_at) {
-      position = @first_probe.value + probe
+      position = @first_probe + probe
       position >= unanswered.first_on_link
         and if unanswered.kept(position) is some(kept) { kept.sent_at == sent_at }
     }
@@ -162,7 +162,7 @@ spec fn forgets_awaited(earlier: Recorder, later: Recorder) -> Bool {
   every number in earlier.released()..=earlier.open.number {
     bin = earlier.bin(number)
     every probe in 0..bin.tally.sent {
-      if bin.tally.awaited(probe) is not none { after.kept(bin.first_probe.value + probe) is none }
+      if bin.tally.awaited(probe) is not none { after.kept(bin.first_probe + probe) is none }
     }
   }
     and every position in 0..before.sent {
@@ -232,16 +232,11 @@ spec fn blames_no_pause(earlier: Recorder, later: Recorder, now: MonotonicTime) 
 
 // Sequence numbers.
 
-// A probe's place among all of a session's probes. Unlike its sequence number, it never wraps.
-spec data Position { value: Int }
-
 // The position after that of the last probe.
-spec fn Bin.end_probe(self) -> Int { @first_probe.value + @tally.sent }
+spec fn Bin.end_probe(self) -> Int { @first_probe + @tally.sent }
 
 spec fn Bin.is_numbered(self, counter: Counter) -> Bool {
-  @first_probe.value >= 0
-    and @tally.counter == counter
-    and @tally.next_sequence() == @end_probe() % counter.size
+  @tally.counter == counter and @tally.next_sequence() == @end_probe() % counter.size
 }
 
 // Times are clamped at the end of the steady clock's range, 18,000 years from its start.
@@ -256,7 +251,7 @@ spec fn Bin.is_recent(
 ) -> Bool {
   @tally.reach() <= schedule.counter.size and every probe in 0..@tally.sent {
     if @tally.awaited(probe) is some(sent_at) {
-      followers = next_probe - 1 - (@first_probe.value + probe)
+      followers = next_probe - 1 - (@first_probe + probe)
       followers <= schedule.counter.size / 2
         and followers * schedule.probe_every.micros() < (next_due - sent_at).micros()
     }
@@ -280,7 +275,7 @@ spec fn is_spaced(
 // Whether this awaits a probe with that sequence number, whose timeout hasn't run out at `now`.
 spec fn Bin.expects(self, sequence: u32, now: MonotonicTime) -> Bool {
   any probe in 0..@tally.sent {
-    (@first_probe.value + probe) % @tally.counter.size == sequence
+    (@first_probe + probe) % @tally.counter.size == sequence
       and @tally.awaited(probe) is some(sent_at)
       and now - sent_at <= @tally.timeout
   }

@@ -68,13 +68,20 @@ pub fn Unanswered.send(edit self, probe: Probe) {
   @sent += 1
 }
 
+// Returns the position of the probe that an answer is taken to be for, or less than 0 if none is.
+pub fn Unanswered.position_of(self, sequence: u32) -> Int {
+  claim result == @newest(sequence)
+
+  if sequence >= @counter.size { return -1 }
+  @sent - 1 - (@sent - 1 - sequence).floor_mod(@counter.size)
+}
+
 // Forgets the newest probe with this number. If the answer is late, returns that probe's interval.
 pub fn Unanswered.answer(edit self, sequence: u32, now: MonotonicTime) -> Size? {
   claim result == (old self).late_probe(sequence, now)?.interval
   claim @has_answered(old self, sequence)
 
-  if sequence >= @counter.size { return none }
-  at = @window.size - 1 - (@sent - 1 - sequence).floor_mod(@counter.size)
+  at = @position_of(sequence) - (@sent - @window.size)
   if at < 0 { return none }
   probe = try @window[at].take()
   if @timeout < now - probe.sent_at <= @timeout * 2 { probe.interval } else { none }
