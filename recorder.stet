@@ -24,7 +24,7 @@ fn overrun(time: Duration) -> Duration {
 // twice the tolerance. Timers are too coarse to show a shorter one, short of keeping a core busy.
 const finest_gap = 5ms
 
-// An interval whose counts may still change.
+// An interval that hasn't been taken yet.
 type Bin {
   number: Size,
   span: Span,
@@ -34,27 +34,27 @@ type Bin {
   first_probe: Size,
 }
 
-// Each interval moves from `open` through `closing` to `ready`, and none overtakes another.
+// Each interval is open, then closed and then ready, and none overtakes another.
 pub type Recorder {
   schedule: ValidSchedule,
   latest: Reading,
   next_due: MonotonicTime,
   open: Bin,
-  // Intervals that are past their boundary, and are waiting for their last answers.
-  closing: Deque<Bin> = Deque(),
-  ready: Deque<Interval> = Deque(),
+  // Intervals that are past their boundary. The first `ready` of them are ready for the handler,
+  // and the rest are waiting for their last answers or an earlier interval's. One timeout can make
+  // any number ready, so each stays where it is until it's taken.
+  closed: Deque<Bin> = Deque(),
+  ready: Size = 0,
   pub readonly taken: Size = 0,
   unanswered: Unanswered,
   // The interval that was open at the latest holdup.
   last_held_up: Size = 0,
 }
-  claim every at in 0..@ready.size {
-    @ready[at].number == @taken + at and is_sound(@ready[at], @schedule.length)
+  claim @ready <= @closed.size and every at in 0..@ready { @closed[at].tally.is_settled() }
+  claim every at in 0..@closed.size {
+    @closed[at].number == @taken + at and @closed[at].fits(@schedule.length)
   }
-  claim every at in 0..@closing.size {
-    @closing[at].number == @taken + @ready.size + at and @closing[at].fits(@schedule.length)
-  }
-  claim @open.number == @taken + @ready.size + @closing.size and @open.fits(@schedule.length)
+  claim @open.number == @taken + @closed.size and @open.fits(@schedule.length)
   claim every number in @released()..=@open.number {
     @bin(number).tally.timeout == @schedule.timeout and @bin(number).tally.is_sent_by(@next_due)
   }
@@ -68,7 +68,7 @@ pub type Recorder {
     @bin(number).tally.is_settled() or @bin(number).span.flags.is_partial
   }
 
-  // So that the first of `closing` has the earliest timeout.
+  // So that the first interval that isn't ready has the earliest timeout.
   claim every later in @released()..=@open.number {
     every earlier in @released()..later { @bin(earlier).tally.precedes(@bin(later).tally) }
   }
@@ -157,11 +157,11 @@ pub type Recorder {
   claim every method except [take_ready] {
     @taken == old @taken
       and @open.number >= old @open.number
-      and @ready.size >= old @ready.size
+      and @ready >= old @ready
       and every number in @taken..=old @open.number {
         follows((old self).interval(number), @interval(number))
       }
-      and every at in 0..old @ready.size { @ready[at] == (old @ready)[at] }
+      and every at in 0..old @ready { identical(@closed[at], (old @closed)[at]) }
   }
 
 fn Bin.abandon(edit self) {
@@ -291,7 +291,7 @@ pub fn Recorder.estimate(self, now: MonotonicTime) -> Reading {
 }
 
 // Whether a probe was in flight at the last tick, and hasn't been answered or lost its link since.
-fn Recorder.is_waiting(self) -> Bool { not @closing.is_empty() or not @open.tally.is_settled() }
+fn Recorder.is_waiting(self) -> Bool { @ready < @closed.size or not @open.tally.is_settled() }
 
 fn Recorder.next_probe_or_boundary(self) -> MonotonicTime {
   min(@next_due, @latest.steady + (@open.span.end - @latest.wall))
@@ -303,7 +303,7 @@ fn Recorder.next_timeout(self) -> MonotonicTime {
     if @is_prompt() { @times_out_from(time) == (time <= result) }
   }
 
-  @closing.first()?.tally.next_timeout() else MonotonicTime.distant_future()
+  @closed.get(@ready)?.tally.next_timeout() else MonotonicTime.distant_future()
 }
 
 // Moves on to `now`, which closes the open interval if its boundary has passed.
@@ -348,7 +348,7 @@ pub fn Recorder.tick(edit self, now: Reading) {
   if @open.span.follow(@schedule, @latest, now) is some(span) {
     tally = Tally.new(@schedule.counter, @schedule.timeout, @open.tally.next_sequence())
     next = Bin { number: @open.number + 1, span, tally, first_probe: @unanswered.sent }
-    @closing.push_back(replace(edit @open, next))
+    @closed.push_back(replace(edit @open, next))
   }
 
   prove every number in @released()..=old @open.number {
@@ -375,7 +375,7 @@ pub fn Recorder.take_due_probe(edit self) -> u32? {
   claim (result is not none) == (old @next_due <= @latest.steady)
   claim if @has_time_left() { @next_due > @latest.steady }
   claim @open.tally.sent == old @open.tally.sent + Int(result is not none)
-    and identical(@closing, old @closing)
+    and identical(@closed, old @closed)
   claim if result is some(sequence) {
     sequence == (old @open).end_probe() % @schedule.counter.size
       and @open.tally.awaited(old @open.tally.sent) == @latest.steady
@@ -466,7 +466,7 @@ pub fn Recorder.answer(edit self, sequence: u32, now: MonotonicTime) {
 pub fn Recorder.has_ready(self) -> Bool {
   claim result == (@taken < @released())
 
-  not @ready.is_empty()
+  @ready > 0
 }
 
 // Removes and returns the oldest interval that's ready for the handler.
@@ -478,22 +478,25 @@ pub fn Recorder.take_ready(edit self) -> Interval? {
       and @taken == old @taken + 1
       and is_sound(interval, @schedule.length)
   } else {
-    @taken == old @taken and @ready.is_empty()
+    @taken == old @taken and @ready == 0
   }
 
   claim @open.number == old @open.number
   claim every number in @taken..=@open.number { @interval(number) == (old self).interval(number) }
 
-  interval = try @ready.pop_front()
+  if @ready == 0 { return none }
+  interval = @closed[0].report()
+  @closed.pop_front()
+  @ready -= 1
   @taken += 1
-  prove every at in 0..@ready.size { @ready[at] == (old @ready)[at + 1] }
+  prove every at in 0..@closed.size { identical(@closed[at], (old @closed)[at + 1]) }
   interval
 }
 
 // Gives up on the answers that are awaited, because the link that they'd come by has gone.
 pub fn Recorder.drop_link(edit self) {
   claim terminates
-  claim @closing.is_empty() and @open.tally.is_settled()
+  claim @ready == @closed.size and @open.tally.is_settled()
   claim @open.number == old @open.number and @taken == old @taken
   claim every number in @taken..=@open.number {
     is_abandoned((old self).interval(number), @interval(number))
@@ -501,9 +504,9 @@ pub fn Recorder.drop_link(edit self) {
 
   claim forgets_awaited(old self, self)
 
-  while not @closing.is_empty() {
+  while @ready < @closed.size {
     invariant @open.number == old @open.number and @taken == old @taken
-    invariant @ready.size >= old @ready.size
+    invariant @ready >= old @ready
     invariant every number in @taken..=@open.number {
       if number < @released() {
         is_abandoned((old self).interval(number), @interval(number))
@@ -512,10 +515,10 @@ pub fn Recorder.drop_link(edit self) {
       }
     }
 
-    decreases @closing.size
+    decreases @closed.size - @ready
 
-    @closing[0].abandon()
-    _ = @release_oldest()
+    @closed[@ready].abandon()
+    @ready += 1
   }
 
   @open.abandon()
@@ -575,8 +578,7 @@ pub fn Recorder.finish(take self) -> List<Interval> {
 
   @drop_link()
   @open.span.flags.is_partial = true
-  last = @open.report()
-  (take @ready).into_list() + [last]
+  @closed.map(bin => bin.report()) + [@open.report()]
 }
 
 // A process that was paused has missed probes, and reads its answers late, which would pass for
@@ -585,11 +587,11 @@ fn Recorder.notice_holdup(edit self, now: MonotonicTime) {
   claim identical(self, Recorder {
     ..old self,
     open: @open,
-    closing: @closing,
+    closed: @closed,
     last_held_up: @last_held_up,
   })
 
-  claim @closing.size == old @closing.size and keeps_timeouts(old self, self)
+  claim @closed.size == old @closed.size and keeps_timeouts(old self, self)
   claim every number in @released()..=@open.number {
     identical(@bin(number).tally, (old self).bin(number).tally)
       and @bin(number).first_probe == (old self).bin(number).first_probe
@@ -615,12 +617,12 @@ fn Recorder.notice_holdup(edit self, now: MonotonicTime) {
   has_gap = @is_waiting() and now - @latest.steady > max(@schedule.tolerance * 2, finest_gap)
   if is_on_time and not has_gap { return }
   @open.span.flags.is_partial = true
-  for at in max(@last_held_up - (@taken + @ready.size), 0)..@closing.size {
-    invariant every done in 0..at {
-      @closing[done].tally.is_settled() or @closing[done].span.flags.is_partial
+  for at in max(@last_held_up - @taken, @ready)..@closed.size {
+    invariant every done in @ready..at {
+      @closed[done].tally.is_settled() or @closed[done].span.flags.is_partial
     }
 
-    if not @closing[at].tally.is_settled() { @closing[at].span.flags.is_partial = true }
+    if not @closed[at].tally.is_settled() { @closed[at].span.flags.is_partial = true }
   }
 
   @last_held_up = @open.number
@@ -634,26 +636,15 @@ fn Recorder.expire(edit self, now: MonotonicTime) {
   claim @unanswered.has_expired(old @unanswered, now)
   claim if @has_time_left() and @next_due <= now { @unanswered.reach() < @schedule.counter.size }
 
-  expire_oldest(edit @closing, now)
+  expire_oldest(edit @closed, @ready, now)
   @open.tally.expire(now)
   @unanswered.expire(now)
 }
 
 // Stops at the first bin with a probe that still has time, since the later bins' probes do too.
-fn expire_oldest(edit bins: Deque<Bin>, now: MonotonicTime) {
-  claim bins.size == old bins.size
-  claim every at in 0..bins.size {
-    bins[at].is_same_interval((old bins)[at])
-      and bins[at].tally.has_expired((old bins)[at].tally, now)
-  }
-
-  for at in 0..bins.size {
-    invariant every left in at..bins.size { identical(bins[left], (old bins)[left]) }
-    invariant every done in 0..at {
-      bins[done].is_same_interval((old bins)[done])
-        and bins[done].tally.has_expired((old bins)[done].tally, now)
-    }
-
+fn expire_oldest(edit bins: Deque<Bin>, from: Size, now: MonotonicTime) {
+  for at in from..bins.size {
+    if bins[at].tally.is_settled() { continue }
     bins[at].tally.expire(now)
     if not bins[at].tally.is_settled() { return }
   }
@@ -693,25 +684,26 @@ fn Recorder.count_answer(edit self, sequence: u32, now: MonotonicTime) {
     if @has_time_left() { expected_or_late(self, number, sequence, now) }
   }
 
-  at = find_probe(@closing, @unanswered.position_of(sequence))
-  if at < @closing.size {
-    @closing[at].tally.answer(sequence, now)
+  at = find_probe(@closed, @ready, @unanswered.position_of(sequence))
+  if at < @closed.size {
+    @closed[at].tally.answer(sequence, now)
   } else {
     @open.tally.answer(sequence, now)
   }
 }
 
-// Returns the index of the only bin that could have the probe at a position, or their count if the
-// probe came after them all.
-fn find_probe(bins: Deque<Bin>, position: Int) -> Size {
+// Returns the index of the only bin, from `from` on, that could have the probe at a position.
+// That's the count of bins if the probe came after them all.
+fn find_probe(bins: Deque<Bin>, from: Size, position: Int) -> Size {
+  require from <= bins.size
   claim terminates
-  claim result <= bins.size
-  claim result == 0 or bins[result - 1].end_probe() <= position
+  claim from <= result <= bins.size
+  claim result == from or bins[result - 1].end_probe() <= position
   claim result == bins.size or position < bins[result].end_probe()
 
-  var low = 0, high = bins.size
+  var low = from, high = bins.size
   while low < high {
-    invariant low == 0 or bins[low - 1].end_probe() <= position
+    invariant low == from or bins[low - 1].end_probe() <= position
     invariant high == bins.size or position < bins[high].end_probe()
     decreases high - low
 
@@ -730,11 +722,11 @@ fn Recorder.count_late(edit self, sequence: u32, now: MonotonicTime) {
   claim identical(self, Recorder {
     ..old self,
     open: @open,
-    closing: @closing,
+    closed: @closed,
     unanswered: @unanswered,
   })
 
-  claim @closing.size == old @closing.size
+  claim @closed.size == old @closed.size
   claim every number in @released()..=@open.number {
     identical(@bin(number), Bin { ..(old self).bin(number), late: @bin(number).late })
   }
@@ -750,8 +742,8 @@ fn Recorder.count_late(edit self, sequence: u32, now: MonotonicTime) {
   claim @unanswered.has_answered(old @unanswered, sequence)
 
   sent_in = @unanswered.answer(sequence, now) else return
-  at = max(sent_in - (@taken + @ready.size), 0)
-  if at < @closing.size { @closing[at].late += 1 } else { @open.late += 1 }
+  at = max(sent_in - @taken, @ready)
+  if at < @closed.size { @closed[at].late += 1 } else { @open.late += 1 }
 }
 
 fn Recorder.release_settled(edit self) {
@@ -764,24 +756,9 @@ fn Recorder.release_settled(edit self) {
   claim @open.number == old @open.number
   claim every number in @taken..=@open.number { @interval(number) == (old self).interval(number) }
 
-  while @release_oldest() { decreases @closing.size }
-}
+  while @ready < @closed.size and @closed[@ready].tally.is_settled() {
+    decreases @closed.size - @ready
 
-// Makes the oldest closing interval ready, or returns false if there's none or it has to wait.
-fn Recorder.release_oldest(edit self) -> Bool {
-  claim result == old (not @closing.is_empty() and @closing[0].tally.is_settled())
-  claim @closing.size == old @closing.size - Int(result)
-  claim keeps_timeouts(old self, self)
-  claim every number in @released()..=@open.number {
-    identical(@bin(number), (old self).bin(number))
+    @ready += 1
   }
-
-  claim every number in @taken..=@open.number { @interval(number) == (old self).interval(number) }
-
-  if @closing.is_empty() or not @closing[0].tally.is_settled() { return false }
-  interval = @closing[0].report()
-  @ready.push_back(interval)
-  @closing.pop_front()
-  prove every at in 0..@closing.size { identical(@closing[at], (old @closing)[at + 1]) }
-  true
 }

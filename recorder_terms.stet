@@ -5,14 +5,12 @@ part of recorder
 // Where an interval is, and what has been recorded of it.
 
 // The number of the oldest interval that isn't ready.
-spec fn Recorder.released(self) -> Int { @taken + @ready.size }
+spec fn Recorder.released(self) -> Int { @taken + @ready }
 
-spec fn Recorder.bin(self, number: Int) -> Bin { @closing.get(number - @released()) else @open }
+spec fn Recorder.bin(self, number: Int) -> Bin { @closed.get(number - @taken) else @open }
 
 // What has been recorded of an interval that hasn't been taken, whichever stage it's at.
-pub spec fn Recorder.interval(self, number: Int) -> Interval {
-  @ready.get(number - @taken) else @bin(number).report()
-}
+pub spec fn Recorder.interval(self, number: Int) -> Interval { @bin(number).report() }
 
 spec fn Bin.fits(self, length: Duration) -> Bool { is_aligned(@span.start, @span.end, length) }
 
