@@ -8,7 +8,7 @@ import ./round_trips { is_summary }
 import ./schedule { ValidSchedule }
 import ./sequence { Counter }
 import ./span { Flags, Reading, Span, is_aligned, jumps }
-import ./tally { Tally, finds_by_number }
+import ./tally { Tally, finds_by_number, needs_no_expiry }
 import ./unanswered { Probe, Unanswered }
 
 // `tasks.sleep` may add this much to a sleep, unless the sleep is shorter than this.
@@ -179,6 +179,7 @@ fn Bin.report(self) -> Interval {
   claim is_summary(result.delay, @tally.delays) and result.flags == @span.flags
   claim result.late == @late
   claim result.round_trips.holds(@tally.delays) and result.stretch.describes(@tally.outcomes)
+  claim if @tally.is_settled() { result.has_figures() }
 
   Interval {
     number: @number,
@@ -397,8 +398,8 @@ pub fn Recorder.take_due_probe(edit self) -> u32? {
 // late one does too, unless that interval is already ready.
 pub fn Recorder.answer(edit self, sequence: u32, now: MonotonicTime) {
   claim if @has_time_left() { counts_answer(old self, self, sequence, now) }
-  claim times_answer(old self, self, sequence, now)
-  claim every number in @released()..=@open.number { not @bin(number).tally.awaits(sequence, now) }
+  claim if @has_time_left() { times_answer(old self, self, sequence, now) }
+  claim if @has_time_left() { not @awaits(sequence, now) }
   claim blames_no_pause(old self, self, now)
 
   claim counts_late(old self, self, sequence, now)
@@ -643,10 +644,46 @@ fn Recorder.expire(edit self, now: MonotonicTime) {
 
 // Stops at the first bin with a probe that still has time, since the later bins' probes do too.
 fn expire_oldest(edit bins: Deque<Bin>, from: Size, now: MonotonicTime) {
+  proved require every later in from..bins.size {
+    every earlier in from..later {
+      bins[earlier].tally.precedes(bins[later].tally)
+        and bins[earlier].tally.timeout == bins[later].tally.timeout
+    }
+  }
+
+  claim bins.size == old bins.size
+  claim every at in 0..min(from, bins.size) { identical(bins[at], (old bins)[at]) }
+  claim every at in from..bins.size {
+    bins[at].is_same_interval((old bins)[at])
+      and bins[at].tally.has_expired((old bins)[at].tally, now)
+  }
+
   for at in from..bins.size {
+    invariant every other in 0..bins.size {
+      if not from <= other < at { identical(bins[other], (old bins)[other]) }
+    }
+
+    invariant every done in from..at {
+      bins[done].is_same_interval((old bins)[done])
+        and bins[done].tally.has_expired((old bins)[done].tally, now)
+    }
+
+    proof needs_no_expiry(bins[at].tally, now)
     if bins[at].tally.is_settled() { continue }
     bins[at].tally.expire(now)
-    if not bins[at].tally.is_settled() { return }
+    if not bins[at].tally.is_settled() {
+      spec waiting = bins[at].tally
+      prove waiting.awaited(waiting.sent - waiting.reach()) is some(sent_at)
+        and now - sent_at <= waiting.timeout
+      prove every later in at + 1..bins.size {
+        bins[later].tally.has_expired(bins[later].tally, now)
+      } by {
+        prove bins[later].tally.is_fresh(now)
+        needs_no_expiry(bins[later].tally, now)
+      }
+
+      return
+    }
   }
 }
 
@@ -665,8 +702,8 @@ fn Recorder.count_answer(edit self, sequence: u32, now: MonotonicTime) {
   claim keeps_flags(old self, self) and keeps_timeouts(old self, self)
   claim keeps_settled(old self, self)
   claim if @has_time_left() { counts_answer(old self, self, sequence, now) }
-  claim times_answer(old self, self, sequence, now)
-  claim every number in @released()..=@open.number { not @bin(number).tally.awaits(sequence, now) }
+  claim if @has_time_left() { times_answer(old self, self, sequence, now) }
+  claim if @has_time_left() { not @awaits(sequence, now) }
 
   prove every number in @released()..=@open.number {
     if @has_time_left() {
@@ -685,10 +722,26 @@ fn Recorder.count_answer(edit self, sequence: u32, now: MonotonicTime) {
   }
 
   at = find_probe(@closed, @ready, @unanswered.position_of(sequence))
+  prove every number in @released()..=@open.number {
+    if @has_time_left() and @bin(number).expects(sequence, now) { number == @taken + at }
+  } by {
+    if @has_time_left() { expects_newest(self, number, sequence, now) }
+  }
+
   if at < @closed.size {
     @closed[at].tally.answer(sequence, now)
   } else {
     @open.tally.answer(sequence, now)
+  }
+
+  prove every number in @taken..=@open.number {
+    (was, bin) = ((old self).bin(number), @bin(number))
+    bin.is_same_interval(was)
+      and if number == @taken + at {
+        bin.tally.has_answered(was.tally, sequence, now)
+      } else {
+        identical(bin, was)
+      }
   }
 }
 

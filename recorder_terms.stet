@@ -107,6 +107,10 @@ spec fn counts_answer(
   }
 }
 
+spec fn Recorder.awaits(self, sequence: u32, now: MonotonicTime) -> Bool {
+  any number in @released()..=@open.number { @bin(number).tally.awaits(sequence, now) }
+}
+
 // Whether an interval that counted an answer added its round trip to the delays that it reports.
 spec fn times_answer(
   earlier: Recorder,
@@ -301,6 +305,16 @@ proof fn expected_once(
   require recorder.has_time_left() and recorder.released() <= first < second <= recorder.open.number
   claim not (recorder.bin(first).expects(sequence, now)
     and recorder.bin(second).expects(sequence, now))
+}
+
+// An interval only expects an answer if it has the newest probe with that number.
+proof fn expects_newest(recorder: Recorder, number: Int, sequence: u32, now: MonotonicTime) {
+  require recorder.has_time_left() and recorder.released() <= number <= recorder.open.number
+
+  spec bin = recorder.bin(number)
+  claim if bin.expects(sequence, now) {
+    bin.first_probe <= recorder.unanswered.newest(sequence) < bin.end_probe()
+  }
 }
 
 // An answer that an interval expects is never taken for an older probe's late one as well.

@@ -189,6 +189,7 @@ pub spec fn Tally.sent_time(self, sequence: u32) -> MonotonicTime? {
 pub fn Tally.expire(edit self, now: MonotonicTime) {
   claim terminates
   claim @has_expired(old self, now)
+  claim @reach() == 0 or @awaited(@sent - @reach()) is not none
 
   while not @window.is_empty() {
     invariant @next_sequence() == (old self).next_sequence()
@@ -211,7 +212,6 @@ pub fn Tally.expire(edit self, now: MonotonicTime) {
 pub spec fn Tally.has_expired(self, earlier: Tally, now: MonotonicTime) -> Bool {
   @has_same_probes(earlier)
     and @lost == earlier.lost + earlier.overdue(now)
-    and (@reach() == 0 or @awaited(@sent - @reach()) is not none)
     and @delays == earlier.delays
     and @delay() == earlier.delay()
     and @has_same_figures(earlier)
@@ -220,6 +220,18 @@ pub spec fn Tally.has_expired(self, earlier: Tally, now: MonotonicTime) -> Bool 
         (@awaited(probe) is none) == (now - sent_at > @timeout)
       }
     }
+}
+
+// A tally with no overdue probe needn't be told the time.
+pub proof fn needs_no_expiry(tally: Tally, now: MonotonicTime) {
+  claim if tally.is_settled() { tally.is_fresh(now) }
+  claim if tally.is_fresh(now) { tally.has_expired(tally, now) }
+
+  prove every at, entry in tally.window {
+    if entry is :awaited(sent_at) {
+      tally.awaited(tally.sent - tally.window.size + at) == sent_at
+    }
+  }
 }
 
 // Whether this would report the percentiles, jitter and bursts that `earlier` would.
