@@ -663,6 +663,7 @@ fn expire_oldest(edit bins: Deque<Bin>, from: Size, now: MonotonicTime) {
       if not from <= other < at { identical(bins[other], (old bins)[other]) }
     }
 
+    // A bin that's skipped has nothing to lose, so it's as if it had been told the time.
     invariant every done in from..at {
       bins[done].is_same_interval((old bins)[done])
         and bins[done].tally.has_expired((old bins)[done].tally, now)
@@ -756,6 +757,7 @@ fn find_probe(bins: Deque<Bin>, from: Size, position: Int) -> Size {
 
   var low = from, high = bins.size
   while low < high {
+    // The bins before `low` end by the position, and those from `high` on end after it.
     invariant low == from or bins[low - 1].end_probe() <= position
     invariant high == bins.size or position < bins[high].end_probe()
     decreases high - low

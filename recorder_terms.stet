@@ -289,8 +289,6 @@ proof fn few_in_a_timeout(schedule: ValidSchedule) {
     if count * schedule.probe_every.micros() < schedule.timeout.micros() {
       count < schedule.counter.size / 2
     }
-  } by {
-    cases schedule.counter
   }
 }
 
