@@ -126,9 +126,12 @@ fn deliver(changed: tasks.Notify, handler: later fn(Interval)) {
   claim before Records.take_ready() { hand_over.calls.size == taken_count() }
   claim hand_over.calls.size == taken_count()
 
-  // One timeout can make any number of intervals ready, and the probes mustn't wait for them all.
-  while changed.wait_until(forever, () => Records.has_ready()) and tasks.yield_now() {
+  while changed.wait_until(forever, () => Records.has_ready()) and not tasks.is_canceled() {
     if Records.take_ready() is some(ready) { hand_over(handler, ready) }
+
+    // One timeout can make any number of intervals ready, and the probes mustn't wait for them all.
+    // `yield_now` would keep the core for a millisecond, which is enough to skip a short interval.
+    if Records.has_ready() { _ = tasks.sleep(0s) }
   }
 }
 
