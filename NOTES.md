@@ -1,10 +1,10 @@
 # Notes
 
 ## Open questions about the spec
-- Where should a late answer count if its probe's interval has already gone to the handler? Waiting
-  for it would break rule 7, and leaving it out would break rule 12. So I count it in the next
-  interval to be delivered, which may then have more `late` than `lost`. On the default schedule
-  that can only happen to the probes of a minute's last 4 s.
+- Should a probe or a boundary get the extra millisecond that a timeout does? Their timers round up
+  too, so a pause of just `tolerance` can flag an interval if it begins in that millisecond. With a
+  probe every 1.0005 s from 09:00:00, a pause of 100 ms at 09:01:01.031 does. Loss plays no part in
+  it, so I kept their limit at `tolerance`.
 
 ## Rules that must always hold
 1. Every interval starts and ends on a multiple of the configured length, whenever the session
@@ -30,11 +30,13 @@
     With the default timeout, a month's summary, or a day-long interval at 100 probes a second,
     takes under 1 MB.
 12. Each late answer that a session receives is counted exactly once, on every valid schedule.
-13. A late answer never makes its probe received, and adds to no delay, percentile or jitter.
+13. A late answer is never counted as received, and adds to no delay, percentile or jitter.
 14. An interval may gain fields, but handlers that read, print, store or build intervals keep
-    working.
+    working, though they may have to copy them one by one.
 15. A summary's figures cover every probe that it counts, and it accepts a session's own intervals,
     in order.
+16. Intervals that are waiting for a timeout don't slow the session, however many there are. The
+    probes go on while the handler catches up on them.
 
 ## Other rules
 - Delay is the round trip, timed on the steady clock, so a clock jump doesn't change it.
@@ -47,11 +49,8 @@
   set.
 - An answer to a probe that was lost to a restart isn't late. One to a probe that had timed out
   before the restart can be, if the next link or run brings it.
-- A late answer counts in its probe's interval, unless that's already ready for the handler. Then it
-  counts in the oldest interval that isn't, however slow the handler is. One that comes at the very
+- Where a late answer counts doesn't depend on how slow the handler is. One that comes at the very
   moment that an interval becomes ready may count in that one or the next.
-- Lateness goes by when the session reads an answer. So a pause can make an answer late, or too late
-  to count, and the flags for that pause may be on an earlier interval than the count.
 - A run starts to measure, with a probe if one is due, as soon as its first dial has ended or has
   taken 2 s. Until then the session counts as stopped, so it counts no probe and closes no interval.
 - Missed probes are never made up, so `sent` falls short if `probe_every` is finer than the
@@ -74,8 +73,8 @@
   so a timeout may be a millisecond later than that.
 - A probe is in flight from when it's sent until it's answered, times out or loses its link. A pause
   that begins then is a holdup if it lasts more than twice `tolerance`, and more than 5 ms. A
-  handler that blocks the core is such a pause. One of no more than `tolerance` flags nothing, and
-  one in between may go either way.
+  handler that blocks the core is such a pause. One of no more than `tolerance` isn't a holdup in
+  itself, and one in between may go either way.
 - A pause that begins with no probe in flight, and makes the session late for nothing, sets no flag.
   But the session only knows of a timeout once its timer has fired, about a millisecond later.
 - Watching for pauses changes no count, delay, or time of a probe or a delivery. It doesn't read the
