@@ -21,7 +21,7 @@ stet build src/main.stet --dev -o app
 # The second example prints a summary for each quarter of an hour, and it's run on the fake peer.
 awk '/^```/ { fences += 1; next } fences == 3' "$package/README.md" > src/main.stet
 cat > src/main.tests <<'END'
-import acme/probing { FakeLink, Flags, Peer }
+import acme/probing { FakeLink, Flags, MissingFigures, OutOfOrder, Peer }
 import sim
 import system { FakeStdout }
 import tasks
@@ -56,6 +56,24 @@ test "a program can still build intervals, compare them and keep them in a set" 
   built =
     Interval { number: 0, start, end: start, sent: 1, received: 0, lost: 1, delay: none, flags }
   expect Set.of([built, built]).size == 1 and built != Interval { ..built, number: 1 }
+}
+
+test "a program can tell a summary's two refusals apart" {
+  (start, flags) = (Moment.epoch(), Flags {})
+  empty =
+    Interval { number: 0, start, end: start, sent: 0, received: 0, lost: 0, delay: none, flags }
+  var summary = Summary.new(), refusals = List<Text>()
+  summary.add(empty)
+  for number in [0, 1] {
+    summary.add(Interval { ..empty, number, sent: 1, lost: 1 }) catch e {
+      refusals.push(match e {
+        OutOfOrder(early) => "after {early.last}"
+        MissingFigures(built) => "built {built.number}"
+      })
+    }
+  }
+
+  expect refusals == ["after 0", "built 1"]
 }
 END
 stet build src/main.stet --dev -o app
