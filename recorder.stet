@@ -462,6 +462,12 @@ pub fn Recorder.answer(edit self, sequence: u32, now: MonotonicTime) {
 
   @release_settled()
   prove if (old self).is_prompt() { @times_out_from((old self).next_timeout()) }
+
+  // An answer gives the session nothing more to wait for. These steps keep the proof quick.
+  prove if @is_waiting() { (old self).is_waiting() }
+  prove @next_probe_or_boundary() == (old self).next_probe_or_boundary()
+  prove if (old self).is_prompt() { @next_timeout() >= (old self).next_timeout() }
+  prove @open.tally.has_same_probes(old @open.tally)
 }
 
 pub fn Recorder.has_ready(self) -> Bool {
