@@ -16,21 +16,55 @@ with Inbox = Delivered {}
 
 fn dial() -> Probes.dial<FakeLink> { Probes<FakeLink>.dial("site-b.example", 862) }
 
+// A dial that takes `time` to connect, or to fail.
+fn dial_for(time: Duration, connects: Bool = true) -> Probes.dial<FakeLink> {
+  if tasks.sleep(time) is :woke and connects { dial() } else { :unreachable }
+}
+
+fn store(closed: Interval) { Inbox.add(closed) }
+
+// A handler that takes `time`, and stores nothing if it's cut short.
+fn store_after(time: Duration, closed: Interval) {
+  if tasks.sleep(time) is :woke { store(closed) }
+}
+
+// The intervals that have been stored so far.
+fn stored() -> List<Interval> { Inbox.intervals }
+
+// Starts a session, lends it to `steps` and finishes it. Returns what was stored meanwhile. Tasks
+// are resumed on time, unless `is_punctual` is false.
+fn with_session(
+  plan: Schedule,
+  handler: concurrent fn(Interval),
+  steps: fn(edit Session),
+  is_punctual: Bool = true,
+) -> List<Interval> {
+  if is_punctual { sim.set_max_delay(0ms) }
+  earlier = stored().size
+  runs.keeping(() => {
+    var session = Session.new(plan, closed => handler(closed))
+    steps(edit session)
+    session.finish()
+  })
+
+  stored()[earlier..]
+}
+
+fn run_for(edit session: Session, time: Duration, dialer: fn() -> Probes.dial<FakeLink> = dial) {
+  tasks.limit_waits(time, () => session.run(dialer))
+}
+
 // Runs a session for `time`, with a handler that takes `handling` to store each interval.
 fn measure(
   time: Duration,
   plan: Schedule = Schedule {},
   handling: Duration = 0s,
 ) -> List<Interval> {
-  sim.set_max_delay(0ms)
-  runs.keeping(() => {
-    var session =
-      Session.new(plan, closed => if tasks.sleep(handling) is :woke { Inbox.add(closed) })
-    tasks.limit_waits(time, () => session.run(dial))
-    session.finish()
-  })
-
-  Inbox.intervals
+  with_session(
+    plan,
+    closed => store_after(handling, closed),
+    (edit session) => { run_for(edit session, time) },
+  )
 }
 
 // Gives the minutes from the fake clock's start, the counts and the flags of each interval.
@@ -178,37 +212,35 @@ test "a pause that delays a closed interval's answer flags the open one too" {
 
 // The handler gets the first minute just as the second minute's first probe goes out.
 test "a handler that blocks the core flags the interval whose answer it delays" {
-  sim.set_max_delay(0ms)
-  runs.keeping(() => {
-    var session = Session.new(Schedule {}, closed => {
+  intervals = with_session(
+    Schedule {},
+    closed => {
       if closed.number == 0 { sim.block_core(500ms) }
-      Inbox.add(closed)
-    })
+      store(closed)
+    },
+    (edit session) => run_for(edit session, 5m),
+  )
 
-    tasks.limit_waits(5m, () => session.run(dial))
-    session.finish()
-  })
-
-  expect outline(Inbox.intervals)[..3] == ["0: 60/60", "1: 60/60 partial", "2: 60/60"]
-  expect Inbox.intervals[1].delay?.max == 500ms
+  expect outline(intervals)[..3] == ["0: 60/60", "1: 60/60 partial", "2: 60/60"]
+  expect intervals[1].delay?.max == 500ms
 }
 
 // The intervals queue up behind the lost probe's, and are all ready at once when it times out.
 test "a loss flags nothing, however many intervals the handler then has to catch up on" {
-  sim.set_max_delay(0ms)
   timeout = each(100ms, 1s, 10s)
   Peer.drops = [3]
-  runs.keeping(() => {
-    var session = Session.new(Schedule { length: 50ms, probe_every: 50ms, timeout }, closed => {
+  _ = with_session(
+    Schedule { length: 50ms, probe_every: 50ms, timeout },
+    closed => {
       sim.block_core(2ms)
-      Inbox.add(closed)
-    })
-
-    tasks.limit_waits(timeout + 2030ms, () => session.run(dial))
-    expect Inbox.intervals.size == (timeout + 2s) / 50ms
-    expect Inbox.intervals.count(closed => closed.is_suspect()) == 0
-    session.finish()
-  })
+      store(closed)
+    },
+    (edit session) => {
+      run_for(edit session, timeout + 2030ms)
+      expect stored().size == (timeout + 2s) / 50ms
+      expect stored().count(closed => closed.is_suspect()) == 0
+    },
+  )
 }
 
 test "a pause flags nothing if it comes after the answer, or is within the tolerance" {
@@ -301,16 +333,15 @@ test "a handler that outlasts a stop is interrupted, and isn't given its interva
 // Each site's task is canceled while its handler is at work, and then calls `finish`.
 test "a handler that asks for its own time outlasts a stop, even in a canceled task" {
   sim.set_max_delay(0ms)
-  runs.keeping(() => tasks.limit_waits(61s, () => tasks.each_index(2, _ => {
-    var session = Session.new(Schedule {}, closed => tasks.uncanceled(30s, () => {
-      if tasks.sleep(20s) is :woke { Inbox.add(closed) }
-    }))
+  tasks.limit_waits(61s, () => tasks.each_index(2, _ => {
+    _ = with_session(
+      Schedule {},
+      closed => tasks.uncanceled(30s, () => store_after(20s, closed)),
+      (edit session) => session.run(dial),
+    )
+  }))
 
-    session.run(dial)
-    session.finish()
-  })))
-
-  expect Inbox.intervals.map(closed => closed.number) == [0, 0, 1, 1]
+  expect stored().map(closed => closed.number) == [0, 0, 1, 1]
 }
 
 // Holds up the eleventh probe on its way out.
@@ -431,39 +462,26 @@ test "a jump is reported if it comes before the stop, and not if it comes after"
   jumps: Tenths,
   stops: Tenths,
 ) {
-  sim.set_max_delay(0ms)
   handling = each(0s, 2s)
   Peer.restart_after(300ms + 100ms * breaks, down_for: 100ms * down_for)
   Clock.jump_after(300ms + 100ms * jumps + 30ms, each(5s, -5s, 200ms))
-  runs.keeping(() => {
-    var session = Session.new(Schedule { length: 2s }, closed => {
-      Inbox.add(closed)
+  intervals = with_session(
+    Schedule { length: 2s },
+    closed => {
+      store(closed)
       _ = tasks.sleep(handling)
-    })
+    },
+    (edit session) => run_for(edit session, 300ms + 100ms * stops + 60ms, () => dial_for(300ms)),
+  )
 
-    tasks.limit_waits(300ms + 100ms * stops + 60ms, () => session.run(() => {
-      _ = tasks.sleep(300ms)
-      dial()
-    }))
-
-    session.finish()
-  })
-
-  expect Inbox.intervals.any(closed => closed.flags.clock_jumped) == (jumps <= stops)
+  expect intervals.any(closed => closed.flags.clock_jumped) == (jumps <= stops)
 }
 
 test "a slow dial holds up no interval" {
-  sim.set_max_delay(0ms)
   Peer.restart_after(30_500ms)
-  runs.keeping(() => {
-    var session = Session.new(Schedule { length: 5s }, closed => Inbox.add(closed))
-    tasks.limit_waits(39s, () => session.run(() => {
-      if Peer.dialed.size > 0 { _ = tasks.sleep(1m) }
-      dial()
-    }))
-
-    expect outline(Inbox.intervals).last() == "0: 1/5 restarted"
-    session.finish()
+  _ = with_session(Schedule { length: 5s }, store, (edit session) => {
+    run_for(edit session, 39s, () => if Peer.dialed.is_empty() { dial() } else { dial_for(1m) })
+    expect outline(stored()).last() == "0: 1/5 restarted"
   })
 }
 
@@ -471,52 +489,36 @@ test "a session that's stopped before it has dialed reports nothing" {
   expect measure(0s).is_empty()
 }
 
-// A dial that takes `time` to connect, or to fail.
-fn dial_for(time: Duration, connects: Bool = true) -> Probes.dial<FakeLink> {
-  if tasks.sleep(time) is :woke and connects { dial() } else { :unreachable }
-}
-
 test "an outage is reported even if each run is shorter than its dial" {
-  sim.set_max_delay(0ms)
-  runs.keeping(() => {
-    var session = Session.new(Schedule {}, closed => Inbox.add(closed))
+  intervals = with_session(Schedule {}, store, (edit session) => {
     for _ in 0..15 {
-      tasks.limit_waits(8s, () => session.run(() => dial_for(10s, connects: false)))
+      run_for(edit session, 8s, () => dial_for(10s, connects: false))
     }
-
-    session.finish()
   })
 
-  expect outline(Inbox.intervals)
+  expect outline(intervals)
     == ["0: 0/44 partial restarted", "1: 0/46 partial restarted", "2: 0/0 partial"]
-  expect Inbox.intervals.map(closed => closed.lost) == [44, 46, 0]
+  expect intervals.map(closed => closed.lost) == [44, 46, 0]
 }
 
 test "a run waits 2 s for its first dial, and uses the link if that comes later" {
-  sim.set_max_delay(0ms)
   (time, first) = each((3500ms, "0: 56/58 partial restarted"), (1500ms, "0: 59/59 partial"))
-  runs.keeping(() => {
-    var session = Session.new(Schedule {}, closed => Inbox.add(closed))
-    tasks.limit_waits(130s, () => session.run(() => dial_for(time)))
-    session.finish()
+  intervals = with_session(Schedule {}, store, (edit session) => {
+    run_for(edit session, 130s, () => dial_for(time))
   })
 
-  expect outline(Inbox.intervals)[..2] == [first, "1: 60/60"] and Peer.dialed.size == 1
+  expect outline(intervals)[..2] == [first, "1: 60/60"] and Peer.dialed.size == 1
 }
 
 // The handler has the first interval from 4 s to 14 s, and the dial connects at 5.5 s.
 test "a first dial that ends while the handler is at work disturbs neither it nor the probes" {
-  sim.set_max_delay(0ms)
-  runs.keeping(() => {
-    var session = Session.new(Schedule { length: 4s }, closed => {
-      if closed.number > 0 or tasks.sleep(10s) is :woke { Inbox.add(closed) }
-    })
+  intervals = with_session(
+    Schedule { length: 4s },
+    closed => if closed.number == 0 { store_after(10s, closed) } else { store(closed) },
+    (edit session) => run_for(edit session, 15_500ms, () => dial_for(5500ms)),
+  )
 
-    tasks.limit_waits(15_500ms, () => session.run(() => dial_for(5500ms)))
-    session.finish()
-  })
-
-  expect outline(Inbox.intervals)
+  expect outline(intervals)
     == ["0: 0/2 partial restarted", "0: 2/4 restarted", "0: 4/4", "0: 4/4 partial"]
 }
 
@@ -527,20 +529,18 @@ type Attempts = List<Attempt> where it.size <= 4
 test "whatever its dials do, a run counts each probe that falls due after its first 2 s" (
   attempts: Attempts,
 ) {
-  sim.set_max_delay(0ms)
   Peer.delay = 0s
   var due: Moment? = none, sent = 0, received = 0
-  runs.keeping(() => {
-    var session = Session.new(Schedule { length: 2s }, closed => Inbox.add(closed))
+  intervals = with_session(Schedule { length: 2s }, store, (edit session) => {
     for at, attempt in attempts {
       // The odd milliseconds keep a stop, the end of a dial and a probe from tying.
       length = 200ms * attempt.length + 1ms
       dialing = 100ms * attempt.dialing + 10ms * at - 50ms
-      (began, delivered) = (Clock.now(), Inbox.intervals.size)
-      tasks.limit_waits(length, () => session.run(() => dial_for(dialing, attempt.connects)))
+      (began, delivered) = (Clock.now(), stored().size)
+      run_for(edit session, length, () => dial_for(dialing, attempt.connects))
 
       var now = began + min(dialing, 2s)
-      if now > began + length { expect Inbox.intervals.size == delivered }
+      if now > began + length { expect stored().size == delivered }
       while max(now, due else now) < began + length {
         next = due else now
         now = max(now, next)
@@ -549,14 +549,12 @@ test "whatever its dials do, a run counts each probe that falls due after its fi
         due = next + (now - next).round_down(1s) + 1s
       }
     }
-
-    session.finish()
   })
 
-  summary = summary_of(Inbox.intervals)
+  summary = summary_of(intervals)
   expect (summary.sent, summary.received) == (sent, received)
   expect (summary.intervals == 0) == (sent == 0)
-  for closed in Inbox.intervals { expect closed.flags.was_restarted or closed.lost == 0 }
+  for closed in intervals { expect closed.flags.was_restarted or closed.lost == 0 }
 }
 
 // Runs a session for `before`, leaves it stopped for `gap`, and then runs it for `after`.
@@ -566,16 +564,11 @@ fn measure_with_gap(
   after: Duration,
   plan: Schedule = Schedule {},
 ) -> List<Text> {
-  sim.set_max_delay(0ms)
-  runs.keeping(() => {
-    var session = Session.new(plan, closed => Inbox.add(closed))
-    tasks.limit_waits(before, () => session.run(dial))
+  outline(with_session(plan, store, (edit session) => {
+    run_for(edit session, before)
     _ = tasks.sleep(gap)
-    tasks.limit_waits(after, () => session.run(dial))
-    session.finish()
-  })
-
-  outline(Inbox.intervals)
+    run_for(edit session, after)
+  }))
 }
 
 test "a session that's run again reports the interrupted interval once" {
@@ -614,16 +607,16 @@ test "an invalid schedule is refused" { expect measure(1m, Schedule { length: 0s
 test "whatever fails, each interval reaches the handler once and in order" {
   Peer.copies = 2
   plan = Schedule { length: 2s, probe_every: 500ms, timeout: 1s }
-  simulate(() => runs.keeping(() => {
-    var session = Session.new(plan, closed => if tasks.sleep(1s) is :woke { Inbox.add(closed) })
-    for _ in 0..2 {
-      tasks.limit_waits(1ms * (3000 + Sim.below(2000)), () => session.run(dial))
-    }
+  simulate(
+    () => _ = with_session(
+      plan,
+      closed => store_after(1s, closed),
+      (edit session) => for _ in 0..2 { run_for(edit session, 1ms * (3000 + Sim.below(2000))) },
+      is_punctual: false,
+    )
+  )
 
-    session.finish()
-  }))
-
-  intervals = Inbox.intervals
+  intervals = stored()
   expect intervals.sum(closed => closed.sent) >= Peer.probes.size
   expect intervals.sum(closed => closed.received) <= Peer.probes.size
   for number, closed in intervals {
@@ -635,16 +628,15 @@ test "whatever fails, each interval reaches the handler once and in order" {
 
 test "sessions that run side by side keep their probes apart" {
   sim.set_max_delay(0ms)
-  simulate(only: [], () => runs.keeping(() => {
-    tasks.each_index(3, site => {
-      plan = Schedule { length: 6s, probe_every: 1s * (site + 1) }
-      var session = Session.new(plan, closed => if closed.number == 1 { Inbox.add(closed) })
-      tasks.limit_waits(12_500ms, () => session.run(dial))
-      session.finish()
-    })
+  simulate(only: [], () => tasks.each_index(3, site => {
+    _ = with_session(
+      Schedule { length: 6s, probe_every: 1s * (site + 1) },
+      closed => if closed.number == 1 { store(closed) },
+      (edit session) => run_for(edit session, 12_500ms),
+    )
   }))
 
-  expect outline(Inbox.intervals).sorted() == ["0: 2/2", "0: 3/3", "0: 6/6"]
+  expect outline(stored()).sorted() == ["0: 2/2", "0: 3/3", "0: 6/6"]
 }
 
 // Linux lets a sleep overrun by a thousandth, or by half a percent in a process that's been niced.
@@ -991,13 +983,11 @@ shared port Period = Summary { add, jitter }
 test "another task can read a summary while the handler adds to it" {
   sim.set_max_delay(0ms)
   simulate(only: [], () => with Period = Summary.new() {
-    runs.keeping(() => {
-      var session = Session.new(Schedule { length: 2s }, closed => {
-        Period.add(closed) catch e { panic("{e}") }
-      })
-
-      tasks.cancel_when(
-        () => tasks.limit_waits(7500ms, () => session.run(dial)),
+    _ = with_session(
+      Schedule { length: 2s },
+      closed => Period.add(closed) catch e { panic("{e}") },
+      (edit session) => tasks.cancel_when(
+        () => run_for(edit session, 7500ms),
         () => for second in 1..=8 {
           if tasks.sleep(1s) is not :woke { return }
 
@@ -1005,10 +995,8 @@ test "another task can read a summary while the handler adds to it" {
           probes = if Period.jitter() is some(jitter) { jitter.pairs + 1 } else { 0 }
           expect probes % 2 == 0 and second - 2 <= probes <= second
         },
-      )
-
-      session.finish()
-    })
+      ),
+    )
 
     expect Period.jitter()?.pairs == 7
   })
@@ -1258,7 +1246,6 @@ test "however short the intervals, their summary has the late answers of one lon
   plan = Schedule { length: 10ms * length, probe_every: 10ms, timeout: 10ms * timeout }
   [short, long] = [1, 3].map(factor => {
     Clock.ms += 3 - Clock.now().ms()
-    Inbox.intervals = []
     with Probes = network {
       measure(plan.length * 9 + plan.timeout + 5ms, Schedule {
         ..plan,
@@ -1395,15 +1382,13 @@ WatchedProbes is Probes<FakeLink> {
   }
 }
 
-fn dial_slowly() -> Probes.dial<FakeLink> {
-  _ = tasks.sleep(dial_time)
-  dial()
-}
-
-fn run_through(plan: Schedule, lead_in: Duration, events: [Event], lead_out: Duration) {
-  sim.set_max_delay(0ms)
-  runs.keeping(() => {
-    var session = Session.new(plan, closed => Inbox.add(closed))
+fn run_through(
+  plan: Schedule,
+  lead_in: Duration,
+  events: [Event],
+  lead_out: Duration,
+) -> List<Interval> {
+  with_session(plan, store, (edit session) => {
     var next: Size = 0, calm = lead_in
     while tasks.cancel_when_with(
       edit session,
@@ -1414,14 +1399,12 @@ fn run_through(plan: Schedule, lead_in: Duration, events: [Event], lead_out: Dur
         stop
       },
       (edit lent) => with Clock = WatchedClock {}, Probes = WatchedProbes {} {
-        lent.run(dial_slowly)
+        lent.run(() => dial_for(dial_time))
       },
     ) is some(stop) {
       _ = tasks.sleep(stop.upset.time_away() - dial_time)
       calm = stop.time_after()
     }
-
-    session.finish()
   })
 }
 
@@ -1569,7 +1552,7 @@ fn expect_as_modeled(network: Network, plan: Schedule, calm_probes: Int, events:
   lead_in = plan.probe_every * calm_probes + 3ms
   lead_out = plan.length * 2 + plan.timeout
   now = Reading { wall: Clock.now() + dial_time, steady: Clock.monotonic() + dial_time }
-  with Probes = network { run_through(plan, lead_in, events, lead_out) }
+  intervals = with Probes = network { run_through(plan, lead_in, events, lead_out) }
 
   // A pause between these two lengths may go either way, so they give the fewest flags and the
   // most.
@@ -1581,15 +1564,15 @@ fn expect_as_modeled(network: Network, plan: Schedule, calm_probes: Int, events:
   })
 
   (fewest, most) = (worlds[0].model.finish(), worlds[1].model.finish())
-  expect Inbox.intervals.size == fewest.size
-  for number, closed in Inbox.intervals {
+  expect intervals.size == fewest.size
+  for number, closed in intervals {
     expected = if closed.flags == most[number].flags { most[number] } else { fewest[number] }
     expect_as_recorded(closed, expected, worlds[0].model.rows[number])
     expect Inbox.times[number] == worlds[0].deliveries[number]
   }
 
   probes = worlds[0].model.rows.flat_map(row => row.probes)
-  summary = summary_of(Inbox.intervals)
+  summary = summary_of(intervals)
   expect summary.late == worlds[0].model.rows.sum(row => row.late)
   expect summary.jitter() == model.plain_jitter([probes])
   expect summary.bursts() == model.plain_bursts([probes])
