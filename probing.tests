@@ -103,10 +103,12 @@ test "an answer that's a whole turn of the counter late passes for a newer probe
   expect outline(measure(12s, plan))[1] == second
 }
 
+fn stored_at(number: Size) -> Moment { Inbox.times[number] }
+
 // Whether an interval reached the handler `time` after the fake clock's start. A test's timers
 // round up to a millisecond.
 fn came_at(number: Size, time: Duration) -> Bool {
-  0s <= Inbox.times[number] - (fake_start + time) <= 1ms
+  0s <= stored_at(number) - (fake_start + time) <= 1ms
 }
 
 // The probe at 0:58 times out at 1:00, while the one at 0:59 is on its way until 1:00.5.
@@ -118,8 +120,9 @@ fn lose_a_probe_on_a_slow_path() {
 test "a loss near a boundary flags nothing, and the last answer delivers its interval" {
   lose_a_probe_on_a_slow_path()
   Peer.copies = each(1, 2)
-  expect outline(measure(5m))[..2] == ["0: 59/60", "1: 60/60"]
-  expect Inbox.intervals[0].lost == 1 and came_at(0, 60_500ms)
+  intervals = measure(5m)
+  expect outline(intervals)[..2] == ["0: 59/60", "1: 60/60"]
+  expect intervals[0].lost == 1 and came_at(0, 60_500ms)
 }
 
 test "an interval is delivered when a probe before its last one times out" {
@@ -163,22 +166,20 @@ fn measure_with_pause(
   plan: Schedule,
   before: Duration,
   pause: Duration,
-) -> List<Text> {
-  outline(
-    tasks.cancel_when(
-      () => measure(time, plan),
-      () => {
-        _ = tasks.sleep(before)
-        sim.block_core(pause)
-        _ = tasks.sleep(forever)
-      },
-    )
+) -> List<Interval> {
+  tasks.cancel_when(
+    () => measure(time, plan),
+    () => {
+      _ = tasks.sleep(before)
+      sim.block_core(pause)
+      _ = tasks.sleep(forever)
+    },
   )
 }
 
 test "a pause near a boundary flags both intervals, despite a loss" {
   lose_a_probe_on_a_slow_path()
-  expect measure_with_pause(5m, Schedule {}, 60_200ms, 3500ms)[..3]
+  expect outline(measure_with_pause(5m, Schedule {}, 60_200ms, 3500ms))[..3]
     == ["0: 58/60 partial", "1: 57/58 partial", "2: 60/60"]
 }
 
@@ -187,27 +188,27 @@ test "a pause past nothing but a timeout flags both intervals" {
   Clock.ms += 950
   Peer.delay = 80ms
   Peer.drops = [118]
-  expect measure_with_pause(5m, Schedule { timeout: 1500ms }, 119_060ms, 690ms)[1..4]
+  expect outline(measure_with_pause(5m, Schedule { timeout: 1500ms }, 119_060ms, 690ms))[1..4]
     == ["1: 59/60 partial", "2: 60/60 partial", "3: 60/60"]
 }
 
 test "a pause that delays an answer flags its interval" {
-  expect measure_with_pause(5m, Schedule {}, 70_010ms, 900ms)[..3]
-    == ["0: 60/60", "1: 60/60 partial", "2: 60/60"]
-  expect Inbox.intervals[1].delay?.max == 910ms
+  intervals = measure_with_pause(5m, Schedule {}, 70_010ms, 900ms)
+  expect outline(intervals)[..3] == ["0: 60/60", "1: 60/60 partial", "2: 60/60"]
+  expect intervals[1].delay?.max == 910ms
 }
 
 test "a pause that outlasts a timeout flags its interval" {
-  expect measure_with_pause(5m, Schedule { probe_every: 10s }, 70_010ms, 3s)[..3]
+  expect outline(measure_with_pause(5m, Schedule { probe_every: 10s }, 70_010ms, 3s))[..3]
     == ["0: 6/6", "1: 5/6 partial", "2: 6/6"]
 }
 
 test "a pause that delays a closed interval's answer flags the open one too" {
   Clock.ms += 900
   Peer.delay = 300ms
-  expect measure_with_pause(5m - 900ms, Schedule {}, 119_250ms, 500ms)[1..4]
-    == ["1: 60/60 partial", "2: 60/60 partial", "3: 60/60"]
-  expect Inbox.intervals[1].delay?.max == 750ms
+  intervals = measure_with_pause(5m - 900ms, Schedule {}, 119_250ms, 500ms)
+  expect outline(intervals)[1..4] == ["1: 60/60 partial", "2: 60/60 partial", "3: 60/60"]
+  expect intervals[1].delay?.max == 750ms
 }
 
 // The handler gets the first minute just as the second minute's first probe goes out.
@@ -262,14 +263,14 @@ test "a pause flags nothing if it comes after the answer, or is within the toler
 test "a pause flags nothing if it comes just after a timeout" {
   Peer.drops = [7]
   plan = Schedule { probe_every: 10s, timeout: 2010ms }
-  expect measure_with_pause(5m, plan, 72_012ms, 3s)[1] == "1: 5/6"
+  expect outline(measure_with_pause(5m, plan, 72_012ms, 3s))[1] == "1: 5/6"
 }
 
 // The last probe of the first minute times out at 1:01, and the timer for that fires at 1:01.001.
 test "a pause of the tolerance flags nothing at a timeout, and one of over twice that does" {
   Peer.drops = [59]
   (before, pause, flags) = each((61_001ms, 100ms, ""), (60_900ms, 201ms, " partial"))
-  expect measure_with_pause(5m, Schedule {}, before, pause)[..3]
+  expect outline(measure_with_pause(5m, Schedule {}, before, pause))[..3]
     == ["0: 59/60{flags}", "1: 60/60{flags}", "2: 60/60"]
 }
 
@@ -447,8 +448,9 @@ test "intervals keep coming while the peer can't be dialed" {
 test "a jump just before a stop is reported, even with no link" {
   Peer.restart_after(10_500ms, down_for: 1h)
   Clock.jump_after(30_200ms, 5s)
-  expect outline(measure(30_500ms)) == ["0: 11/31 partial restarted clock-jumped"]
-  expect Inbox.intervals[0].lost == 20
+  intervals = measure(30_500ms)
+  expect outline(intervals) == ["0: 11/31 partial restarted clock-jumped"]
+  expect intervals[0].lost == 20
 }
 
 // When the peer goes down, the clock jumps and the session stops, in tenths of a second.
@@ -563,29 +565,29 @@ fn measure_with_gap(
   gap: Duration,
   after: Duration,
   plan: Schedule = Schedule {},
-) -> List<Text> {
-  outline(with_session(plan, store, (edit session) => {
+) -> List<Interval> {
+  with_session(plan, store, (edit session) => {
     run_for(edit session, before)
     _ = tasks.sleep(gap)
     run_for(edit session, after)
-  }))
+  })
 }
 
 test "a session that's run again reports the interrupted interval once" {
-  expect measure_with_gap(10_500ms, 10s, 100s)
+  expect outline(measure_with_gap(10_500ms, 10s, 100s))
     == ["0: 51/51 partial restarted", "1: 60/60", "2: 1/1 partial"]
 }
 
 test "a stop that costs no probe flags nothing" {
-  expect measure_with_gap(10_500ms, 200ms, 50s) == ["0: 60/60", "1: 1/1 partial"]
+  expect outline(measure_with_gap(10_500ms, 200ms, 50s)) == ["0: 60/60", "1: 1/1 partial"]
 }
 
 test "a stop loses the probes in flight" {
-  expect measure_with_gap(10_010ms, 200ms, 50s) == ["0: 59/60 restarted", "1: 1/1 partial"]
+  expect outline(measure_with_gap(10_010ms, 200ms, 50s)) == ["0: 59/60 restarted", "1: 1/1 partial"]
 }
 
 test "a long stop flags the intervals at its ends, and has none in between" {
-  expect measure_with_gap(10_500ms, 3m, 50s)
+  expect outline(measure_with_gap(10_500ms, 3m, 50s))
     == ["0: 11/11 partial restarted", "3: 50/50 partial restarted", "4: 1/1 partial"]
 }
 
@@ -599,7 +601,8 @@ test "a short stop across a boundary flags the next interval if it skips a probe
     (34ms, "0: 100/100"),
     (30ms, "0: 100/100"),
   )
-  expect measure_with_gap(975ms, gap, 2s, plan)[..3] == ["0: 98/98 restarted", second, "0: 100/100"]
+  expect outline(measure_with_gap(975ms, gap, 2s, plan))[..3]
+    == ["0: 98/98 restarted", second, "0: 100/100"]
 }
 
 test "an invalid schedule is refused" { expect measure(1m, Schedule { length: 0s }) fails :length }
@@ -702,28 +705,40 @@ test "no schedule is held up by the session's own sleeps" (
 
 // What follows tests percentiles, jitter and bursts.
 
-// Gives each probe a round trip by its position.
-data Route { round_trip: fn(Size) -> Duration }
+// Answers a probe once for each round trip that's given for its sequence number. So with none it's
+// dropped, and with two it's duplicated.
+data Network { round_trips: fn(u32) -> List<Duration> }
 
-Route is Probes<FakeLink> {
+Network is Probes<FakeLink> {
   forward dial, receive
 
   fn send(self, link: FakeLink, sequence: u32) -> Probes.send<FakeLink> {
-    Peer.delay = @round_trip(Peer.probes.size)
-    Probes<FakeLink>.send(link, sequence)
+    if Clock.monotonic() >= Peer.breaks_at(link) { return :broken }
+    for round_trip in @round_trips(sequence) {
+      Peer.delay = round_trip
+      Peer.accept(link, sequence)
+    }
+
+    :sent
   }
 }
 
-fn measure_route(
-  take round_trip: fn(Size) -> Duration,
+fn measure_on(
+  network: Network,
   plan: Schedule = Schedule {},
+  time: Duration = 6m,
 ) -> List<Interval> {
-  with Probes = Route { round_trip } { measure(6m, plan) }
+  with Probes = network { measure(time, plan) }
 }
 
-// The probes that aren't listed take 20 ms.
-fn usual_except(slow: [(Int, Duration)], probe: Size) -> Duration {
-  slow.first_where(entry => entry.0 == probe)?.1 else 20ms
+// Answers a probe once for each time that its sequence number is listed, or else after 20 ms.
+fn usual_except(answers: [(u32, Duration)]) -> Network {
+  Network { round_trips: listed_or_usual(answers, _) }
+}
+
+fn listed_or_usual(answers: [(u32, Duration)], sequence: u32) -> List<Duration> {
+  listed = answers.filter(answer => answer.0 == sequence).map(answer => answer.1)
+  if listed.is_empty() { [20ms] } else { listed }
 }
 
 // Whether a percentile is from `exact` to 1% above it.
@@ -731,16 +746,16 @@ fn is_near(answer: Duration?, exact: Duration) -> Bool {
   answer is some(delay) and exact <= delay <= exact + exact / 100
 }
 
-fn swinging(probe: Size) -> Duration {
-  if probe % 2 == 0 { 20ms } else { 80ms }
+fn swinging(probe: u32) -> List<Duration> {
+  [if probe % 2 == 0 { 20ms } else { 80ms }]
 }
 
-fn rerouted(probe: Size) -> Duration {
-  if probe < 30 { 20ms } else { 80ms }
+fn rerouted(probe: u32) -> List<Duration> {
+  [if probe < 30 { 20ms } else { 80ms }]
 }
 
-fn falling(probe: Size) -> Duration {
-  if probe < 600 { 600ms - 1ms * probe } else { 20ms }
+fn falling(probe: u32) -> List<Duration> {
+  [if probe < 600 { 600ms - 1ms * probe } else { 20ms }]
 }
 
 fn expect_half_fast_and_half_slow(minute: Interval) {
@@ -751,7 +766,7 @@ fn expect_half_fast_and_half_slow(minute: Interval) {
 
 test "a path that swings has jitter, and scattered losses are bursts of one" {
   Peer.drops = [5, 10, 15, 20, 25, 30]
-  minute = measure_route(swinging)[0]
+  minute = measure_on(Network { round_trips: swinging })[0]
   expect_half_fast_and_half_slow(minute)
   expect minute.jitter() == Jitter { pairs: 47, mean: 60ms, max: 60ms }
   expect minute.bursts() == Bursts { count: 6, longest: 1 }
@@ -759,7 +774,7 @@ test "a path that swings has jitter, and scattered losses are bursts of one" {
 
 test "a path that goes dark and comes back slower has one burst, and no jitter" {
   Peer.drops = [27, 28, 29, 30, 31, 32]
-  minute = measure_route(rerouted)[0]
+  minute = measure_on(Network { round_trips: rerouted })[0]
   expect_half_fast_and_half_slow(minute)
   expect minute.jitter() == Jitter { pairs: 52, mean: 0s, max: 0s }
   expect minute.bursts() == Bursts { count: 1, longest: 6 }
@@ -767,8 +782,7 @@ test "a path that goes dark and comes back slower has one burst, and no jitter" 
 
 test "pairs go by the order sent, through duplicates, reordering and a wrapping counter" {
   Peer.copies = 2
-  minute =
-    measure_route(usual_except([(254, 300ms), (255, 1500ms)], _), Schedule { counter: :bits8 })[4]
+  minute = measure_on(usual_except([(254, 300ms), (255, 1500ms)]), Schedule { counter: :bits8 })[4]
   expect outline([minute]) == ["4: 60/60"] and minute.bursts() == Bursts { count: 0, longest: 0 }
   expect minute.jitter() == Jitter { pairs: 59, mean: 50_169us, max: 1480ms }
   expect is_near(minute.percentile(95), 20ms) and is_near(minute.percentile(98), 300ms)
@@ -776,7 +790,7 @@ test "pairs go by the order sent, through duplicates, reordering and a wrapping 
 }
 
 test "percentiles run from 0.1 to 100" {
-  minute = measure_route(falling, Schedule { probe_every: 100ms })[0]
+  minute = measure_on(Network { round_trips: falling }, Schedule { probe_every: 100ms })[0]
   expect outline([minute]) == ["0: 600/600"]
   expect minute.jitter() == Jitter { pairs: 599, mean: 1ms, max: 1ms }
   expect is_near(minute.percentile(0.1), 1ms) and is_near(minute.percentile(50), 300ms)
@@ -790,9 +804,9 @@ test "percentiles run from 0.1 to 100" {
 test "skipped probes don't add to a burst, or break a burst or a pair" {
   (drops, pairs, longest) = each((List<Size>(), 50, 0), ([10, 11], 47, 2))
   Peer.drops = drops
-  _ = measure_with_gap(10_500ms, 10s, 100s)
-  expect Inbox.intervals[0].sent == 51 and Inbox.intervals[0].jitter()?.pairs == pairs
-  expect Inbox.intervals[0].bursts() == Bursts { count: min(longest, 1), longest }
+  intervals = measure_with_gap(10_500ms, 10s, 100s)
+  expect intervals[0].sent == 51 and intervals[0].jitter()?.pairs == pairs
+  expect intervals[0].bursts() == Bursts { count: min(longest, 1), longest }
 }
 
 test "an interval that a program builds for itself has none of these figures" {
@@ -842,7 +856,7 @@ fn summary_of(intervals: [Interval]) -> Summary {
 
 fn lose_ten_probes_across_a_boundary(plan: Schedule) -> List<Interval> {
   Peer.drops = List.filled_by(10, at => 55 + at)
-  measure_route(usual_except([(119, 50ms)], _), plan)
+  measure_on(usual_except([(119, 50ms)]), plan)
 }
 
 fn expect_three_minutes(summary: Summary) {
@@ -893,7 +907,7 @@ test "a burst spans a dark interval, but not one that's left out" {
 
 test "late answers and restarts make bursts, and a summary has its intervals' flags" {
   Peer.restart_after(20_010ms, down_for: 3500ms)
-  minutes = measure_route(usual_except([(10, 2500ms)], _))
+  minutes = measure_on(usual_except([(10, 2500ms)]))
   expect outline(minutes)[0] == "0: 54/60 restarted" and minutes[0].jitter()?.pairs == 51
   expect minutes[0].bursts() == Bursts { count: 2, longest: 5 }
   expect minutes[0].percentile(100) == 20ms
@@ -904,8 +918,8 @@ test "late answers and restarts make bursts, and a summary has its intervals' fl
 }
 
 test "intervals of one probe have no jitter, but their summary does" {
-  route = usual_except([(1, 30ms), (2, 25ms), (3, 45ms)], _)
-  seconds = measure_route(route, Schedule { length: 1s })[..4]
+  network = usual_except([(1, 30ms), (2, 25ms), (3, 45ms)])
+  seconds = measure_on(network, Schedule { length: 1s })[..4]
   var summary = Summary.new()
   expect summary.intervals == 0 and summary.start is none and summary.end is none
   expect summary.percentile(50) is none
@@ -920,8 +934,9 @@ test "intervals of one probe have no jitter, but their summary does" {
 
 test "a summary joins consecutive intervals across a long stop" {
   Peer.drops = [10, 11]
-  expect measure_with_gap(10_500ms, 3m, 50s)[1] == "3: 49/50 partial restarted"
-  expect summary_of(Inbox.intervals).bursts() == Bursts { count: 1, longest: 2 }
+  intervals = measure_with_gap(10_500ms, 3m, 50s)
+  expect outline(intervals)[1] == "3: 49/50 partial restarted"
+  expect summary_of(intervals).bursts() == Bursts { count: 1, longest: 2 }
 }
 
 // Returns what a handler would log, if the summary refuses the interval.
@@ -930,13 +945,13 @@ fn offer(edit summary: Summary, interval: Interval) -> Text? {
   none
 }
 
-fn slow_second_minute(probe: Size) -> Duration {
-  if 60 <= probe < 120 { 900ms } else { 20ms }
+fn slow_second_minute(probe: u32) -> List<Duration> {
+  [if 60 <= probe < 120 { 900ms } else { 20ms }]
 }
 
 fn lose_a_probe_on_each_side_of_a_slow_minute() -> List<Interval> {
   Peer.drops = [59, 120]
-  measure_route(slow_second_minute)
+  measure_on(Network { round_trips: slow_second_minute })
 }
 
 test "a summary refuses an interval that was rebuilt from its fields, and takes the real one" {
@@ -1007,7 +1022,7 @@ test "another task can read a summary while the handler adds to it" {
 test "late answers are told from dropped ones, and are still lost" {
   (drops, late, printed) = each((List<Size>(), 3, " late=3"), ([10, 11, 12], 0, ""))
   Peer.drops = drops
-  minutes = measure_route(usual_except([(10, 2500ms), (11, 2500ms), (12, 2500ms)], _))
+  minutes = measure_on(usual_except([(10, 2500ms), (11, 2500ms), (12, 2500ms)]))
   expect (minutes[0].late, minutes[1].late) == (late, 0) and not minutes[0].is_suspect()
   expect minutes[0].bursts() == Bursts { count: 1, longest: 3 }
   expect minutes[0].jitter() == Jitter { pairs: 55, mean: 0s, max: 0s }
@@ -1017,37 +1032,19 @@ test "late answers are told from dropped ones, and are still lost" {
 }
 
 test "an answer is late after one timeout, and up to two" {
-  minute = measure_route(usual_except([(10, 2s), (20, 2001ms), (30, 4s), (40, 4001ms)], _))[0]
+  minute = measure_on(usual_except([(10, 2s), (20, 2001ms), (30, 4s), (40, 4001ms)]))[0]
   expect outline([minute]) == ["0: 57/60"] and minute.late == 2
   expect minute.bursts().count == 3 and minute.delay?.max == 2s
 }
 
-// Answers each probe once for each time that it's listed, or else after 20 ms.
-data Script { answers: List<(u32, Duration)> }
-
-Script is Probes<FakeLink> {
-  forward dial, receive
-
-  fn send(self, link: FakeLink, sequence: u32) -> Probes.send<FakeLink> {
-    listed = @answers.filter(answer => answer.0 == sequence).map(answer => answer.1)
-    for round_trip in if listed.is_empty() { [20ms] } else { listed } {
-      Peer.delay = round_trip
-      Peer.accept(link, sequence)
-    }
-
-    :sent
-  }
-}
-
 test "a copy isn't late, whether or not the first answer came in time" {
-  script = Script { answers: [(10, 2500ms), (10, 3s), (20, 20ms), (20, 3s)] }
-  minute = with Probes = script { measure(6m)[0] }
+  minute = measure_on(usual_except([(10, 2500ms), (10, 3s), (20, 20ms), (20, 3s)]))[0]
   expect outline([minute]) == ["0: 59/60"] and minute.late == 1 and minute.delay?.max == 20ms
 }
 
 test "late answers are counted where the counter wraps" {
-  route = usual_except([(255, 3500ms), (256, 3500ms)], _)
-  minute = measure_route(route, Schedule { counter: :bits8 })[4]
+  network = usual_except([(255, 3500ms), (0, 3500ms)])
+  minute = measure_on(network, Schedule { counter: :bits8 })[4]
   expect outline([minute]) == ["4: 58/60"] and minute.late == 2
 }
 
@@ -1061,13 +1058,13 @@ test "a late answer isn't taken for a newer probe's, even on the narrowest count
     return
   }
 
-  expect minutes[1] == "1: 0/600"
-  expect Inbox.intervals[1].late == 600 and Inbox.intervals[1].delay is none
+  expect outline(minutes)[1] == "1: 0/600"
+  expect minutes[1].late == 600 and minutes[1].delay is none
 }
 
 fn answer_three_late_and_drop_one(plan: Schedule) -> List<Interval> {
   Peer.drops = [130]
-  measure_route(usual_except([(10, 2500ms), (11, 2500ms), (70, 3s)], _), plan)
+  measure_on(usual_except([(10, 2500ms), (11, 2500ms), (70, 3s)]), plan)
 }
 
 test "a summary has the total of its intervals' late answers" {
@@ -1085,20 +1082,20 @@ test "one long interval has the same late answers as that summary" {
 
 test "a restart doesn't add to the late answers, or take from them" {
   Peer.restart_after(20_010ms, down_for: 3500ms)
-  minutes = measure_route(usual_except([(10, 2500ms)], _))
+  minutes = measure_on(usual_except([(10, 2500ms)]))
   expect outline(minutes)[0] == "0: 54/60 restarted" and minutes[0].late == 1
 }
 
 // The probe at 0:59 times out at 1:01, and its answer comes at 1:01.5.
 test "an interval doesn't wait for a late answer, which counts in the next" {
-  minutes = measure_route(usual_except([(59, 2500ms)], _))
+  minutes = measure_on(usual_except([(59, 2500ms)]))
   expect outline(minutes)[..2] == ["0: 59/60", "1: 60/60"] and came_at(0, 61s)
   expect minutes[..3].map(minute => minute.late) == [0, 1, 0]
 }
 
 // The answer to the probe at 0:58 comes at 1:00.5, and the next one at 1:00.9.
 test "a late answer counts in a closed interval that's still waiting for another" {
-  minutes = measure_route(usual_except([(58, 2500ms), (59, 1900ms)], _))
+  minutes = measure_on(usual_except([(58, 2500ms), (59, 1900ms)]))
   expect outline(minutes)[..2] == ["0: 59/60", "1: 60/60"] and came_at(0, 60_900ms)
   expect minutes[..3].map(minute => minute.late) == [1, 0, 0]
 }
@@ -1127,16 +1124,16 @@ Straggler is Probes<FakeLink> {
 test "an answer after a restart is late only if its probe had timed out before that" {
   (sequence, late) = each((u32(10), 1), (u32(11), 0))
   Peer.drops = [10, 11]
-  with Probes = Straggler { sequence, arrives: Clock.monotonic() + 13_500ms } {
+  intervals = with Probes = Straggler { sequence, arrives: Clock.monotonic() + 13_500ms } {
     if each(true, false) {
       Peer.restart_after(12_100ms)
-      _ = measure(2m, Schedule { redial_after: 200ms })
+      measure(2m, Schedule { redial_after: 200ms })
     } else {
-      _ = measure_with_gap(12_100ms, 200ms, 2m)
+      measure_with_gap(12_100ms, 200ms, 2m)
     }
   }
 
-  expect outline(Inbox.intervals)[0] == "0: 58/60 restarted" and Inbox.intervals[0].late == late
+  expect outline(intervals)[0] == "0: 58/60 restarted" and intervals[0].late == late
 }
 
 // What follows runs a session over any network, and works out from the network alone what the
@@ -1151,31 +1148,17 @@ type Fate = List<Tens> where it.size <= 2
 type Fates = List<Fate> where 1 <= it.size <= 8
 
 // Gives each probe the next fate, and starts again when they run out.
-data Network { fates: Fates }
+fn repeating(fates: Fates) -> Network { Network { round_trips: next_fate(fates, _) } }
 
-fn Network.round_trips(self, probe: Size) -> List<Duration> {
-  @fates[probe % @fates.size].map(tens => 10ms * tens)
-}
-
-Network is Probes<FakeLink> {
-  forward dial, receive
-
-  fn send(self, link: FakeLink, sequence: u32) -> Probes.send<FakeLink> {
-    if Clock.monotonic() >= Peer.breaks_at(link) { return :broken }
-    for round_trip in @round_trips(sequence) {
-      Peer.delay = round_trip
-      Peer.accept(link, sequence)
-    }
-
-    :sent
-  }
+fn next_fate(fates: Fates, sequence: u32) -> List<Duration> {
+  fates[sequence % fates.size].map(tens => 10ms * tens)
 }
 
 fn expect_undisturbed(network: Network, plan: Schedule) {
   began = Clock.now()
   first_start = began - 1ms * (began.ms() % plan.length.ms())
   time = plan.length * 6 + plan.timeout + 5ms
-  intervals = with Probes = network { measure(time, plan) }
+  intervals = measure_on(network, plan, time)
 
   var probe = 0, due = began
   for number in 0..6 {
@@ -1183,7 +1166,7 @@ fn expect_undisturbed(network: Network, plan: Schedule) {
     due = max(due, end)
     var delays = List<Duration>(), lost = 0
     while began + plan.probe_every * probe < end {
-      delay = network.round_trips(probe).filter(trip => trip <= plan.timeout).min()
+      delay = network.round_trips(u32(probe)).filter(trip => trip <= plan.timeout).min()
       if delay is some(answered) { delays.push(answered) } else { lost += 1 }
       due = max(due, began + plan.probe_every * probe + (delay else plan.timeout))
       probe += 1
@@ -1199,7 +1182,7 @@ fn expect_undisturbed(network: Network, plan: Schedule) {
   // Wherever they count, the late answers that came before the stop are all there, and once each.
   var late = 0
   for sent in 0..=time / plan.probe_every {
-    first = network.round_trips(sent).min() else continue
+    first = network.round_trips(u32(sent)).min() else continue
     if plan.timeout < first <= plan.timeout * 2 and plan.probe_every * sent + first < time {
       late += 1
     }
@@ -1209,7 +1192,7 @@ fn expect_undisturbed(network: Network, plan: Schedule) {
 }
 
 test "no network flags an interval or keeps it from the handler" (
-  network: Network,
+  fates: Fates,
   length: Tens,
   probe_every: Tens,
   timeout: Tens,
@@ -1224,34 +1207,30 @@ test "no network flags an interval or keeps it from the handler" (
   }
 
   Clock.ms += 10 * Int(offset)
-  expect_undisturbed(network, plan)
+  expect_undisturbed(repeating(fates), plan)
 }
 
 test "no flag comes of losing every other probe, with a timeout as long as an interval" {
   plan = Schedule { length: 80ms, probe_every: 70ms, timeout: 80ms, tolerance: 1ms }
-  expect_undisturbed(Network { fates: [[], [1]] }, plan)
+  expect_undisturbed(repeating([[], [1]]), plan)
 }
 
 test "no flag comes of losing every probe, with the least tolerance" {
   plan = Schedule { length: 10ms, probe_every: 10ms, timeout: 10ms, tolerance: 1us }
-  expect_undisturbed(Network { fates: [[]] }, plan)
+  expect_undisturbed(repeating([[]]), plan)
 }
 
 // The sessions start 3 ms past a boundary, so that no answer ties with one.
 test "however short the intervals, their summary has the late answers of one long one" (
-  network: Network,
+  fates: Fates,
   length: Tens,
   timeout: Tens,
 ) {
   plan = Schedule { length: 10ms * length, probe_every: 10ms, timeout: 10ms * timeout }
   [short, long] = [1, 3].map(factor => {
     Clock.ms += 3 - Clock.now().ms()
-    with Probes = network {
-      measure(plan.length * 9 + plan.timeout + 5ms, Schedule {
-        ..plan,
-        length: plan.length * factor,
-      })
-    }
+    time = plan.length * 9 + plan.timeout + 5ms
+    measure_on(repeating(fates), Schedule { ..plan, length: plan.length * factor }, time)
   }) else panic("there are two sessions")
 
   for number in 0..3 {
@@ -1274,12 +1253,12 @@ test "no long pause adds delay or loss without a flag, and no harmless one sets 
   tolerance = each(1us * tolerance_us, 1us * (tolerance_us % 3000 + 1))
   plan = Schedule { length: 2s, probe_every: 2s, timeout: 10ms * timeout, tolerance }
   pause = each(tolerance.round_down(1ms), pause_limit(plan).round_down(1ms) + 1ms, 1s)
-  network = Network { fates: [fate] }
-  _ = with Probes = network { measure_with_pause(5s, plan, 1ms * start_ms, pause) }
+  network = repeating([fate])
+  intervals = with Probes = network { measure_with_pause(5s, plan, 1ms * start_ms, pause) }
 
   delay = network.round_trips(0).filter(trip => trip <= plan.timeout).min()
   was_in_flight = 1ms * start_ms < (delay else plan.timeout)
-  [paused, next, ..] = Inbox.intervals else panic("two intervals have passed")
+  [paused, next, ..] = intervals else panic("two intervals have passed")
   expect paused.flags == Flags { is_partial: was_in_flight and pause > tolerance }
   expect paused.is_suspect() or pause <= tolerance or paused.delay?.max == delay
   expect next.flags == Flags {} and next.delay?.max == delay
@@ -1288,7 +1267,7 @@ test "no long pause adds delay or loss without a flag, and no harmless one sets 
 // The pause begins at each millisecond around a probe, a boundary or a timeout, where it may tie
 // with a timer. An interval is longer than the tolerance, so that the pause can't skip one.
 test "whatever is lost, no pause within the tolerance flags an interval" (
-  network: Network,
+  fates: Fates,
   probe_every: Tens,
   timeout: Tens,
   tolerance: Millis,
@@ -1303,8 +1282,11 @@ test "whatever is lost, no pause within the tolerance flags an interval" (
   last_probe = (plan.length - 1ms).round_down(plan.probe_every)
   begins =
     each(plan.length, last_probe + plan.probe_every, last_probe + plan.timeout) + 1ms * each(-1..=2)
-  _ = with Probes = network { measure_with_pause(1s, plan, begins, plan.tolerance) }
-  for closed in Inbox.intervals[..3] { expect closed.flags == Flags {} }
+  intervals = with Probes = repeating(fates) {
+    measure_with_pause(1s, plan, begins, plan.tolerance)
+  }
+
+  for closed in intervals[..3] { expect closed.flags == Flags {} }
 }
 
 // What follows also disturbs the session, and compares it with the model in model.tests.
@@ -1487,7 +1469,7 @@ fn World.wake(edit self) {
     @model.read_clock(@now)
     if @model.send() is some(position) {
       if @link is :up(_) {
-        for trip in @network.round_trips(position % 256) {
+        for trip in @network.round_trips(u32(position % 256)) {
           @arrivals.push(Arrival { time: now + trip, position })
         }
 
@@ -1568,7 +1550,7 @@ fn expect_as_modeled(network: Network, plan: Schedule, calm_probes: Int, events:
   for number, closed in intervals {
     expected = if closed.flags == most[number].flags { most[number] } else { fewest[number] }
     expect_as_recorded(closed, expected, worlds[0].model.rows[number])
-    expect Inbox.times[number] == worlds[0].deliveries[number]
+    expect stored_at(number) == worlds[0].deliveries[number]
   }
 
   probes = worlds[0].model.rows.flat_map(row => row.probes)
@@ -1580,7 +1562,7 @@ fn expect_as_modeled(network: Network, plan: Schedule, calm_probes: Int, events:
 }
 
 test "whatever disturbs a session, the handler gets what the model says, and when" (
-  network: Network,
+  fates: Fates,
   length: Tens,
   probe_every: Tens,
   timeout: Tens,
@@ -1601,7 +1583,7 @@ test "whatever disturbs a session, the handler gets what the model says, and whe
   Clock.ms += 10 * Int(offset) - dial_time.ms()
 
   // The longer start has the counter wrap among the upsets.
-  expect_as_modeled(network, plan, each(3, 254), events)
+  expect_as_modeled(repeating(fates), plan, each(3, 254), events)
 }
 
 // What follows tests the fake peer, which users rely on too.
