@@ -1,79 +1,16 @@
-import runs
 import sim
-import ./model { Model, expect_as_recorded, pause_limit }
+import ./model { pause_limit }
 import ./sequence { Counter }
-
-shared port Inbox = Delivered { add }
-type Delivered { intervals: List<Interval> = [], times: List<Moment> = [] }
-
-fn Delivered.add(edit self, interval: Interval) {
-  @intervals.push(interval)
-  @times.push(Clock.now())
+import ./summary { summary_of }
+import ./tests/harness {
+  Delivered, Inbox, Micros, Tenths, came_at, dial, dial_for, is_near, measure, measure_with_gap,
+  measure_with_pause, outline, run_for, store, store_after, stored, with_session,
+}
+import ./tests/networks {
+  Fate, Fates, Network, Tens, lose_a_probe_on_a_slow_path, measure_on, repeating, usual_except,
 }
 
-with probing
-with Inbox = Delivered {}
-
-fn dial() -> Probes.dial<FakeLink> { Probes<FakeLink>.dial("site-b.example", 862) }
-
-// A dial that takes `time` to connect, or to fail.
-fn dial_for(time: Duration, connects: Bool = true) -> Probes.dial<FakeLink> {
-  if tasks.sleep(time) is :woke and connects { dial() } else { :unreachable }
-}
-
-fn store(closed: Interval) { Inbox.add(closed) }
-
-// A handler that takes `time`, and stores nothing if it's cut short.
-fn store_after(time: Duration, closed: Interval) {
-  if tasks.sleep(time) is :woke { store(closed) }
-}
-
-// The intervals that have been stored so far.
-fn stored() -> List<Interval> { Inbox.intervals }
-
-// Starts a session, lends it to `steps` and finishes it. Returns what was stored meanwhile. Tasks
-// are resumed on time, unless `is_punctual` is false.
-fn with_session(
-  plan: Schedule,
-  handler: concurrent fn(Interval),
-  steps: fn(edit Session),
-  is_punctual: Bool = true,
-) -> List<Interval> {
-  if is_punctual { sim.set_max_delay(0ms) }
-  earlier = stored().size
-  runs.keeping(() => {
-    var session = Session.new(plan, closed => handler(closed))
-    steps(edit session)
-    session.finish()
-  })
-
-  stored()[earlier..]
-}
-
-fn run_for(edit session: Session, time: Duration, dialer: fn() -> Probes.dial<FakeLink> = dial) {
-  tasks.limit_waits(time, () => session.run(dialer))
-}
-
-// Runs a session for `time`, with a handler that takes `handling` to store each interval.
-fn measure(
-  time: Duration,
-  plan: Schedule = Schedule {},
-  handling: Duration = 0s,
-) -> List<Interval> {
-  with_session(
-    plan,
-    closed => store_after(handling, closed),
-    (edit session) => { run_for(edit session, time) },
-  )
-}
-
-// Gives the minutes from the fake clock's start, the counts and the flags of each interval.
-fn outline(intervals: [Interval]) -> List<Text> {
-  intervals.map(closed => {
-    (_, flags) = "{closed}".cut_text(" suspect:")
-    "{(closed.start - fake_start) / 1m}: {closed.received}/{closed.sent}{flags else ""}"
-  })
-}
+with probing, Inbox = Delivered {}
 
 test "a session reports each whole minute, after a partial one" {
   Clock.ms += 45_500
@@ -101,20 +38,6 @@ test "an answer that's a whole turn of the counter late passes for a newer probe
   (counter, second) = each((Counter.bits8, "0: 500/500"), (Counter.bits16, "0: 0/500"))
   plan = Schedule { length: 5s, probe_every: 10ms, timeout: 1s, counter }
   expect outline(measure(12s, plan))[1] == second
-}
-
-fn stored_at(number: Size) -> Moment { Inbox.times[number] }
-
-// Whether an interval reached the handler `time` after the fake clock's start. A test's timers
-// round up to a millisecond.
-fn came_at(number: Size, time: Duration) -> Bool {
-  0s <= stored_at(number) - (fake_start + time) <= 1ms
-}
-
-// The probe at 0:58 times out at 1:00, while the one at 0:59 is on its way until 1:00.5.
-fn lose_a_probe_on_a_slow_path() {
-  Peer.delay = 1500ms
-  Peer.drops = [58]
 }
 
 test "a loss near a boundary flags nothing, and the last answer delivers its interval" {
@@ -158,23 +81,6 @@ test "a loss near a boundary adds no flag to a restart's" {
   lose_a_probe_on_a_slow_path()
   Peer.restart_after(60_800ms)
   expect outline(measure(5m))[..2] == ["0: 59/60", "1: 58/60 restarted"]
-}
-
-// Runs a session for `time`, in a process that's paused for `pause` once `before` has passed.
-fn measure_with_pause(
-  time: Duration,
-  plan: Schedule,
-  before: Duration,
-  pause: Duration,
-) -> List<Interval> {
-  tasks.cancel_when(
-    () => measure(time, plan),
-    () => {
-      _ = tasks.sleep(before)
-      sim.block_core(pause)
-      _ = tasks.sleep(forever)
-    },
-  )
 }
 
 test "a pause near a boundary flags both intervals, despite a loss" {
@@ -453,11 +359,9 @@ test "a jump just before a stop is reported, even with no link" {
   expect intervals[0].lost == 20
 }
 
-// When the peer goes down, the clock jumps and the session stops, in tenths of a second.
-type Tenths = Int where 1 <= it <= 40
-
-// A dial takes time, so the stop may find the link up, or a dial awaited or under way. The handler
-// may still be at work too.
+// The parameters say when the peer goes down, the clock jumps and the session stops. A dial takes
+// time, so the stop may find the link up, or a dial awaited or under way. The handler may still be
+// at work too.
 test "a jump is reported if it comes before the stop, and not if it comes after" (
   breaks: Tenths,
   down_for: Tenths,
@@ -557,20 +461,6 @@ test "whatever its dials do, a run counts each probe that falls due after its fi
   expect (summary.sent, summary.received) == (sent, received)
   expect (summary.intervals == 0) == (sent == 0)
   for closed in intervals { expect closed.flags.was_restarted or closed.lost == 0 }
-}
-
-// Runs a session for `before`, leaves it stopped for `gap`, and then runs it for `after`.
-fn measure_with_gap(
-  before: Duration,
-  gap: Duration,
-  after: Duration,
-  plan: Schedule = Schedule {},
-) -> List<Interval> {
-  with_session(plan, store, (edit session) => {
-    run_for(edit session, before)
-    _ = tasks.sleep(gap)
-    run_for(edit session, after)
-  })
 }
 
 test "a session that's run again reports the interrupted interval once" {
@@ -705,47 +595,6 @@ test "no schedule is held up by the session's own sleeps" (
 
 // What follows tests percentiles, jitter and bursts.
 
-// Answers a probe once for each round trip that's given for its sequence number. So with none it's
-// dropped, and with two it's duplicated.
-data Network { round_trips: fn(u32) -> List<Duration> }
-
-Network is Probes<FakeLink> {
-  forward dial, receive
-
-  fn send(self, link: FakeLink, sequence: u32) -> Probes.send<FakeLink> {
-    if Clock.monotonic() >= Peer.breaks_at(link) { return :broken }
-    for round_trip in @round_trips(sequence) {
-      Peer.delay = round_trip
-      Peer.accept(link, sequence)
-    }
-
-    :sent
-  }
-}
-
-fn measure_on(
-  network: Network,
-  plan: Schedule = Schedule {},
-  time: Duration = 6m,
-) -> List<Interval> {
-  with Probes = network { measure(time, plan) }
-}
-
-// Answers a probe once for each time that its sequence number is listed, or else after 20 ms.
-fn usual_except(answers: [(u32, Duration)]) -> Network {
-  Network { round_trips: listed_or_usual(answers, _) }
-}
-
-fn listed_or_usual(answers: [(u32, Duration)], sequence: u32) -> List<Duration> {
-  listed = answers.filter(answer => answer.0 == sequence).map(answer => answer.1)
-  if listed.is_empty() { [20ms] } else { listed }
-}
-
-// Whether a percentile is from `exact` to 1% above it.
-fn is_near(answer: Duration?, exact: Duration) -> Bool {
-  answer is some(delay) and exact <= delay <= exact + exact / 100
-}
-
 fn swinging(probe: u32) -> List<Duration> {
   [if probe % 2 == 0 { 20ms } else { 80ms }]
 }
@@ -847,12 +696,6 @@ test "an interval that a program builds has no late answer, unless it's given a 
 }
 
 // What follows tests summaries of a session's intervals.
-
-fn summary_of(intervals: [Interval]) -> Summary {
-  var summary = Summary.new()
-  for closed in intervals { summary.add(closed) }
-  summary
-}
 
 fn lose_ten_probes_across_a_boundary(plan: Schedule) -> List<Interval> {
   Peer.drops = List.filled_by(10, at => 55 + at)
@@ -1136,24 +979,7 @@ test "an answer after a restart is late only if its probe had timed out before t
   expect outline(intervals)[0] == "0: 58/60 restarted" and intervals[0].late == late
 }
 
-// What follows runs a session over any network, and works out from the network alone what the
-// handler should get, and when.
-
-// Times are in tens of milliseconds, and are few so that they often tie.
-type Tens = Int where 1 <= it <= 24
-type Micros = Int where 1 <= it <= 100_000
-
-// The round trip of each answer to one probe. With none it's dropped, and with two it's duplicated.
-type Fate = List<Tens> where it.size <= 2
-type Fates = List<Fate> where 1 <= it.size <= 8
-
-// Gives each probe the next fate, and starts again when they run out.
-fn repeating(fates: Fates) -> Network { Network { round_trips: next_fate(fates, _) } }
-
-fn next_fate(fates: Fates, sequence: u32) -> List<Duration> {
-  fates[sequence % fates.size].map(tens => 10ms * tens)
-}
-
+// Works out from the network alone what the handler should get, and when.
 fn expect_undisturbed(network: Network, plan: Schedule) {
   began = Clock.now()
   first_start = began - 1ms * (began.ms() % plan.length.ms())
@@ -1287,349 +1113,4 @@ test "whatever is lost, no pause within the tolerance flags an interval" (
   }
 
   for closed in intervals[..3] { expect closed.flags == Flags {} }
-}
-
-// What follows also disturbs the session, and compares it with the model in model.tests.
-
-// A restart's number is how long the peer stays down. The numbers are tens of milliseconds.
-type Upset = jump(i8) | restart(Tens) | pause(Tens) | stop(Tens)
-data Event { wait: Tens, upset: Upset }
-type Events = List<Event> where it.size <= 6
-
-// Tasks that wake at the same moment may run in any order, so each kind of happening has its own
-// last digit of the milliseconds. Probes, answers and boundaries are at 0, and upsets begin at 3. A
-// pause or a stop ends at 5, and a link breaks at 7.
-const dial_time = 1ms
-const break_after = 4ms
-
-fn Upset.time_away(self) -> Duration {
-  if self is :pause(tens) | :stop(tens) { 10ms * tens + 2ms } else { 0s }
-}
-
-// The wait before the next upset, which makes up for where this one left the last digit.
-fn Event.time_after(self) -> Duration { 10ms * @wait - @upset.time_away() % 10ms }
-
-// Plays events from `next` on. Returns the one that stops the session, or none at the end.
-fn play_until_stop(events: [Event], edit next: Size) -> Event? {
-  while events.get(next) is some(event) {
-    next += 1
-    match event.upset {
-      :jump(tens) => Clock.ms += 10 * Int(tens)
-      :restart(tens) => Peer.restart_after(break_after, down_for: 10ms * tens - 9ms)
-      :pause(_) => sim.block_core(event.upset.time_away())
-      :stop(_) => return event
-    }
-
-    _ = tasks.sleep(event.time_after())
-  }
-
-  none
-}
-
-// A session may read the clock more often than it has to, and then sees a jump sooner. Whether it
-// does can depend on the order of its tasks, so the model is told of each reading. That order also
-// decides where a late answer counts if it ties with a boundary, so each says how many came first.
-shared port Readings = ReadingLog { add, count_answer }
-data Glance { time: MonotonicTime, earlier_answers: Size }
-type ReadingLog { glances: List<Glance> = [], answers: Size = 0 }
-
-fn ReadingLog.add(edit self, time: MonotonicTime) {
-  @glances.push(Glance { time, earlier_answers: @answers })
-}
-
-fn ReadingLog.count_answer(edit self) { @answers += 1 }
-
-with Readings = ReadingLog {}
-
-data WatchedClock {}
-
-WatchedClock is Clock {
-  forward monotonic, monotonic_micros
-
-  fn now(self) -> Moment {
-    Readings.add(Clock.monotonic())
-    Clock.now()
-  }
-}
-
-data WatchedProbes {}
-
-WatchedProbes is Probes<FakeLink> {
-  forward dial, send
-
-  fn receive(self, link: FakeLink) -> Probes.receive<FakeLink> {
-    outcome = Probes<FakeLink>.receive(link)
-    if outcome is :answer(_) { Readings.count_answer() }
-    outcome
-  }
-}
-
-fn run_through(
-  plan: Schedule,
-  lead_in: Duration,
-  events: [Event],
-  lead_out: Duration,
-) -> List<Interval> {
-  with_session(plan, store, (edit session) => {
-    var next: Size = 0, calm = lead_in
-    while tasks.cancel_when_with(
-      edit session,
-      () => {
-        _ = tasks.sleep(dial_time + calm)
-        stop = play_until_stop(events, edit next)
-        if stop is none { _ = tasks.sleep(lead_out) }
-        stop
-      },
-      (edit lent) => with Clock = WatchedClock {}, Probes = WatchedProbes {} {
-        lent.run(() => dial_for(dial_time))
-      },
-    ) is some(stop) {
-      _ = tasks.sleep(stop.upset.time_away() - dial_time)
-      calm = stop.time_after()
-    }
-  })
-}
-
-data Arrival { time: MonotonicTime, position: Size }
-
-// A link is :pausing before a dial, and each time is when that state ends.
-type LinkState = up(MonotonicTime) | pausing(MonotonicTime) | dialing(MonotonicTime)
-
-// Works out when a session has to wake and what it sees, and tells that to the model.
-type World {
-  plan: Schedule,
-  network: Network,
-  model: Model,
-  now: Reading,
-  readings: Deque<Glance>,
-  // A pause that's longer than this counts, if a probe is in flight.
-  ignored_pause: Duration,
-  link: LinkState = :up(MonotonicTime.distant_future()),
-  outages: List<(MonotonicTime, MonotonicTime)> = [],
-  // These are in order of time.
-  arrivals: List<Arrival> = [],
-  answer_count: Size = 0,
-  deliveries: List<Moment> = [],
-}
-
-fn World.pass(edit self, time: Duration) {
-  @now = Reading { wall: @now.wall + time, steady: @now.steady + time }
-}
-
-fn World.deliver(edit self) { @deliveries.grow_to(@model.delivered(), @now.wall) }
-
-fn World.next_reading(self) -> MonotonicTime {
-  duty = @now.steady + (@model.next_duty() - @now.steady).round_up(1ms)
-  min(duty, @readings.first()?.time else duty)
-}
-
-fn World.end_dial(edit self) {
-  is_down = @outages.any(((begins, ends)) => begins <= @now.steady < ends)
-  breaks = @outages.map(outage => outage.0).filter(begins => begins > @now.steady).min()
-  @link = if is_down {
-    :pausing(@now.steady + @plan.redial_after)
-  } else {
-    :up(breaks else MonotonicTime.distant_future())
-  }
-}
-
-fn World.close_link(edit self) {
-  if @link is not :up(_) { return }
-  @model.read_clock(@now)
-  @model.drop_link()
-  @arrivals.clear()
-  @link = :pausing(@now.steady + @plan.redial_after)
-}
-
-// A session sees all that happened up to its stop, whether or not it has a link.
-fn World.stop(edit self) {
-  @close_link()
-  @model.read_clock(@now)
-}
-
-// Gives the model the answers that have come, until it has had `limit` of them in all.
-fn World.receive(edit self, limit: Int = Int.max_value()) {
-  while @answer_count < limit and @arrivals.first() is some(next) and next.time <= @now.steady {
-    @model.answer(@arrivals.remove(0).position, @now.steady)
-    @answer_count += 1
-  }
-}
-
-// Does all that's due by now.
-fn World.wake(edit self) {
-  now = @now.steady
-  match @link {
-    :up(breaks) => if breaks <= now { @close_link() }
-    :pausing(ends) => if ends <= now { @link = :dialing(now + dial_time) }
-    :dialing(ends) => if ends <= now { @end_dial() }
-  }
-
-  if @next_reading() <= now {
-    @receive(limit: @readings.first()?.earlier_answers else 0)
-    @model.read_clock(@now)
-    if @model.send() is some(position) {
-      if @link is :up(_) {
-        for trip in @network.round_trips(u32(position % 256)) {
-          @arrivals.push(Arrival { time: now + trip, position })
-        }
-
-        @arrivals.sort_with((a, b) => a.time < b.time)
-      } else {
-        @model.drop_link()
-      }
-    }
-
-    while @readings.first() is some(glance) and glance.time <= now { @readings.pop_front() }
-  }
-
-  @receive()
-  @deliver()
-}
-
-fn World.run(edit self, time: Duration) {
-  end = @now.steady + time
-  while @now.steady < end {
-    @wake()
-    (:up(link_changes) | :pausing(link_changes) | :dialing(link_changes)) = @link
-    arrives = @arrivals.map(arrival => arrival.time).min() else end
-    @pass(min(min(end, arrives), min(@next_reading(), link_changes)) - @now.steady)
-  }
-}
-
-fn World.suffer(edit self, upset: Upset) {
-  match upset {
-    :jump(tens) => @now.wall += 10ms * tens
-    :restart(tens) => {
-      begins = @now.steady + break_after
-      @outages.push((begins, begins + 10ms * tens - 9ms))
-      if @link is :up(breaks) { @link = :up(min(breaks, begins)) }
-    }
-    :pause(_) => {
-      if upset.time_away() > @ignored_pause { @model.pause(@now.steady) }
-      @pass(upset.time_away())
-    }
-    :stop(_) => {
-      @stop()
-      @pass(upset.time_away())
-      @end_dial()
-      @model.resume(@now)
-    }
-  }
-}
-
-fn World.run_through(edit self, lead_in: Duration, events: [Event], lead_out: Duration) {
-  @run(lead_in)
-  for event in events {
-    @suffer(event.upset)
-    @run(event.time_after())
-  }
-
-  @run(lead_out)
-  @stop()
-  @deliveries.grow_to(@model.rows.size, @now.wall)
-}
-
-// The events begin after `calm_probes`, and the counter has 8 bits.
-fn expect_as_modeled(network: Network, plan: Schedule, calm_probes: Int, events: [Event]) {
-  lead_in = plan.probe_every * calm_probes + 3ms
-  lead_out = plan.length * 2 + plan.timeout
-  now = Reading { wall: Clock.now() + dial_time, steady: Clock.monotonic() + dial_time }
-  intervals = with Probes = network { run_through(plan, lead_in, events, lead_out) }
-
-  // A pause between these two lengths may go either way, so they give the fewest flags and the
-  // most.
-  worlds = [pause_limit(plan), plan.tolerance].map(ignored_pause => {
-    readings = Deque.of(Readings.glances)
-    var world = World { plan, network, model: Model.new(plan, now), now, readings, ignored_pause }
-    world.run_through(lead_in, events, lead_out)
-    world
-  })
-
-  (fewest, most) = (worlds[0].model.finish(), worlds[1].model.finish())
-  expect intervals.size == fewest.size
-  for number, closed in intervals {
-    expected = if closed.flags == most[number].flags { most[number] } else { fewest[number] }
-    expect_as_recorded(closed, expected, worlds[0].model.rows[number])
-    expect stored_at(number) == worlds[0].deliveries[number]
-  }
-
-  probes = worlds[0].model.rows.flat_map(row => row.probes)
-  summary = summary_of(intervals)
-  expect summary.late == worlds[0].model.rows.sum(row => row.late)
-  expect summary.jitter() == model.plain_jitter([probes])
-  expect summary.bursts() == model.plain_bursts([probes])
-  model.expect_percentiles(model.received(probes), percent => summary.percentile(percent))
-}
-
-test "whatever disturbs a session, the handler gets what the model says, and when" (
-  fates: Fates,
-  length: Tens,
-  probe_every: Tens,
-  timeout: Tens,
-  redial_after: Tens,
-  tolerance: Micros,
-  offset: u8,
-  events: Events,
-) {
-  plan = Schedule {
-    length: 10ms * max(length, probe_every),
-    probe_every: 10ms * min(length, probe_every),
-    timeout: 10ms * timeout,
-    counter: :bits8,
-    tolerance: 1us * tolerance,
-    redial_after: 10ms * redial_after - dial_time,
-  }
-
-  Clock.ms += 10 * Int(offset) - dial_time.ms()
-
-  // The longer start has the counter wrap among the upsets.
-  expect_as_modeled(repeating(fates), plan, each(3, 254), events)
-}
-
-// What follows tests the fake peer, which users rely on too.
-
-test "the fake peer can break a link the moment that it's dialed" {
-  sim.set_max_delay(0ms)
-  :connected(link) = dial() else panic("the peer is up")
-  Peer.restart_after(0s, down_for: 1m)
-  expect Probes<FakeLink>.send(link, 0) is :broken
-}
-
-// Times are few, so that dials and restarts often come at the same moment.
-type Brief = Int where 0 <= it <= 2
-type PeerStep = connect | wait(Brief) | restart(Brief, Brief)
-type PeerSteps = List<PeerStep> where it.size <= 12
-
-test "the fake peer breaks the links that it has at a restart, and no others" (steps: PeerSteps) {
-  sim.set_max_delay(0ms)
-  var links = List<FakeLink>(), broken_count = 0
-  var second = 0, down_until = 0, restarts = List<(Int, Int)>()
-  for step in steps {
-    match step {
-      :connect => {
-        link = connect(dial)
-        expect (link is none) == (second < down_until)
-        if link is some(opened) { links.push(opened) }
-      }
-      :wait(seconds) => {
-        _ = tasks.sleep(1s * seconds)
-        second += seconds
-      }
-      :restart(after, down_for) => {
-        Peer.restart_after(1s * after, 1s * down_for)
-        restarts.push((second + after, second + after + down_for))
-      }
-    }
-
-    for (begins, ends) in restarts {
-      if begins > second { continue }
-      broken_count = links.size
-      down_until = max(down_until, ends)
-    }
-
-    restarts.retain(((begins, _)) => begins > second)
-    for at, link in links {
-      expect (Probes<FakeLink>.send(link, 0) is :broken) == (at < broken_count)
-    }
-  }
 }

@@ -24,7 +24,7 @@ fn interval_of(number: Size, probes: [Duration?], flags: Flags = Flags {}) -> In
   }
 }
 
-fn summary_of(intervals: [Interval]) -> Summary {
+pub fn summary_of(intervals: [Interval]) -> Summary {
   var summary = Summary.new()
   for interval in intervals { summary.add(interval) }
   summary
