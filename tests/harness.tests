@@ -78,7 +78,7 @@ pub fn measure(
   with_session(
     plan,
     closed => store_after(handling, closed),
-    (edit session) => { run_for(edit session, time) },
+    (edit session) => run_for(edit session, time),
   )
 }
 

@@ -1,7 +1,7 @@
 // Paths whose round trips differ from probe to probe, for the other tests.
 
 import ../probing { FakeLink, Interval, Peer, Probes, Schedule }
-import ./harness { Delivered, Inbox, dial, measure }
+import ./harness { Delivered, Inbox, measure }
 
 with probing, Inbox = Delivered {}
 

@@ -7,7 +7,7 @@ import ../probing { FakeLink, Interval, Peer, Probes, Schedule }
 import ../model { Model, expect_as_recorded, pause_limit }
 import ../span { Reading }
 import ../summary { summary_of }
-import ./harness { Delivered, Inbox, Micros, dial, dial_for, store, stored_at, with_session }
+import ./harness { Delivered, Inbox, Micros, dial_for, store, stored_at, with_session }
 import ./networks { Fates, Network, Tens, repeating }
 
 with probing, Inbox = Delivered {}
