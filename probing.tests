@@ -37,6 +37,15 @@ test "an answer that's a whole turn of the counter late passes for a newer probe
 
 test "an invalid schedule is refused" { expect measure(1m, Schedule { length: 0s }) fails :length }
 
+test "a counter that's too narrow is refused, with the reason" {
+  _ = measure(1m, Schedule { counter: :bits8, probe_every: 100ms, timeout: 13s }) catch e {
+    expect "{e}" == "the counter must have one number more than are sent in two timeouts"
+    return
+  }
+
+  panic("the schedule was accepted")
+}
+
 test "sessions that run side by side keep their probes apart" {
   sim.set_max_delay(0ms)
   simulate(only: [], () => tasks.each_index(3, site => {

@@ -15,6 +15,12 @@ test "a clock that's set back flags its interval, and doesn't change the delays"
   expect intervals[1].delay == Delay { min: 20ms, mean: 20ms, max: 20ms }
 }
 
+test "a clock that's set back to before the open interval's start keeps that interval open" {
+  Clock.jump_after(70_500ms, -30s)
+  expect outline(measure(210_500ms))
+    == ["0: 60/60", "1: 90/90 clock-jumped", "2: 60/60", "3: 1/1 partial"]
+}
+
 // The peer is silent, so the session wakes for checks between the two steps and after the jump.
 test "watching for pauses doesn't change how a jump is seen" {
   Peer.copies = 0

@@ -3,7 +3,7 @@
 import ../probing {
   Bursts, Delay, Flags, Interval, InvalidPercentile, Jitter, Peer, Percent, Schedule, fake_start,
 }
-import ./harness { Delivered, Inbox, is_near, measure_with_gap, outline }
+import ./harness { Delivered, Inbox, is_near, measure, measure_with_gap, outline }
 import ./networks { Network, measure_on, usual_except }
 
 with probing, Inbox = Delivered {}
@@ -60,6 +60,16 @@ test "percentiles run from 0.1 to 100" {
   for percent in [Percent.units(999), 100] { expect minute.percentile(percent) == 600ms }
   expect minute.percentile(0) fails InvalidPercentile {}
   expect minute.percentile(100.1) fails InvalidPercentile {}
+}
+
+test "a percentile of 0 is refused, with the reason" {
+  minute = measure(1m)[0]
+  _ = minute.percentile(0) catch e {
+    expect "{e}" == "a percentile must be from 0.1 to 100"
+    return
+  }
+
+  panic("the percentile was accepted")
 }
 
 // The stop skips the probes from 0:11 to 0:19.

@@ -46,6 +46,18 @@ test "a first dial that ends while the handler is at work disturbs neither it no
     == ["0: 0/2 partial restarted", "0: 2/4 restarted", "0: 4/4", "0: 4/4 partial"]
 }
 
+test "a later run sees a jump during its first dial only if it lasts long enough to measure" {
+  (time, only) =
+    each((1500ms, "0: 31/31 partial"), (4200ms, "0: 31/34 partial restarted clock-jumped"))
+  intervals = with_session(Schedule {}, store, (edit session) => {
+    run_for(edit session, 30_500ms)
+    Clock.jump_after(500ms, 5s)
+    run_for(edit session, time, () => dial_for(10s, connects: false))
+  })
+
+  expect outline(intervals) == [only]
+}
+
 // How long a run lasts, and how long each of its dials takes, in tenths of a second.
 data Attempt { length: Tenths, dialing: Tenths, connects: Bool }
 type Attempts = List<Attempt> where it.size <= 4

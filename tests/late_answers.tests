@@ -84,6 +84,10 @@ test "an interval doesn't wait for a late answer, which counts in the next" {
   minutes = measure_on(usual_except([(59, 2500ms)]))
   expect outline(minutes)[..2] == ["0: 59/60", "1: 60/60"] and came_at(0, 61s)
   expect minutes[..3].map(minute => minute.late) == [0, 1, 0]
+  expect minutes[..2].map(minute => "{minute}") == [
+    "2027-03-01T09:00:00.000Z sent=60 received=59 lost=1 min=20ms mean=20ms max=20ms",
+    "2027-03-01T09:01:00.000Z sent=60 received=60 lost=0 late=1 min=20ms mean=20ms max=20ms",
+  ]
 }
 
 // The answer to the probe at 0:58 comes at 1:00.5, and the next one at 1:00.9.

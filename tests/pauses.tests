@@ -90,6 +90,14 @@ test "a pause of the tolerance flags nothing at a timeout, and one of over twice
     == ["0: 59/60{flags}", "1: 60/60{flags}", "2: 60/60"]
 }
 
+// The probe that's due at 1:01.0305 has a timer that rounds up to 1:01.031.
+test "a probe gets no extra millisecond for its timer, as a timeout does" {
+  (pause, flags) = each((100ms, " partial"), (99ms, ""))
+  intervals = measure_with_pause(5m, Schedule { probe_every: 1_000_500us }, 61_031ms, pause)
+  expect outline(intervals)[1] == "1: 60/60{flags}"
+  expect not intervals[0].is_suspect() and not intervals[2].is_suspect()
+}
+
 test "a long wait for an answer isn't taken for a pause" {
   Peer.delay = 1900ms
   Peer.drops = [7, 8]

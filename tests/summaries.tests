@@ -153,6 +153,13 @@ test "a summary refuses changed counts, but takes other changes and an interval 
   expect (summary.intervals, summary.received, summary.sent) == (2, 59, 60)
 }
 
+test "a summary doesn't read an interval's delay, and says why it refuses an earlier interval" {
+  minutes = measure(3m)
+  var summary = summary_of([Interval { ..minutes[1], delay: none }])
+  expect summary.received == 60 and summary.delay() == Delay { min: 20ms, mean: 20ms, max: 20ms }
+  expect offer(edit summary, minutes[0]) == "interval 0 can't be added after interval 1"
+}
+
 shared port Period = Summary { add, jitter }
 
 test "another task can read a summary while the handler adds to it" {
