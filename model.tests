@@ -170,7 +170,7 @@ pub fn Model.finish(take self) -> List<Interval> {
       received: delays.size,
       lost: sent.size - delays.size,
       late,
-      delay: summary(delays),
+      delay: plain_delay(delays),
       flags,
     }
   })
@@ -178,7 +178,7 @@ pub fn Model.finish(take self) -> List<Interval> {
 
 pub fn received(probes: [Duration?]) -> List<Duration> { probes.filter_map(probe => probe) }
 
-pub fn summary(delays: [Duration]) -> Delay? {
+pub fn plain_delay(delays: [Duration]) -> Delay? {
   least = try delays.min()
   mean = 1us * (delays.sum(delay => delay.micros()) / delays.size)
   Delay { min: least, mean, max: try delays.max() }
@@ -193,7 +193,7 @@ pub fn plain_jitter(runs: [List<Duration?>]) -> Jitter? {
     }
   }
 
-  figures = try summary(jitters)
+  figures = try plain_delay(jitters)
   Jitter { pairs: jitters.size, mean: figures.mean, max: figures.max }
 }
 

@@ -4,7 +4,7 @@
 part recorder_terms
 
 import ./interval { Interval }
-import ./round_trips { is_summary }
+import ./round_trips { is_delay }
 import ./schedule { ValidSchedule }
 import ./sequence { Counter }
 import ./span { Flags, Reading, Span, is_aligned, jumps }
@@ -55,31 +55,37 @@ pub type Recorder {
     @closed[at].number == @taken + at and @closed[at].fits(@schedule.length)
   }
   claim @open.number == @taken + @closed.size and @open.fits(@schedule.length)
-  claim every number in @released()..=@open.number {
+  claim every number in @first_unready()..=@open.number {
     @bin(number).tally.timeout == @schedule.timeout and @bin(number).tally.is_sent_by(@next_due)
   }
 
   // No probe is still awaited after a tick that's past its timeout.
-  claim every number in @released()..=@open.number { @bin(number).tally.is_fresh(@latest.steady) }
+  claim every number in @first_unready()..=@open.number {
+    @bin(number).tally.is_fresh(@latest.steady)
+  }
 
   // So that no holdup has to go back over the intervals that an earlier one flagged.
   claim @last_held_up <= @open.number
-  claim every number in @released()..@last_held_up {
+  claim every number in @first_unready()..@last_held_up {
     @bin(number).tally.is_settled() or @bin(number).span.flags.is_partial
   }
 
   // So that the first interval that isn't ready has the earliest timeout.
-  claim every later in @released()..=@open.number {
-    every earlier in @released()..later { @bin(earlier).tally.precedes(@bin(later).tally) }
+  claim every later in @first_unready()..=@open.number {
+    every earlier in @first_unready()..later { @bin(earlier).tally.precedes(@bin(later).tally) }
   }
 
   // A probe's sequence number is its position, wrapped. The awaited ones are too few to share one.
-  claim every number in @released()..=@open.number { @bin(number).is_numbered(@schedule.counter) }
-  claim every later in @released()..=@open.number {
-    every earlier in @released()..later { @bin(earlier).end_probe() <= @bin(later).first_probe }
+  claim every number in @first_unready()..=@open.number {
+    @bin(number).is_numbered(@schedule.counter)
+  }
+  claim every later in @first_unready()..=@open.number {
+    every earlier in @first_unready()..later {
+      @bin(earlier).end_probe() <= @bin(later).first_probe
+    }
   }
   claim if @has_time_left() {
-    every number in @released()..=@open.number {
+    every number in @first_unready()..=@open.number {
       @bin(number).is_recent(@open.end_probe(), @next_due, @schedule)
     }
   }
@@ -90,7 +96,7 @@ pub type Recorder {
   // `unanswered` agrees with the tallies about each probe that they await.
   claim @unanswered.counter == @schedule.counter and @unanswered.timeout == @schedule.timeout
   claim @unanswered.sent == @open.end_probe()
-  claim every number in @released()..=@open.number { @bin(number).agrees_with(@unanswered) }
+  claim every number in @first_unready()..=@open.number { @bin(number).agrees_with(@unanswered) }
   claim every position in 0..@unanswered.sent {
     if @unanswered.kept(position) is some(probe) { probe.interval <= @open.number }
   }
@@ -115,8 +121,8 @@ pub type Recorder {
     if (old self).is_prompt() { @is_prompt() }
   }
 
-  // The session sleeps until `next_tick`, and is taken to be held up if it's late. So nothing that
-  // happens meanwhile may bring that time forward.
+  // The session sleeps until `next_tick`, and is taken to be held up if it's behind. So nothing
+  // that happens meanwhile may bring that time forward.
   claim every pub method except [tick, resume] {
     if (old self).is_prompt() { @next_tick() >= (old self).next_tick() }
   }
@@ -176,7 +182,7 @@ fn Bin.report(self) -> Interval {
   claim never panics
   claim (result.number, result.start, result.end) == (@number, @span.start, @span.end)
   claim (result.sent, result.received, result.lost) == (@tally.sent, @tally.received, @tally.lost)
-  claim is_summary(result.delay, @tally.delays) and result.flags == @span.flags
+  claim is_delay(result.delay, @tally.delays) and result.flags == @span.flags
   claim result.late == @late
   claim result.round_trips.holds(@tally.delays) and result.stretch.describes(@tally.outcomes)
   claim if @tally.is_settled() { result.has_figures() }
@@ -202,7 +208,7 @@ pub fn Recorder.new(schedule: ValidSchedule, now: Reading) -> Recorder {
   claim result.is_prompt() and result.interval(0).late == 0
   claim result.interval(0).flags == Flags { is_partial: now.wall != result.interval(0).start }
 
-  span = Span.first(schedule, now.wall)
+  span = Span.containing(schedule, now.wall)
   tally = Tally.new(schedule.counter, schedule.timeout, 0)
   open = Bin { number: 0, span, tally, first_probe: 0 }
   unanswered = Unanswered.new(schedule.counter, schedule.timeout)
@@ -220,9 +226,9 @@ pub fn Recorder.next_tick(self) -> MonotonicTime {
     or not @is_prompt()
     or not @times_out_from(result + 1us)
 
-  // A session that wakes then isn't late, even if it's behind by the tolerance.
+  // A session that wakes then isn't behind, even if it oversleeps by the tolerance.
   claim every now: MonotonicTime {
-    if @is_prompt() and now - result <= @schedule.tolerance { not @is_late(now) }
+    if @is_prompt() and now - result <= @schedule.tolerance { not @is_behind(now) }
   }
 
   min(@next_probe_or_boundary(), @next_timeout())
@@ -233,12 +239,13 @@ pub fn Recorder.next_tick(self) -> MonotonicTime {
 pub fn Recorder.next_sleep(self, now: MonotonicTime) -> Duration {
   claim if now < @next_tick() { 0s < result <= @next_tick() - now }
 
-  // The timer alone never makes the session late, and leaves half of the tolerance for the machine.
+  // The timer alone never puts the session behind, and leaves half of the tolerance for the
+  // machine.
   claim every woke: MonotonicTime {
     if @is_prompt()
         and now <= @next_tick()
         and woke - now <= result + overrun(result) + @schedule.tolerance / 2 {
-      not @is_late(woke)
+      not @is_behind(woke)
     }
   }
 
@@ -352,7 +359,7 @@ pub fn Recorder.tick(edit self, now: Reading) {
     @closed.push_back(replace(edit @open, next))
   }
 
-  prove every number in @released()..=old @open.number {
+  prove every number in @first_unready()..=old @open.number {
     (was, bin) = ((old self).bin(number), @bin(number))
     identical(bin.tally, was.tally)
       and (bin.number, bin.late, bin.span.start, bin.span.end)
@@ -368,7 +375,7 @@ pub fn Recorder.tick(edit self, now: Reading) {
 
   @expire(now.steady)
   @latest = now
-  @release_settled()
+  @mark_ready()
 }
 
 // If a probe was due at the latest tick, records it as sent and returns its sequence number.
@@ -430,7 +437,7 @@ pub fn Recorder.answer(edit self, sequence: u32, now: MonotonicTime) {
       }
     }
   } by {
-    if @has_time_left() and first >= (old self).released() {
+    if @has_time_left() and first >= (old self).first_unready() {
       expected_once(old self, first, second, sequence, now)
     }
   }
@@ -445,7 +452,7 @@ pub fn Recorder.answer(edit self, sequence: u32, now: MonotonicTime) {
 
   @notice_holdup(now)
   @count_answer(sequence, now)
-  prove identical(@unanswered, old @unanswered) and @released() == (old self).released()
+  prove identical(@unanswered, old @unanswered) and @first_unready() == (old self).first_unready()
   prove every number in @taken..=@open.number {
     @interval(number).late == (old self).interval(number).late
   }
@@ -460,7 +467,7 @@ pub fn Recorder.answer(edit self, sequence: u32, now: MonotonicTime) {
     keeps_figures(old self, self)
   }
 
-  @release_settled()
+  @mark_ready()
   prove if (old self).is_prompt() { @times_out_from((old self).next_timeout()) }
 
   // An answer gives the session nothing more to wait for. These steps keep the proof quick.
@@ -471,7 +478,7 @@ pub fn Recorder.answer(edit self, sequence: u32, now: MonotonicTime) {
 }
 
 pub fn Recorder.has_ready(self) -> Bool {
-  claim result == (@taken < @released())
+  claim result == (@taken < @first_unready())
 
   @ready > 0
 }
@@ -515,7 +522,7 @@ pub fn Recorder.drop_link(edit self) {
     invariant @open.number == old @open.number and @taken == old @taken
     invariant @ready >= old @ready
     invariant every number in @taken..=@open.number {
-      if number < @released() {
+      if number < @first_unready() {
         is_abandoned((old self).interval(number), @interval(number))
       } else {
         @interval(number) == (old self).interval(number)
@@ -599,7 +606,7 @@ fn Recorder.notice_holdup(edit self, now: MonotonicTime) {
   })
 
   claim @closed.size == old @closed.size and keeps_timeouts(old self, self)
-  claim every number in @released()..=@open.number {
+  claim every number in @first_unready()..=@open.number {
     identical(@bin(number).tally, (old self).bin(number).tally)
       and @bin(number).first_probe == (old self).bin(number).first_probe
       and @bin(number).late == (old self).bin(number).late
@@ -637,7 +644,7 @@ fn Recorder.notice_holdup(edit self, now: MonotonicTime) {
 
 fn Recorder.expire(edit self, now: MonotonicTime) {
   claim every number in @taken..=@open.number { has_expired(old self, self, number, now) }
-  claim every number in @released()..=@open.number { @bin(number).tally.is_fresh(now) }
+  claim every number in @first_unready()..=@open.number { @bin(number).tally.is_fresh(now) }
   claim keeps_flags(old self, self) and keeps_settled(old self, self)
   claim if @has_time_left() { @open.tally.reach() < @schedule.counter.size }
   claim @unanswered.has_expired(old @unanswered, now)
@@ -712,7 +719,7 @@ fn Recorder.count_answer(edit self, sequence: u32, now: MonotonicTime) {
   claim if @has_time_left() { times_answer(old self, self, sequence, now) }
   claim if @has_time_left() { not @awaits(sequence, now) }
 
-  prove every number in @released()..=@open.number {
+  prove every number in @first_unready()..=@open.number {
     if @has_time_left() {
       @bin(number).tally.awaits(sequence, now) == @bin(number).expects(sequence, now)
     }
@@ -720,7 +727,7 @@ fn Recorder.count_answer(edit self, sequence: u32, now: MonotonicTime) {
     finds_by_number(@bin(number).tally, @bin(number).first_probe, sequence)
   }
 
-  prove every number in @released()..=@open.number {
+  prove every number in @first_unready()..=@open.number {
     if @has_time_left() and @unanswered.late_probe(sequence, now) is not none {
       not @bin(number).expects(sequence, now)
     }
@@ -729,7 +736,7 @@ fn Recorder.count_answer(edit self, sequence: u32, now: MonotonicTime) {
   }
 
   at = find_probe(@closed, @ready, @unanswered.position_of(sequence))
-  prove every number in @released()..=@open.number {
+  prove every number in @first_unready()..=@open.number {
     if @has_time_left() and @bin(number).expects(sequence, now) { number == @taken + at }
   } by {
     if @has_time_left() { expects_newest(self, number, sequence, now) }
@@ -788,7 +795,7 @@ fn Recorder.count_late(edit self, sequence: u32, now: MonotonicTime) {
   })
 
   claim @closed.size == old @closed.size
-  claim every number in @released()..=@open.number {
+  claim every number in @first_unready()..=@open.number {
     identical(@bin(number), Bin { ..(old self).bin(number), late: @bin(number).late })
   }
 
@@ -807,10 +814,10 @@ fn Recorder.count_late(edit self, sequence: u32, now: MonotonicTime) {
   if at < @closed.size { @closed[at].late += 1 } else { @open.late += 1 }
 }
 
-fn Recorder.release_settled(edit self) {
+fn Recorder.mark_ready(edit self) {
   claim terminates
   claim @is_prompt() and keeps_timeouts(old self, self)
-  claim every number in @released()..=@open.number {
+  claim every number in @first_unready()..=@open.number {
     identical(@bin(number), (old self).bin(number))
   }
 

@@ -5,7 +5,7 @@ part of recorder
 // Where an interval is, and what has been recorded of it.
 
 // The number of the oldest interval that isn't ready.
-spec fn Recorder.released(self) -> Int { @taken + @ready }
+spec fn Recorder.first_unready(self) -> Int { @taken + @ready }
 
 spec fn Recorder.bin(self, number: Int) -> Bin { @closed.get(number - @taken) else @open }
 
@@ -27,7 +27,7 @@ pub spec fn is_sound(interval: Interval, length: Duration) -> Bool {
 
 // Whether every closed interval is ready, up to the first that still awaits an answer.
 pub spec fn Recorder.is_prompt(self) -> Bool {
-  @released() == @open.number or not @bin(@released()).tally.is_settled()
+  @first_unready() == @open.number or not @bin(@first_unready()).tally.is_settled()
 }
 
 // How a call may change what has been recorded.
@@ -59,15 +59,15 @@ spec fn keeps_flags(earlier: Recorder, later: Recorder) -> Bool {
 // Whether each interval that awaited no answer is as it was.
 spec fn keeps_settled(earlier: Recorder, later: Recorder) -> Bool {
   every number in earlier.taken..=earlier.open.number {
-    if number < earlier.released() or earlier.bin(number).tally.is_settled() {
+    if number < earlier.first_unready() or earlier.bin(number).tally.is_settled() {
       later.interval(number) == earlier.interval(number)
     }
   }
 }
 
 spec fn keeps_probes(earlier: Recorder, later: Recorder) -> Bool {
-  later.released() >= earlier.released()
-    and every number in later.released()..=earlier.open.number {
+  later.first_unready() >= earlier.first_unready()
+    and every number in later.first_unready()..=earlier.open.number {
       (before, after) = (earlier.bin(number), later.bin(number))
       after.first_probe == before.first_probe and every probe in 0..before.tally.sent {
         after.tally.awaited(probe) is none
@@ -78,7 +78,12 @@ spec fn keeps_probes(earlier: Recorder, later: Recorder) -> Bool {
 
 // Whether an interval's counts changed just by losing its probes that were overdue at `now`.
 spec fn has_expired(earlier: Recorder, later: Recorder, number: Int, now: MonotonicTime) -> Bool {
-  overdue = if number < earlier.released() { 0 } else { earlier.bin(number).tally.overdue(now) }
+  overdue = if number < earlier.first_unready() {
+    0
+  } else {
+    earlier.bin(number).tally.overdue(now)
+  }
+
   (before, after) = (earlier.interval(number), later.interval(number))
   after.lost == before.lost + overdue
     and after.late == before.late
@@ -101,14 +106,14 @@ spec fn counts_answer(
   sequence: u32,
   now: MonotonicTime,
 ) -> Bool {
-  every number in earlier.released()..=earlier.open.number {
+  every number in earlier.first_unready()..=earlier.open.number {
     later.interval(number).received
       == earlier.interval(number).received + Int(earlier.bin(number).expects(sequence, now))
   }
 }
 
 spec fn Recorder.awaits(self, sequence: u32, now: MonotonicTime) -> Bool {
-  any number in @released()..=@open.number { @bin(number).tally.awaits(sequence, now) }
+  any number in @first_unready()..=@open.number { @bin(number).tally.awaits(sequence, now) }
 }
 
 // Whether an interval that counted an answer added its round trip to the delays that it reports.
@@ -118,10 +123,10 @@ spec fn times_answer(
   sequence: u32,
   now: MonotonicTime,
 ) -> Bool {
-  every number in earlier.released()..=earlier.open.number {
+  every number in earlier.first_unready()..=earlier.open.number {
     tally = earlier.bin(number).tally
     if tally.sent_time(sequence) is some(sent_at) and now - sent_at <= tally.timeout {
-      is_summary(later.interval(number).delay, tally.delays + [now - sent_at])
+      is_delay(later.interval(number).delay, tally.delays + [now - sent_at])
     }
   }
 }
@@ -133,7 +138,7 @@ spec fn times_answer(
 spec fn counts_late(earlier: Recorder, later: Recorder, sequence: u32, now: MonotonicTime) -> Bool {
   every number in earlier.taken..=earlier.open.number {
     counts_here = earlier.unanswered.late_probe(sequence, now) is some(probe)
-      and number == max(probe.interval, earlier.released())
+      and number == max(probe.interval, earlier.first_unready())
     later.interval(number).late == earlier.interval(number).late + Int(counts_here)
   }
 }
@@ -161,7 +166,7 @@ spec fn Bin.agrees_with(self, unanswered: Unanswered) -> Bool {
 // timed out still can.
 spec fn forgets_awaited(earlier: Recorder, later: Recorder) -> Bool {
   (before, after) = (earlier.unanswered, later.unanswered)
-  every number in earlier.released()..=earlier.open.number {
+  every number in earlier.first_unready()..=earlier.open.number {
     bin = earlier.bin(number)
     every probe in 0..bin.tally.sent {
       if bin.tally.awaited(probe) is not none { after.kept(bin.first_probe + probe) is none }
@@ -179,7 +184,7 @@ spec fn forgets_awaited(earlier: Recorder, later: Recorder) -> Bool {
 
 // Whether no probe of a closed interval runs out of time before `time`.
 spec fn Recorder.times_out_from(self, time: MonotonicTime) -> Bool {
-  every number in @released()..@open.number {
+  every number in @first_unready()..@open.number {
     every probe in 0..@bin(number).tally.sent {
       if @bin(number).tally.awaited(probe) is some(sent_at) {
         time <= sent_at + @schedule.timeout + 1us
@@ -195,17 +200,17 @@ spec fn keeps_timeouts(earlier: Recorder, later: Recorder) -> Bool {
   }
 }
 
-spec fn Recorder.is_held_up(self, now: MonotonicTime) -> Bool { @is_late(now) or @was_away(now) }
+spec fn Recorder.is_held_up(self, now: MonotonicTime) -> Bool { @is_behind(now) or @was_away(now) }
 
 // Whether a probe is awaited, and `now` is over twice the tolerance and 5 ms after the last tick.
 spec fn Recorder.was_away(self, now: MonotonicTime) -> Bool {
   now - @latest.steady > @schedule.tolerance * 2
     and now - @latest.steady > 5ms
-    and any number in @released()..=@open.number { not @bin(number).tally.is_settled() }
+    and any number in @first_unready()..=@open.number { not @bin(number).tally.is_settled() }
 }
 
 // Whether `now` is too long after a probe, a boundary or a closed interval's timeout fell due.
-spec fn Recorder.is_late(self, now: MonotonicTime) -> Bool {
+spec fn Recorder.is_behind(self, now: MonotonicTime) -> Bool {
   now - @next_due > @schedule.tolerance
     or now - (@latest.steady + (@open.span.end - @latest.wall)) > @schedule.tolerance
     or not @times_out_from(now - (@schedule.tolerance + 1ms))
@@ -213,7 +218,7 @@ spec fn Recorder.is_late(self, now: MonotonicTime) -> Bool {
 
 // Whether the open interval of `earlier`, and each that awaited an answer, is partial in `later`.
 spec fn shows_holdup(earlier: Recorder, later: Recorder) -> Bool {
-  every number in earlier.released()..=earlier.open.number {
+  every number in earlier.first_unready()..=earlier.open.number {
     if number == earlier.open.number or not earlier.bin(number).tally.is_settled() {
       later.interval(number).flags.is_partial
     }
@@ -300,14 +305,15 @@ proof fn expected_once(
   sequence: u32,
   now: MonotonicTime,
 ) {
-  require recorder.has_time_left() and recorder.released() <= first < second <= recorder.open.number
+  require recorder.has_time_left()
+    and recorder.first_unready() <= first < second <= recorder.open.number
   claim not (recorder.bin(first).expects(sequence, now)
     and recorder.bin(second).expects(sequence, now))
 }
 
 // An interval only expects an answer if it has the newest probe with that number.
 proof fn expects_newest(recorder: Recorder, number: Int, sequence: u32, now: MonotonicTime) {
-  require recorder.has_time_left() and recorder.released() <= number <= recorder.open.number
+  require recorder.has_time_left() and recorder.first_unready() <= number <= recorder.open.number
 
   spec bin = recorder.bin(number)
   claim if bin.expects(sequence, now) {
@@ -317,7 +323,7 @@ proof fn expects_newest(recorder: Recorder, number: Int, sequence: u32, now: Mon
 
 // An answer that an interval expects is never taken for an older probe's late one as well.
 proof fn expected_or_late(recorder: Recorder, number: Int, sequence: u32, now: MonotonicTime) {
-  require recorder.has_time_left() and recorder.released() <= number <= recorder.open.number
+  require recorder.has_time_left() and recorder.first_unready() <= number <= recorder.open.number
   claim not recorder.bin(number).expects(sequence, now)
     or recorder.unanswered.late_probe(sequence, now) is none
 }

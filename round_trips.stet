@@ -109,7 +109,7 @@ fn add_bucket(edit buckets: List<Bucket>, added: Bucket) {
 internal fn RoundTrips.delay(self) -> Delay? {
   claim never panics
   claim every delays: [Duration] {
-    if @holds(delays) { is_summary(result, delays) }
+    if @holds(delays) { is_delay(result, delays) }
   }
 
   if @count == 0 { return none }

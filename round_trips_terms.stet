@@ -88,9 +88,9 @@ proof fn rounding_is_close(answer: Duration?, delays: [Duration], percent: Perce
   }
 }
 
-// Whether `summary` has the least, mean and greatest of `delays`, or is none if there are none.
-pub spec fn is_summary(summary: Delay?, delays: [Duration]) -> Bool {
-  if summary is some(delay) {
+// Whether `answer` has the least, mean and greatest of `delays`, or is none if there are none.
+pub spec fn is_delay(answer: Delay?, delays: [Duration]) -> Bool {
+  if answer is some(delay) {
     delays.has(delay.min)
       and delays.has(delay.max)
       and every one in delays { delay.min <= one <= delay.max }

@@ -37,8 +37,8 @@ pub spec fn is_aligned(start: Moment, end: Moment, length: Duration) -> Bool {
     and end.micros() == start.micros() + length.micros()
 }
 
-// Returns the span of a session's first interval.
-pub fn Span.first(schedule: ValidSchedule, wall: Moment) -> Span {
+// Returns the span that `wall` lies in. It's partial unless `wall` is its very start.
+pub fn Span.containing(schedule: ValidSchedule, wall: Moment) -> Span {
   claim is_aligned(result.start, result.end, schedule.length)
   claim result.start <= wall < result.end
   claim result.flags == Flags { is_partial: wall != result.start }
@@ -56,7 +56,7 @@ pub spec fn jumps(before: Reading, now: Reading, tolerance: Duration) -> Bool {
   shift > tolerance.micros() or -shift > tolerance.micros()
 }
 
-// Whether `now` shows no jump, and isn't late for this span's end.
+// Whether `now` shows no jump, and isn't too far past this span's end.
 pub spec fn Span.is_smooth(self, schedule: ValidSchedule, before: Reading, now: Reading) -> Bool {
   not jumps(before, now, schedule.tolerance)
     and now.wall >= @start - schedule.length
@@ -107,12 +107,12 @@ pub fn Span.follow(edit self, schedule: ValidSchedule, before: Reading, now: Rea
   if has_jumped { @flags.clock_jumped = true }
   if now.wall < @end and not is_far_back { return none }
 
-  var next = Span.first(schedule, now.wall)
+  var next = Span.containing(schedule, now.wall)
   is_adjacent = next.start == @end
   if not is_adjacent { @flags.is_partial = true }
 
   // A timer is never exact, so a boundary that's noticed within the tolerance is on time.
-  is_late = now.wall - next.start > schedule.tolerance
-  next.flags = Flags { is_partial: is_late or not is_adjacent, clock_jumped: has_jumped }
+  is_behind = now.wall - next.start > schedule.tolerance
+  next.flags = Flags { is_partial: is_behind or not is_adjacent, clock_jumped: has_jumped }
   next
 }

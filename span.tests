@@ -24,10 +24,10 @@ const jumped = Flags { clock_jumped: true }
 const displaced = Flags { is_partial: true, clock_jumped: true }
 
 test "the first span is partial unless it starts on a boundary" {
-  expect Span.first(Schedule {}, wall(10m)) == minute(10)
-  expect Span.first(Schedule {}, wall(10m + 1us)) == minute(10, partial)
-  expect Span.first(Schedule {}, wall(-1s)) == minute(-1, partial)
-  expect Span.first(Schedule { length: 7s }, wall(20s)).start == wall(14s)
+  expect Span.containing(Schedule {}, wall(10m)) == minute(10)
+  expect Span.containing(Schedule {}, wall(10m + 1us)) == minute(10, partial)
+  expect Span.containing(Schedule {}, wall(-1s)) == minute(-1, partial)
+  expect Span.containing(Schedule { length: 7s }, wall(20s)).start == wall(14s)
 }
 
 test "a span ends at its boundary" {

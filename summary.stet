@@ -2,7 +2,7 @@
 
 import ./interval { Interval }
 import ./round_trips {
-  Delay, InvalidPercentile, Percent, RoundTrips, has_one_percentile, is_percentile, is_summary,
+  Delay, InvalidPercentile, Percent, RoundTrips, has_one_percentile, is_percentile, is_delay,
 }
 import ./span { Flags }
 import ./stretch { Bursts, Jitter, Outcome, Stretch, is_bursts, is_jitter, jitters }
@@ -132,7 +132,7 @@ spec fn Summary.has_counted(self, earlier: Summary, interval: Interval) -> Bool 
 // This is none if no probe was answered.
 pub fn Summary.delay(self) -> Delay? {
   claim every delays: [Duration] {
-    if @round_trips.holds(delays) { is_summary(result, delays) }
+    if @round_trips.holds(delays) { is_delay(result, delays) }
   }
 
   @round_trips.delay()
@@ -178,7 +178,7 @@ internal proof fn matches_one_interval(
 ) {
   require summary.stretch.describes(outcomes), interval.stretch.describes(outcomes)
   require summary.round_trips.holds(delays), interval.round_trips.holds(reordered)
-  require is_permutation(delays, reordered), is_summary(interval.delay, reordered)
+  require is_permutation(delays, reordered), is_delay(interval.delay, reordered)
   claim summary.delay() == interval.delay
   claim summary.jitter() == interval.jitter() and summary.bursts() == interval.bursts()
   claim if 0.1 <= percent <= 100 { summary.percentile(percent) == interval.percentile(percent) }

@@ -130,7 +130,7 @@ fn expect_plain(summary: Summary, added: [Interval], runs: [List<Duration?>]) {
   (sent, delays) = (runs.sum(probes => probes.size), runs.flat_map(model.received))
   expect (summary.sent, summary.received, summary.lost) == (sent, delays.size, sent - delays.size)
   expect summary.late == added.sum(one => one.late)
-  expect summary.delay() == model.summary(delays)
+  expect summary.delay() == model.plain_delay(delays)
   expect summary.jitter() == model.plain_jitter(runs)
   expect summary.bursts() == model.plain_bursts(runs)
   model.expect_percentiles(delays, percent => summary.percentile(percent))

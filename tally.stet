@@ -1,7 +1,7 @@
 // The probes that were sent in one interval, and what became of them.
 
-import ./round_trips { Delay, RoundTrips, is_summary }
-import ./sequence { Counter, Counts }
+import ./round_trips { Delay, RoundTrips, is_delay }
+import ./sequence { Counter }
 import ./stretch { Outcome, Stretch }
 
 // When a probe was sent, or its round trip once it has been answered.
@@ -120,7 +120,8 @@ internal fn Tally.send(edit self, now: MonotonicTime) -> u32 {
   sequence
 }
 
-// Counts an answer, unless it's late, a duplicate or for a probe that isn't in this tally.
+// Counts an answer, unless it's past the timeout, a duplicate or for a probe that isn't in this
+// tally.
 pub fn Tally.answer(edit self, sequence: u32, now: MonotonicTime) {
   claim @has_answered(old self, sequence, now)
   claim @received == old @received + Int((old self).awaits(sequence, now))
@@ -286,11 +287,9 @@ pub fn Tally.next_timeout(self) -> MonotonicTime? {
   none
 }
 
-pub fn Tally.counts(self) -> Counts { Counts { sent: @sent, received: @received, lost: @lost } }
-
 pub fn Tally.delay(self) -> Delay? {
   claim never panics
-  claim is_summary(result, @delays)
+  claim is_delay(result, @delays)
   claim if result is some(delay) { delay.min <= delay.mean <= delay.max }
 
   @round_trips.delay()

@@ -30,7 +30,7 @@ test "an answer counts up to its timeout, and not after" {
   tally.answer(0, at(2000))
   tally.answer(1, at(2001))
   tally.expire(at(2001))
-  expect tally.counts() == Counts { sent: 2, received: 1, lost: 1 }
+  expect (tally.sent, tally.received, tally.lost) == (2, 1, 1)
 }
 
 test "the next timeout is that of the oldest probe that's awaited" {
@@ -46,7 +46,7 @@ test "a duplicate changes neither the count nor the delay" {
   expect tally.send(at(0)) == 255 and tally.send(at(0)) == 0
   for ms in [5, 900] { tally.answer(0, at(ms)) }
   tally.abandon()
-  expect tally.counts() == Counts { sent: 2, received: 1, lost: 1 }
+  expect (tally.sent, tally.received, tally.lost) == (2, 1, 1)
   expect tally.delay() == Delay { min: 5ms, mean: 5ms, max: 5ms }
   expect tally.next_sequence() == 1
 }
@@ -61,5 +61,5 @@ test "the counter may wrap many times in an interval, and only probes in flight 
   }
 
   tally.expire(at(2000))
-  expect tally.counts() == Counts { sent: 1000, received: 900, lost: 100 }
+  expect (tally.sent, tally.received, tally.lost) == (1000, 900, 100)
 }

@@ -10,23 +10,23 @@ import ../demo/udp_echo { UdpEcho }
 
 const run_time = 70s
 
-shared port Totals = Tally { add, line }
-type Tally { summary: Summary = Summary.new(), partial: Size = 0, lost: Size = 0 }
+shared port Totals = RunningTotals { add, line }
+type RunningTotals { summary: Summary = Summary.new(), partial: Size = 0, lost: Size = 0 }
 
 // The stop may cost the probes in flight, which isn't the peer's doing.
-fn Tally.add(edit self, interval: Interval) {
+fn RunningTotals.add(edit self, interval: Interval) {
   @summary.add(interval) catch e { panic("{e}") }
   @partial += Int(interval.flags.is_partial)
   if not interval.flags.was_restarted { @lost += interval.lost }
 }
 
-fn Tally.line(self) -> Text {
+fn RunningTotals.line(self) -> Text {
   "sent={@summary.sent} received={@summary.received} lost={@lost} partial={@partial}"
 }
 
 fn measure(port: Port) {
   schedule = Schedule { length: 1ms, probe_every: 1ms, timeout: 60s }
-  with Probes = UdpEcho {}, Totals = Tally {} {
+  with Probes = UdpEcho {}, Totals = RunningTotals {} {
     runs.keeping(() => {
       var session = Session.new(schedule, interval => Totals.add(interval))
       tasks.limit_waits(run_time, () => session.run(() => Probes<Socket>.dial("127.0.0.1", port)))
