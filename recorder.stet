@@ -6,9 +6,8 @@ part recorder_terms
 import ./interval { Interval }
 import ./round_trips { is_delay }
 import ./schedule { ValidSchedule }
-import ./sequence { Counter }
 import ./span { Flags, Reading, Span, is_aligned, jumps }
-import ./tally { Tally, finds_by_number, needs_no_expiry }
+import ./tally { Tally, needs_no_expiry }
 import ./unanswered { Probe, Unanswered }
 
 // `tasks.sleep` may add this much to a sleep, unless the sleep is shorter than this.
@@ -25,14 +24,7 @@ fn overrun(time: Duration) -> Duration {
 const finest_gap = 5ms
 
 // An interval that hasn't been taken yet.
-type Bin {
-  number: Size,
-  span: Span,
-  tally: Tally,
-  late: Size = 0,
-  // The position of its first probe among all of the session's. Unlike a number, that never wraps.
-  first_probe: Size,
-}
+type Bin { number: Size, span: Span, tally: Tally, late: Size = 0 }
 
 // Each interval is open, then closed and then ready, and none overtakes another.
 pub type Recorder {
@@ -75,36 +67,32 @@ pub type Recorder {
     every earlier in @first_unready()..later { @bin(earlier).tally.precedes(@bin(later).tally) }
   }
 
-  // A probe's sequence number is its position, wrapped. The awaited ones are too few to share one.
-  claim every number in @first_unready()..=@open.number {
-    @bin(number).is_numbered(@schedule.counter)
-  }
+  // Each probe is in just one interval.
   claim every later in @first_unready()..=@open.number {
     every earlier in @first_unready()..later {
-      @bin(earlier).end_probe() <= @bin(later).first_probe
+      @bin(earlier).tally.end_probe() <= @bin(later).tally.first_probe
     }
-  }
-  claim if @has_time_left() {
-    every number in @first_unready()..=@open.number {
-      @bin(number).is_recent(@open.end_probe(), @next_due, @schedule)
-    }
-  }
-  claim if @has_time_left() and @next_due <= @latest.steady {
-    @open.tally.reach() < @schedule.counter.size
   }
 
   // `unanswered` agrees with the tallies about each probe that they await.
   claim @unanswered.counter == @schedule.counter and @unanswered.timeout == @schedule.timeout
-  claim @unanswered.sent == @open.end_probe()
+  claim @unanswered.sent == @open.tally.end_probe()
   claim every number in @first_unready()..=@open.number { @bin(number).agrees_with(@unanswered) }
   claim every position in 0..@unanswered.sent {
     if @unanswered.kept(position) is some(probe) { probe.interval <= @open.number }
   }
 
-  // No number is used again while an answer to its last probe could still be late.
-  claim if @has_time_left() {
-    @unanswered.reach() + Int(@next_due <= @latest.steady) <= @schedule.counter.size
-      and is_spaced(@unanswered, @next_due, @schedule)
+  // No number is used again while an answer to its last probe could still count. This is said of
+  // both records, since neither has every such probe: only `unanswered` has those that have timed
+  // out, and only a tally has one whose late answer came before the tick that times it out.
+  claim every position in 0..@unanswered.sent {
+    if @unanswered.kept(position) is some(probe) { @is_recent(position, probe.sent_at) }
+  }
+  claim every number in @first_unready()..=@open.number {
+    tally = @bin(number).tally
+    every position in tally.first_probe..tally.end_probe() {
+      if tally.awaited(position) is some(sent_at) { @is_recent(position, sent_at) }
+    }
   }
 
   // A probe's answer can be late until it has had one, is lost to a restart or is two timeouts old,
@@ -209,8 +197,7 @@ pub fn Recorder.new(schedule: ValidSchedule, now: Reading) -> Recorder {
   claim result.interval(0).flags == Flags { is_partial: now.wall != result.interval(0).start }
 
   span = Span.containing(schedule, now.wall)
-  tally = Tally.new(schedule.counter, schedule.timeout, 0)
-  open = Bin { number: 0, span, tally, first_probe: 0 }
+  open = Bin { number: 0, span, tally: Tally.new(0, schedule.timeout) }
   unanswered = Unanswered.new(schedule.counter, schedule.timeout)
   Recorder { schedule, latest: now, next_due: now.steady, open, unanswered }
 }
@@ -266,7 +253,7 @@ pub fn Recorder.next_check(self) -> MonotonicTime {
   }
 
   // It sees each probe time out, so that a pause after that isn't taken for one before it.
-  claim every probe in 0..@open.tally.sent {
+  claim every probe in @open.tally.first_probe..@unanswered.sent {
     if @open.tally.awaited(probe) is some(sent_at) { result <= sent_at + @schedule.timeout + 1us }
   }
 
@@ -354,8 +341,8 @@ pub fn Recorder.tick(edit self, now: Reading) {
 
   @notice_holdup(now.steady)
   if @open.span.follow(@schedule, @latest, now) is some(span) {
-    tally = Tally.new(@schedule.counter, @schedule.timeout, @open.tally.next_sequence())
-    next = Bin { number: @open.number + 1, span, tally, first_probe: @unanswered.sent }
+    tally = Tally.new(@unanswered.sent, @schedule.timeout)
+    next = Bin { number: @open.number + 1, span, tally }
     @closed.push_back(replace(edit @open, next))
   }
 
@@ -385,20 +372,20 @@ pub fn Recorder.take_due_probe(edit self) -> u32? {
   claim @open.tally.sent == old @open.tally.sent + Int(result is not none)
     and identical(@closed, old @closed)
   claim if result is some(sequence) {
-    sequence == (old @open).end_probe() % @schedule.counter.size
-      and @open.tally.awaited(old @open.tally.sent) == @latest.steady
-      and @unanswered.kept((old @open).end_probe())
+    sequence == old @unanswered.sent % @schedule.counter.size
+      and @open.tally.awaited(old @unanswered.sent) == @latest.steady
+      and @unanswered.kept(old @unanswered.sent)
         == Probe { interval: @open.number, sent_at: @latest.steady }
   }
 
   overdue = @latest.steady - @next_due
   if overdue < 0s { return none }
-  proof few_in_a_timeout(@schedule)
+  proof few_in_two_timeouts(@schedule)
 
   // Probes that were missed are skipped, since a burst would disturb what's being measured.
   @next_due += overdue.round_down(@schedule.probe_every) + @schedule.probe_every
-  @unanswered.send(Probe { interval: @open.number, sent_at: @latest.steady })
   @open.tally.send(@latest.steady)
+  @unanswered.send(Probe { interval: @open.number, sent_at: @latest.steady })
 }
 
 // An answer counts in the interval in which its probe was sent, even if that has closed since. A
@@ -406,39 +393,35 @@ pub fn Recorder.take_due_probe(edit self) -> u32? {
 pub fn Recorder.answer(edit self, sequence: u32, now: MonotonicTime) {
   claim if @has_time_left() { counts_answer(old self, self, sequence, now) }
   claim if @has_time_left() { times_answer(old self, self, sequence, now) }
-  claim if @has_time_left() { not @awaits(sequence, now) }
+  claim if @has_time_left() { not @expects(sequence, now) }
   claim blames_no_pause(old self, self, now)
 
-  claim counts_late(old self, self, sequence, now)
+  spec answered = old @unanswered.newest(sequence)
+  claim counts_late(old self, self, answered, now)
 
-  // Whichever probe a late answer is for, it counts as that one's, and never as received.
+  // Whichever probe a late answer is for, it counts as that one's.
   claim every position in 0..@unanswered.sent {
-    if @has_time_left() and (old @unanswered).is_late_for(position, sequence, now) {
-      (old @unanswered).late_probe(sequence, now) == (old @unanswered).kept(position)
-        and keeps_figures(old self, self)
+    if @has_time_left()
+        and position % @schedule.counter.size == sequence
+        and (old @unanswered).late_probe(position, now) is not none {
+      position == answered
     }
   }
 
   // No copy of it can be late, and it makes no difference to the answers of other probes.
-  claim @unanswered.has_answered(old @unanswered, sequence)
+  claim @unanswered.has_answered(old @unanswered, answered)
 
   // If it's counted as late anywhere, no interval gains a received probe, a delay or any figure.
   claim every late in @taken..=@open.number {
-    if @has_time_left() and @interval(late).late != (old self).interval(late).late {
-      keeps_figures(old self, self)
-    }
+    if @interval(late).late != (old self).interval(late).late { keeps_figures(old self, self) }
   }
 
   // It counts in one interval at most, even if the counter has wrapped.
   claim every second in @taken..=@open.number {
     every first in @taken..second {
-      if @has_time_left() and @interval(first).received > (old self).interval(first).received {
+      if @interval(first).received > (old self).interval(first).received {
         @interval(second).received == (old self).interval(second).received
       }
-    }
-  } by {
-    if @has_time_left() and first >= (old self).first_unready() {
-      expected_once(old self, first, second, sequence, now)
     }
   }
 
@@ -450,23 +433,10 @@ pub fn Recorder.answer(edit self, sequence: u32, now: MonotonicTime) {
     }
   }
 
+  position = @unanswered.position_of(sequence)
   @notice_holdup(now)
-  @count_answer(sequence, now)
-  prove identical(@unanswered, old @unanswered) and @first_unready() == (old self).first_unready()
-  prove every number in @taken..=@open.number {
-    @interval(number).late == (old self).interval(number).late
-  }
-
-  prove if @has_time_left() and @unanswered.late_probe(sequence, now) is not none {
-    keeps_figures(old self, self)
-  }
-
-  @count_late(sequence, now)
-  prove counts_late(old self, self, sequence, now)
-  prove if @has_time_left() and (old @unanswered).late_probe(sequence, now) is not none {
-    keeps_figures(old self, self)
-  }
-
+  @count_answer(position, now)
+  @count_late(position, now)
   @mark_ready()
   prove if (old self).is_prompt() { @times_out_from((old self).next_timeout()) }
 
@@ -608,7 +578,6 @@ fn Recorder.notice_holdup(edit self, now: MonotonicTime) {
   claim @closed.size == old @closed.size and keeps_timeouts(old self, self)
   claim every number in @first_unready()..=@open.number {
     identical(@bin(number).tally, (old self).bin(number).tally)
-      and @bin(number).first_probe == (old self).bin(number).first_probe
       and @bin(number).late == (old self).bin(number).late
   }
 
@@ -646,9 +615,7 @@ fn Recorder.expire(edit self, now: MonotonicTime) {
   claim every number in @taken..=@open.number { has_expired(old self, self, number, now) }
   claim every number in @first_unready()..=@open.number { @bin(number).tally.is_fresh(now) }
   claim keeps_flags(old self, self) and keeps_settled(old self, self)
-  claim if @has_time_left() { @open.tally.reach() < @schedule.counter.size }
   claim @unanswered.has_expired(old @unanswered, now)
-  claim if @has_time_left() and @next_due <= now { @unanswered.reach() < @schedule.counter.size }
 
   expire_oldest(edit @closed, @ready, now)
   @open.tally.expire(now)
@@ -686,9 +653,6 @@ fn expire_oldest(edit bins: Deque<Bin>, from: Size, now: MonotonicTime) {
     if bins[at].tally.is_settled() { continue }
     bins[at].tally.expire(now)
     if not bins[at].tally.is_settled() {
-      spec waiting = bins[at].tally
-      prove waiting.awaited(waiting.sent - waiting.reach()) is some(sent_at)
-        and now - sent_at <= waiting.timeout
       prove every later in at + 1..bins.size {
         bins[later].tally.has_expired(bins[later].tally, now)
       } by {
@@ -701,61 +665,24 @@ fn expire_oldest(edit bins: Deque<Bin>, from: Size, now: MonotonicTime) {
   }
 }
 
-fn Recorder.count_answer(edit self, sequence: u32, now: MonotonicTime) {
+fn Recorder.count_answer(edit self, position: Int, now: MonotonicTime) {
   claim every number in @taken..=@open.number {
     @interval(number).lost == (old self).interval(number).lost
       and @interval(number).sent == (old self).interval(number).sent
       and @interval(number).late == (old self).interval(number).late
   }
 
-  // If it's late, no tally takes it.
-  claim if @has_time_left() and @unanswered.late_probe(sequence, now) is not none {
-    keeps_figures(old self, self)
-  }
-
   claim keeps_flags(old self, self) and keeps_timeouts(old self, self)
   claim keeps_settled(old self, self)
-  claim if @has_time_left() { counts_answer(old self, self, sequence, now) }
-  claim if @has_time_left() { times_answer(old self, self, sequence, now) }
-  claim if @has_time_left() { not @awaits(sequence, now) }
-
-  prove every number in @first_unready()..=@open.number {
-    if @has_time_left() {
-      @bin(number).tally.awaits(sequence, now) == @bin(number).expects(sequence, now)
-    }
-  } by {
-    finds_by_number(@bin(number).tally, @bin(number).first_probe, sequence)
+  claim every number in @first_unready()..=@open.number {
+    @bin(number).tally.has_answered((old self).bin(number).tally, position, now)
   }
 
-  prove every number in @first_unready()..=@open.number {
-    if @has_time_left() and @unanswered.late_probe(sequence, now) is not none {
-      not @bin(number).expects(sequence, now)
-    }
-  } by {
-    if @has_time_left() { expected_or_late(self, number, sequence, now) }
-  }
-
-  at = find_probe(@closed, @ready, @unanswered.position_of(sequence))
-  prove every number in @first_unready()..=@open.number {
-    if @has_time_left() and @bin(number).expects(sequence, now) { number == @taken + at }
-  } by {
-    if @has_time_left() { expects_newest(self, number, sequence, now) }
-  }
-
+  at = find_probe(@closed, @ready, position)
   if at < @closed.size {
-    @closed[at].tally.answer(sequence, now)
+    @closed[at].tally.answer(position, now)
   } else {
-    @open.tally.answer(sequence, now)
-  }
-
-  prove every number in @taken..=@open.number {
-    (was, bin) = ((old self).bin(number), @bin(number))
-    bin.is_same_interval(was)
-      and if number == @taken + at {
-        bin.tally.has_answered(was.tally, sequence, now)
-      } else {
-        identical(bin, was)
-      }
+    @open.tally.answer(position, now)
   }
 }
 
@@ -765,19 +692,18 @@ fn find_probe(bins: Deque<Bin>, from: Size, position: Int) -> Size {
   require from <= bins.size
   claim terminates
   claim from <= result <= bins.size
-  claim result == from or bins[result - 1].end_probe() <= position
-  claim result == bins.size or position < bins[result].end_probe()
+  claim result == from or bins[result - 1].tally.end_probe() <= position
+  claim result == bins.size or position < bins[result].tally.end_probe()
 
   var low = from, high = bins.size
   while low < high {
     // The bins before `low` end by the position, and those from `high` on end after it.
-    invariant low == from or bins[low - 1].end_probe() <= position
-    invariant high == bins.size or position < bins[high].end_probe()
+    invariant low == from or bins[low - 1].tally.end_probe() <= position
+    invariant high == bins.size or position < bins[high].tally.end_probe()
     decreases high - low
 
     middle = (low + high) / 2
-    bin = bins[middle]
-    if bin.first_probe + bin.tally.sent <= position { low = middle + 1 } else { high = middle }
+    if bins[middle].tally.end_probe() <= position { low = middle + 1 } else { high = middle }
   }
 
   low
@@ -786,7 +712,7 @@ fn find_probe(bins: Deque<Bin>, from: Size, position: Int) -> Size {
 // No interval waits for a late answer, so the probe's own may be ready by now. The oldest that
 // isn't ready then takes the count. That's where a longer interval would have it, which the open
 // one may not be.
-fn Recorder.count_late(edit self, sequence: u32, now: MonotonicTime) {
+fn Recorder.count_late(edit self, position: Int, now: MonotonicTime) {
   claim identical(self, Recorder {
     ..old self,
     open: @open,
@@ -806,10 +732,10 @@ fn Recorder.count_late(edit self, sequence: u32, now: MonotonicTime) {
     })
   }
 
-  claim counts_late(old self, self, sequence, now) and keeps_timeouts(old self, self)
-  claim @unanswered.has_answered(old @unanswered, sequence)
+  claim counts_late(old self, self, position, now) and keeps_timeouts(old self, self)
+  claim @unanswered.has_answered(old @unanswered, position)
 
-  sent_in = @unanswered.answer(sequence, now) else return
+  sent_in = @unanswered.answer(position, now) else return
   at = max(sent_in - @taken, @ready)
   if at < @closed.size { @closed[at].late += 1 } else { @open.late += 1 }
 }

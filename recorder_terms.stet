@@ -44,10 +44,7 @@ spec fn follows(earlier: Interval, later: Interval) -> Bool {
 }
 
 spec fn Bin.is_same_interval(self, earlier: Bin) -> Bool {
-  @number == earlier.number
-    and @span == earlier.span
-    and @first_probe == earlier.first_probe
-    and @late == earlier.late
+  @number == earlier.number and @span == earlier.span and @late == earlier.late
 }
 
 spec fn keeps_flags(earlier: Recorder, later: Recorder) -> Bool {
@@ -68,11 +65,11 @@ spec fn keeps_settled(earlier: Recorder, later: Recorder) -> Bool {
 spec fn keeps_probes(earlier: Recorder, later: Recorder) -> Bool {
   later.first_unready() >= earlier.first_unready()
     and every number in later.first_unready()..=earlier.open.number {
-      (before, after) = (earlier.bin(number), later.bin(number))
-      after.first_probe == before.first_probe and every probe in 0..before.tally.sent {
-        after.tally.awaited(probe) is none
-          or after.tally.awaited(probe) == before.tally.awaited(probe)
-      }
+      (before, after) = (earlier.bin(number).tally, later.bin(number).tally)
+      after.first_probe == before.first_probe
+        and every probe in before.first_probe..before.end_probe() {
+          after.awaited(probe) is none or after.awaited(probe) == before.awaited(probe)
+        }
     }
 }
 
@@ -108,12 +105,20 @@ spec fn counts_answer(
 ) -> Bool {
   every number in earlier.first_unready()..=earlier.open.number {
     later.interval(number).received
-      == earlier.interval(number).received + Int(earlier.bin(number).expects(sequence, now))
+      == earlier.interval(number).received + Int(earlier.expects_in(number, sequence, now))
   }
 }
 
-spec fn Recorder.awaits(self, sequence: u32, now: MonotonicTime) -> Bool {
-  any number in @first_unready()..=@open.number { @bin(number).tally.awaits(sequence, now) }
+// Whether an interval awaits a probe with that sequence number, whose timeout hasn't run out.
+spec fn Recorder.expects_in(self, number: Int, sequence: u32, now: MonotonicTime) -> Bool {
+  tally = @bin(number).tally
+  any probe in tally.first_probe..tally.end_probe() {
+    probe % @schedule.counter.size == sequence and tally.awaits(probe, now)
+  }
+}
+
+spec fn Recorder.expects(self, sequence: u32, now: MonotonicTime) -> Bool {
+  any number in @first_unready()..=@open.number { @expects_in(number, sequence, now) }
 }
 
 // Whether an interval that counted an answer added its round trip to the delays that it reports.
@@ -125,8 +130,12 @@ spec fn times_answer(
 ) -> Bool {
   every number in earlier.first_unready()..=earlier.open.number {
     tally = earlier.bin(number).tally
-    if tally.sent_time(sequence) is some(sent_at) and now - sent_at <= tally.timeout {
-      is_delay(later.interval(number).delay, tally.delays + [now - sent_at])
+    every probe in tally.first_probe..tally.end_probe() {
+      if probe % earlier.schedule.counter.size == sequence
+          and tally.awaited(probe) is some(sent_at)
+          and now - sent_at <= tally.timeout {
+        is_delay(later.interval(number).delay, tally.delays + [now - sent_at])
+      }
     }
   }
 }
@@ -135,9 +144,9 @@ spec fn times_answer(
 
 // Whether a late answer counted once, in its probe's interval or else in the oldest that wasn't
 // ready, and any other answer didn't count as late.
-spec fn counts_late(earlier: Recorder, later: Recorder, sequence: u32, now: MonotonicTime) -> Bool {
+spec fn counts_late(earlier: Recorder, later: Recorder, position: Int, now: MonotonicTime) -> Bool {
   every number in earlier.taken..=earlier.open.number {
-    counts_here = earlier.unanswered.late_probe(sequence, now) is some(probe)
+    counts_here = earlier.unanswered.late_probe(position, now) is some(probe)
       and number == max(probe.interval, earlier.first_unready())
     later.interval(number).late == earlier.interval(number).late + Int(counts_here)
   }
@@ -153,9 +162,8 @@ spec fn keeps_figures(earlier: Recorder, later: Recorder) -> Bool {
 
 // Whether each awaited probe was sent on the latest link, and is kept as it was sent, if at all.
 spec fn Bin.agrees_with(self, unanswered: Unanswered) -> Bool {
-  every probe in 0..@tally.sent {
-    if @tally.awaited(probe) is some(sent_at) {
-      position = @first_probe + probe
+  every position in @tally.first_probe..@tally.end_probe() {
+    if @tally.awaited(position) is some(sent_at) {
       position >= unanswered.first_on_link
         and if unanswered.kept(position) is some(kept) { kept.sent_at == sent_at }
     }
@@ -167,9 +175,9 @@ spec fn Bin.agrees_with(self, unanswered: Unanswered) -> Bool {
 spec fn forgets_awaited(earlier: Recorder, later: Recorder) -> Bool {
   (before, after) = (earlier.unanswered, later.unanswered)
   every number in earlier.first_unready()..=earlier.open.number {
-    bin = earlier.bin(number)
-    every probe in 0..bin.tally.sent {
-      if bin.tally.awaited(probe) is not none { after.kept(bin.first_probe + probe) is none }
+    tally = earlier.bin(number).tally
+    every probe in tally.first_probe..tally.end_probe() {
+      if tally.awaited(probe) is not none { after.kept(probe) is none }
     }
   }
     and every position in 0..before.sent {
@@ -185,10 +193,9 @@ spec fn forgets_awaited(earlier: Recorder, later: Recorder) -> Bool {
 // Whether no probe of a closed interval runs out of time before `time`.
 spec fn Recorder.times_out_from(self, time: MonotonicTime) -> Bool {
   every number in @first_unready()..@open.number {
-    every probe in 0..@bin(number).tally.sent {
-      if @bin(number).tally.awaited(probe) is some(sent_at) {
-        time <= sent_at + @schedule.timeout + 1us
-      }
+    tally = @bin(number).tally
+    every probe in tally.first_probe..tally.end_probe() {
+      if tally.awaited(probe) is some(sent_at) { time <= sent_at + @schedule.timeout + 1us }
     }
   }
 }
@@ -239,91 +246,26 @@ spec fn blames_no_pause(earlier: Recorder, later: Recorder, now: MonotonicTime) 
 
 // Sequence numbers.
 
-// The position after that of the last probe.
-spec fn Bin.end_probe(self) -> Int { @first_probe + @tally.sent }
-
-spec fn Bin.is_numbered(self, counter: Counter) -> Bool {
-  @tally.counter == counter and @tally.next_sequence() == @end_probe() % counter.size
-}
-
 // Times are clamped at the end of the steady clock's range, 18,000 years from its start.
 spec fn Recorder.has_time_left(self) -> Bool { @next_due < MonotonicTime.distant_future() }
 
-// Whether few probes have followed each awaited one, and each of those put off the next.
-spec fn Bin.is_recent(
-  self,
-  next_probe: Int,
-  next_due: MonotonicTime,
-  schedule: ValidSchedule,
-) -> Bool {
-  @tally.reach() <= schedule.counter.size and every probe in 0..@tally.sent {
-    if @tally.awaited(probe) is some(sent_at) {
-      followers = next_probe - 1 - (@first_probe + probe)
-      followers <= schedule.counter.size / 2
-        and followers * schedule.probe_every.micros() < (next_due - sent_at).micros()
+// Whether a probe is at most two timeouts old, and so has had too few after it for its number to
+// come round. That's because each of those put off the next by `probe_every`.
+spec fn Recorder.is_recent(self, position: Int, sent_at: MonotonicTime) -> Bool {
+  followers = @unanswered.sent - 1 - position
+  sent_at <= @next_due
+    and @latest.steady - sent_at <= @schedule.timeout * 2
+    and if @has_time_left() {
+      followers < @schedule.counter.size
+        and followers * @schedule.probe_every.micros() < (@next_due - sent_at).micros()
     }
-  }
 }
 
-// Whether each probe that has followed a kept one put off the next.
-spec fn is_spaced(
-  unanswered: Unanswered,
-  next_due: MonotonicTime,
-  schedule: ValidSchedule,
-) -> Bool {
-  every position in 0..unanswered.sent {
-    if unanswered.kept(position) is some(probe) {
-      followers = unanswered.sent - 1 - position
-      followers * schedule.probe_every.micros() < (next_due - probe.sent_at).micros()
-    }
-  }
-}
-
-// Whether this awaits a probe with that sequence number, whose timeout hasn't run out at `now`.
-spec fn Bin.expects(self, sequence: u32, now: MonotonicTime) -> Bool {
-  any probe in 0..@tally.sent {
-    (@first_probe + probe) % @tally.counter.size == sequence
-      and @tally.awaited(probe) is some(sent_at)
-      and now - sent_at <= @tally.timeout
-  }
-}
-
-// Fewer than half of the counter's numbers are used in one timeout.
-proof fn few_in_a_timeout(schedule: ValidSchedule) {
+// A valid schedule's counter has a number to spare after two timeouts.
+proof fn few_in_two_timeouts(schedule: ValidSchedule) {
   claim every count: Int {
-    if count * schedule.probe_every.micros() < schedule.timeout.micros() {
-      count < schedule.counter.size / 2
+    if count * schedule.probe_every.micros() < schedule.timeout.micros() * 2 {
+      count < schedule.counter.size - 1
     }
   }
-}
-
-// However the counter has wrapped, no two intervals expect the same answer.
-proof fn expected_once(
-  recorder: Recorder,
-  first: Int,
-  second: Int,
-  sequence: u32,
-  now: MonotonicTime,
-) {
-  require recorder.has_time_left()
-    and recorder.first_unready() <= first < second <= recorder.open.number
-  claim not (recorder.bin(first).expects(sequence, now)
-    and recorder.bin(second).expects(sequence, now))
-}
-
-// An interval only expects an answer if it has the newest probe with that number.
-proof fn expects_newest(recorder: Recorder, number: Int, sequence: u32, now: MonotonicTime) {
-  require recorder.has_time_left() and recorder.first_unready() <= number <= recorder.open.number
-
-  spec bin = recorder.bin(number)
-  claim if bin.expects(sequence, now) {
-    bin.first_probe <= recorder.unanswered.newest(sequence) < bin.end_probe()
-  }
-}
-
-// An answer that an interval expects is never taken for an older probe's late one as well.
-proof fn expected_or_late(recorder: Recorder, number: Int, sequence: u32, now: MonotonicTime) {
-  require recorder.has_time_left() and recorder.first_unready() <= number <= recorder.open.number
-  claim not recorder.bin(number).expects(sequence, now)
-    or recorder.unanswered.late_probe(sequence, now) is none
 }

@@ -1,7 +1,7 @@
-// The probes that were sent in one interval, and what became of them.
+// The probes that were sent in one interval, and what became of them. It knows a probe by its
+// position, which counts a session's probes from 0 and never wraps.
 
 import ./round_trips { Delay, RoundTrips, is_delay }
-import ./sequence { Counter }
 import ./stretch { Outcome, Stretch }
 
 // When a probe was sent, or its round trip once it has been answered.
@@ -14,14 +14,12 @@ fn Entry.outcome(self) -> Outcome {
 
 // Memory goes by the probes that are in flight, and not by the length of the interval.
 pub type Tally {
-  pub readonly counter: Counter,
+  pub readonly first_probe: Size,
   pub readonly timeout: Duration,
   // Each probe, from the oldest that may still be answered to the newest.
   window: Deque<Entry> = Deque(),
   // The probes that have left the window. They do so in the order sent, however the answers came.
   passed: Stretch = Stretch.new(),
-  // The sequence number of the probe at the front of the window.
-  front: u32,
   pub readonly sent: Size = 0,
   pub readonly received: Size = 0,
   pub readonly lost: Size = 0,
@@ -59,15 +57,16 @@ spec fn Tally.accounts_for_outcomes(self) -> Bool {
     and @outcomes.count(outcome => outcome is :lost) == @sent - @received
 }
 
-// When a probe was sent, unless it has been received or lost. This counts the tally's probes
-// from 0.
+// When a probe was sent, unless it has been received or lost, or isn't one of this tally's.
 pub spec fn Tally.awaited(self, probe: Int) -> MonotonicTime? {
-  at = probe - (@sent - @window.size)
+  at = probe - (@end_probe() - @window.size)
   if 0 <= at < @window.size and @window[at] is :awaited(sent_at) { sent_at } else { none }
 }
 
-// How many of the latest probes an answer is matched against.
-pub spec fn Tally.reach(self) -> Int { @window.size }
+// Whether a probe is unanswered, and was sent no more than the timeout before `now`.
+pub spec fn Tally.awaits(self, probe: Int, now: MonotonicTime) -> Bool {
+  @awaited(probe) is some(sent_at) and now - sent_at <= @timeout
+}
 
 // How many awaited probes were sent more than the timeout before `now`.
 pub spec fn Tally.overdue(self, now: MonotonicTime) -> Int {
@@ -75,67 +74,64 @@ pub spec fn Tally.overdue(self, now: MonotonicTime) -> Int {
 }
 
 pub spec fn Tally.is_sent_by(self, time: MonotonicTime) -> Bool {
-  every probe in 0..@sent {
+  every probe in @first_probe..@end_probe() {
     if @awaited(probe) is some(sent_at) { sent_at <= time }
   }
 }
 
 // Whether every probe that this awaits was sent no later than each that `next` awaits.
 pub spec fn Tally.precedes(self, next: Tally) -> Bool {
-  every probe in 0..next.sent {
+  every probe in next.first_probe..next.end_probe() {
     if next.awaited(probe) is some(sent_at) { @is_sent_by(sent_at) }
   }
 }
 
 // Whether each probe that's awaited could still be answered at `now`.
 pub spec fn Tally.is_fresh(self, now: MonotonicTime) -> Bool {
-  every probe in 0..@sent {
+  every probe in @first_probe..@end_probe() {
     if @awaited(probe) is some(sent_at) { now - sent_at <= @timeout }
   }
 }
 
-pub fn Tally.new(counter: Counter, timeout: Duration, first_sequence: u32) -> Tally {
-  Tally { counter, timeout, front: first_sequence }
-}
+pub fn Tally.new(first_probe: Size, timeout: Duration) -> Tally { Tally { first_probe, timeout } }
 
-pub fn Tally.next_sequence(self) -> u32 { @counter.after(@front, @window.size) }
+// The position after that of the last probe.
+pub fn Tally.end_probe(self) -> Int { @first_probe + @sent }
 
 // Whether every probe has been either received or lost.
 pub fn Tally.is_settled(self) -> Bool { @received + @lost == @sent }
 
-// Records a probe as sent, and returns its sequence number. If this were `pub`, each program that
-// imports the package would have to prove the `proved require` again.
-internal fn Tally.send(edit self, now: MonotonicTime) -> u32 {
+// Records the next probe as sent. If this were `pub`, each program that imports the package would
+// have to prove the `proved require` again.
+internal fn Tally.send(edit self, now: MonotonicTime) {
   proved require @is_sent_by(now)
   claim @sent == old @sent + 1 and @received == old @received and @lost == old @lost
-  claim @awaited(old @sent) == now and @reach() == (old self).reach() + 1
-  claim result == (old self).next_sequence() and @next_sequence() == (result + 1) % @counter.size
-  claim every probe in 0..old @sent { @awaited(probe) == (old self).awaited(probe) }
+  claim @awaited((old self).end_probe()) == now
+  claim every probe in @first_probe..(old self).end_probe() {
+    @awaited(probe) == (old self).awaited(probe)
+  }
+
   claim @outcomes == old @outcomes + [:lost]
 
-  sequence = @next_sequence()
   @window.push_back(:awaited(now))
   @sent += 1
   @outcomes = proof_only(@outcomes + [:lost])
-  sequence
 }
 
-// Counts an answer, unless it's past the timeout, a duplicate or for a probe that isn't in this
-// tally.
-pub fn Tally.answer(edit self, sequence: u32, now: MonotonicTime) {
-  claim @has_answered(old self, sequence, now)
-  claim @received == old @received + Int((old self).awaits(sequence, now))
-  claim not @awaits(sequence, now)
+// Counts an answer, unless it's past the timeout, a duplicate or for a probe of another tally.
+pub fn Tally.answer(edit self, probe: Int, now: MonotonicTime) {
+  claim @has_answered(old self, probe, now)
+  claim @received == old @received + Int((old self).awaits(probe, now))
+  claim not @awaits(probe, now)
 
-  // The round trip goes to the place of the probe that had that number, whenever its answer came.
-  claim if (old self).awaits(sequence, now) {
-    @counter.steps_to(@front, sequence) is some(steps)
-      and (old self).awaited(@passed.size + steps) is some(time)
-      and @outcomes == (old @outcomes).with_item_at(@passed.size + steps, :received(now - time))
+  // The round trip goes to that probe's place, whenever its answer came.
+  claim if (old self).awaits(probe, now) {
+    (old self).awaited(probe) is some(time)
+      and @outcomes == (old @outcomes).with_item_at(probe - @first_probe, :received(now - time))
   }
 
-  at = @counter.steps_to(@front, sequence) else return
-  if at >= @window.size { return }
+  if not @end_probe() - @window.size <= probe < @end_probe() { return }
+  at = probe - (@end_probe() - @window.size)
   :awaited(sent_at) = @window[at] else return
   delay = now - sent_at
   if delay > @timeout { return }
@@ -149,12 +145,12 @@ pub fn Tally.answer(edit self, sequence: u32, now: MonotonicTime) {
 
 // Whether this is `earlier` after an answer, which adds its probe's round trip or else does
 // nothing.
-pub spec fn Tally.has_answered(self, earlier: Tally, sequence: u32, now: MonotonicTime) -> Bool {
-  if earlier.sent_time(sequence) is some(sent_at) and now - sent_at <= earlier.timeout {
+pub spec fn Tally.has_answered(self, earlier: Tally, probe: Int, now: MonotonicTime) -> Bool {
+  if earlier.awaited(probe) is some(sent_at) and now - sent_at <= earlier.timeout {
     @delays == earlier.delays + [now - sent_at]
       and @lost == earlier.lost
       and @has_same_probes(earlier)
-      and @sent_time(sequence) is none
+      and @awaited(probe) is none
   } else {
     identical(self, earlier)
   }
@@ -162,40 +158,21 @@ pub spec fn Tally.has_answered(self, earlier: Tally, sequence: u32, now: Monoton
 
 // Whether this has the probes of `earlier` and no more, though it may await fewer of them.
 pub spec fn Tally.has_same_probes(self, earlier: Tally) -> Bool {
-  (@counter, @timeout, @sent) == (earlier.counter, earlier.timeout, earlier.sent)
-    and @next_sequence() == earlier.next_sequence()
-    and @reach() <= earlier.reach()
-    and every probe in 0..@sent {
+  (@first_probe, @timeout, @sent) == (earlier.first_probe, earlier.timeout, earlier.sent)
+    and every probe in @first_probe..@end_probe() {
       @awaited(probe) is none or @awaited(probe) == earlier.awaited(probe)
     }
-}
-
-// Whether a probe with this number is unanswered, and was sent no more than the timeout ago.
-pub spec fn Tally.awaits(self, sequence: u32, now: MonotonicTime) -> Bool {
-  @sent_time(sequence) is some(sent_at) and now - sent_at <= @timeout
-}
-
-// When the probe with this number was sent, unless it has been received or lost.
-pub spec fn Tally.sent_time(self, sequence: u32) -> MonotonicTime? {
-  if @counter.steps_to(@front, sequence) is some(at)
-      and at < @window.size
-      and @window[at] is :awaited(sent_at) {
-    sent_at
-  } else {
-    none
-  }
 }
 
 // Counts as lost each probe whose timeout has run out.
 pub fn Tally.expire(edit self, now: MonotonicTime) {
   claim terminates
   claim @has_expired(old self, now)
-  claim @reach() == 0 or @awaited(@sent - @reach()) is not none
+  claim @is_settled() or any probe in @first_probe..@end_probe() { @awaits(probe, now) }
 
   while not @window.is_empty() {
-    invariant @next_sequence() == (old self).next_sequence()
     invariant @lost + @overdue(now) == old @lost + (old self).overdue(now)
-    invariant every probe in 0..@sent {
+    invariant every probe in @first_probe..@end_probe() {
       @awaited(probe) == (old self).awaited(probe)
         or (@awaited(probe) is none
           and (old self).awaited(probe) is some(sent_at)
@@ -216,7 +193,7 @@ pub spec fn Tally.has_expired(self, earlier: Tally, now: MonotonicTime) -> Bool 
     and @delays == earlier.delays
     and @delay() == earlier.delay()
     and @has_same_figures(earlier)
-    and every probe in 0..@sent {
+    and every probe in @first_probe..@end_probe() {
       if earlier.awaited(probe) is some(sent_at) {
         (@awaited(probe) is none) == (now - sent_at > @timeout)
       }
@@ -230,7 +207,7 @@ pub proof fn needs_no_expiry(tally: Tally, now: MonotonicTime) {
 
   prove every at, entry in tally.window {
     if entry is :awaited(sent_at) {
-      tally.awaited(tally.sent - tally.window.size + at) == sent_at
+      tally.awaited(tally.end_probe() - tally.window.size + at) == sent_at
     }
   }
 }
@@ -247,7 +224,6 @@ pub fn Tally.abandon(edit self) {
   claim @is_settled() and @sent == old @sent and @received == old @received
   claim @has_same_probes(old self) and @has_same_figures(old self)
 
-  @front = @next_sequence()
   @passed = @stretch()
   @lost += @window.count(entry => entry is :awaited(_))
   @window.clear()
@@ -255,27 +231,25 @@ pub fn Tally.abandon(edit self) {
 
 fn Tally.drop_oldest(edit self) {
   require not @window.is_empty()
-  claim @next_sequence() == (old self).next_sequence()
 
   if @window[0] is :awaited(_) { @lost += 1 }
   prove @outcomes[..@passed.size + 1] == @outcomes[..@passed.size] + [@window[0].outcome()]
   @passed.add(@window[0].outcome())
   @window.pop_front()
-  @front = @counter.after(@front, 1)
   prove every at in 0..@window.size { @window[at] == (old @window)[at + 1] }
 }
 
 // Returns the first time at which the oldest awaited probe is lost, or none if none is awaited.
 pub fn Tally.next_timeout(self) -> MonotonicTime? {
   claim (result is none) == @is_settled()
-  claim every probe in 0..@sent {
+  claim every probe in @first_probe..@end_probe() {
     if @awaited(probe) is some(sent_at) {
       result is some(time) and time <= sent_at + @timeout + 1us
     }
   }
 
   claim if result is some(time) {
-    any probe in 0..@sent {
+    any probe in @first_probe..@end_probe() {
       @awaited(probe) is some(sent_at) and time == sent_at + @timeout + 1us
     }
   }
@@ -310,24 +284,4 @@ internal fn Tally.stretch(self) -> Stretch {
   }
 
   stretch
-}
-
-// If the probes are numbered from `first`, a number finds the awaited probe that has it.
-pub proof fn finds_by_number(tally: Tally, first: Int, sequence: u32) {
-  require first >= 0 and tally.next_sequence() == (first + tally.sent) % tally.counter.size
-  require tally.reach() <= tally.counter.size
-  claim every probe in 0..tally.sent {
-    if tally.awaited(probe) is not none and (first + probe) % tally.counter.size == sequence {
-      tally.sent_time(sequence) == tally.awaited(probe)
-    }
-  }
-
-  claim tally.sent_time(sequence) is none or any probe in 0..tally.sent {
-    tally.awaited(probe) == tally.sent_time(sequence)
-      and (first + probe) % tally.counter.size == sequence
-  } by {
-    if tally.counter.steps_to(tally.front, sequence) is some(at) and at < tally.window.size {
-      prove (first + (tally.sent - tally.window.size + at)) % tally.counter.size == sequence
-    }
-  }
 }

@@ -1,5 +1,6 @@
 // The probes that have had no answer, kept for long enough to tell whether the first one is late.
 // This is apart from the tallies because a probe's interval may be delivered before that comes.
+// It also numbers the probes, and is the one place where a sequence number becomes a position.
 
 import ./sequence { Counter }
 
@@ -18,14 +19,20 @@ pub type Unanswered {
 }
   claim @window.size <= @sent and @first_on_link <= @sent
 
+  // The window is in order of time.
+  claim every second in 0..@window.size {
+    every first in 0..second {
+      if @window[first] is some(earlier) and @window[second] is some(later) {
+        earlier.sent_at <= later.sent_at
+      }
+    }
+  }
+
 // The probe at a position, unless it has been forgotten.
 pub spec fn Unanswered.kept(self, position: Int) -> Probe? {
   at = position - (@sent - @window.size)
   if 0 <= at < @window.size { @window[at] } else { none }
 }
-
-// How many of the latest probes it may still keep.
-pub spec fn Unanswered.reach(self) -> Int { @window.size }
 
 // The position of the newest probe with this number, which is below 0 if there's none.
 pub spec fn Unanswered.newest(self, sequence: u32) -> Int {
@@ -42,30 +49,30 @@ pub spec fn Unanswered.newest(self, sequence: u32) -> Int {
   @sent - 1 - (@sent - 1 - sequence).floor_mod(@counter.size)
 }
 
-// The probe that an answer is the first for, if it comes after one timeout and within two.
-pub spec fn Unanswered.late_probe(self, sequence: u32, now: MonotonicTime) -> Probe? {
-  probe = try @kept(@newest(sequence))
+// The probe at a position, if an answer at `now` is its first, after one timeout and within two.
+pub spec fn Unanswered.late_probe(self, position: Int, now: MonotonicTime) -> Probe? {
+  probe = try @kept(position)
   overdue = (now - probe.sent_at).micros() - @timeout.micros()
   if 0 < overdue <= @timeout.micros() { probe } else { none }
-}
-
-// Whether this would be a late answer to the probe at a position, whatever has been sent since.
-pub spec fn Unanswered.is_late_for(self, position: Int, sequence: u32, now: MonotonicTime) -> Bool {
-  position % @counter.size == sequence
-    and @kept(position) is some(probe)
-    and @timeout.micros() < (now - probe.sent_at).micros() <= @timeout.micros() * 2
 }
 
 pub fn Unanswered.new(counter: Counter, timeout: Duration) -> Unanswered {
   Unanswered { counter, timeout }
 }
 
-pub fn Unanswered.send(edit self, probe: Probe) {
+// Returns the probe's sequence number. This is `internal` for the same reason as `Tally.send`.
+internal fn Unanswered.send(edit self, probe: Probe) -> u32 {
+  proved require every position in 0..@sent {
+    if @kept(position) is some(earlier) { earlier.sent_at <= probe.sent_at }
+  }
+
+  claim result == old @sent % @counter.size
   claim @sent == old @sent + 1 and @kept(old @sent) == probe
   claim every position in 0..old @sent { @kept(position) == (old self).kept(position) }
 
   @window.push_back(probe)
   @sent += 1
+  @counter.after(0, @sent - 1)
 }
 
 // Returns the position of the probe that an answer is taken to be for, or less than 0 if none is.
@@ -76,31 +83,31 @@ pub fn Unanswered.position_of(self, sequence: u32) -> Int {
   @sent - 1 - (@sent - 1 - sequence).floor_mod(@counter.size)
 }
 
-// Forgets the newest probe with this number. If the answer is late, returns that probe's interval.
-pub fn Unanswered.answer(edit self, sequence: u32, now: MonotonicTime) -> Size? {
-  claim result == (old self).late_probe(sequence, now)?.interval
-  claim @has_answered(old self, sequence)
+// Forgets a probe that has been answered. If the answer is late, returns that probe's interval.
+pub fn Unanswered.answer(edit self, position: Int, now: MonotonicTime) -> Size? {
+  claim result == (old self).late_probe(position, now)?.interval
+  claim @has_answered(old self, position)
 
-  at = @position_of(sequence) - (@sent - @window.size)
-  if at < 0 { return none }
+  if not @sent - @window.size <= position < @sent { return none }
+  at = position - (@sent - @window.size)
   probe = try @window[at].take()
   if @timeout < now - probe.sent_at <= @timeout * 2 { probe.interval } else { none }
 }
 
-// Whether this is `earlier` with the newest probe of that number forgotten, and no other.
-pub spec fn Unanswered.has_answered(self, earlier: Unanswered, sequence: u32) -> Bool {
+// Whether this is `earlier` with one probe forgotten, and no other.
+pub spec fn Unanswered.has_answered(self, earlier: Unanswered, answered: Int) -> Bool {
   every position in 0..earlier.sent {
-    @kept(position)
-      == if position == earlier.newest(sequence) { none } else { earlier.kept(position) }
+    @kept(position) == if position == answered { none } else { earlier.kept(position) }
   }
 }
 
 // Forgets the oldest probes, as far as the first whose answer could still count as late.
 pub fn Unanswered.expire(edit self, now: MonotonicTime) {
   claim terminates
-  claim @has_expired(old self, now) and @reach() <= (old self).reach()
-  claim @reach() == 0
-    or (@kept(@sent - @reach()) is some(oldest) and now - oldest.sent_at <= @timeout * 2)
+  claim @has_expired(old self, now)
+  claim every position in 0..@sent {
+    if @kept(position) is some(probe) { now - probe.sent_at <= @timeout * 2 }
+  }
 
   while not @window.is_empty() {
     decreases @window.size
