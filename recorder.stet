@@ -3,11 +3,13 @@
 
 part recorder_terms
 
+import ./bin { Bin, is_abandoned }
+import ./closed_queue { ClosedQueue }
 import ./interval { Interval }
 import ./round_trips { is_delay }
 import ./schedule { ValidSchedule }
 import ./span { Flags, Reading, Span, is_aligned, jumps }
-import ./tally { Tally, needs_no_expiry }
+import ./tally { Tally }
 import ./unanswered { Probe, Unanswered }
 
 // `tasks.sleep` may add this much to a sleep, unless the sleep is shorter than this.
@@ -23,30 +25,17 @@ fn overrun(time: Duration) -> Duration {
 // twice the tolerance. Timers are too coarse to show a shorter one, short of keeping a core busy.
 const finest_gap = 5ms
 
-// An interval that hasn't been taken yet.
-type Bin { number: Size, span: Span, tally: Tally, late: Size = 0 }
-
 // Each interval is open, then closed and then ready, and none overtakes another.
 pub type Recorder {
   schedule: ValidSchedule,
   latest: Reading,
   next_due: MonotonicTime,
   open: Bin,
-  // Intervals that are past their boundary. The first `ready` of them are ready for the handler,
-  // and the rest are waiting for their last answers or an earlier interval's. One timeout can make
-  // any number ready, so each stays where it is until it's taken.
-  closed: Deque<Bin> = Deque(),
-  ready: Size = 0,
-  pub readonly taken: Size = 0,
+  closed: ClosedQueue = ClosedQueue.new(),
   unanswered: Unanswered,
-  // The interval that was open at the latest holdup.
-  last_held_up: Size = 0,
 }
-  claim @ready <= @closed.size and every at in 0..@ready { @closed[at].tally.is_settled() }
-  claim every at in 0..@closed.size {
-    @closed[at].number == @taken + at and @closed[at].fits(@schedule.length)
-  }
-  claim @open.number == @taken + @closed.size and @open.fits(@schedule.length)
+  claim @open.number == @closed.end()
+  claim every number in @closed.taken..=@open.number { @bin(number).fits(@schedule.length) }
   claim every number in @first_unready()..=@open.number {
     @bin(number).tally.timeout == @schedule.timeout and @bin(number).tally.is_sent_by(@next_due)
   }
@@ -56,28 +45,13 @@ pub type Recorder {
     @bin(number).tally.is_fresh(@latest.steady)
   }
 
-  // So that no holdup has to go back over the intervals that an earlier one flagged.
-  claim @last_held_up <= @open.number
-  claim every number in @first_unready()..@last_held_up {
-    @bin(number).tally.is_settled() or @bin(number).span.flags.is_partial
-  }
-
-  // So that the first interval that isn't ready has the earliest timeout.
-  claim every later in @first_unready()..=@open.number {
-    every earlier in @first_unready()..later { @bin(earlier).tally.precedes(@bin(later).tally) }
-  }
-
-  // Each probe is in just one interval.
-  claim every later in @first_unready()..=@open.number {
-    every earlier in @first_unready()..later {
-      @bin(earlier).tally.end_probe() <= @bin(later).tally.first_probe
-    }
-  }
+  // The open interval's probes come after those of the closed ones.
+  claim every number in @first_unready()..@open.number { @bin(number).tally.precedes(@open.tally) }
 
   // `unanswered` agrees with the tallies about each probe that they await.
   claim @unanswered.counter == @schedule.counter and @unanswered.timeout == @schedule.timeout
   claim @unanswered.sent == @open.tally.end_probe()
-  claim every number in @first_unready()..=@open.number { @bin(number).agrees_with(@unanswered) }
+  claim every number in @first_unready()..=@open.number { agrees(@bin(number).tally, @unanswered) }
   claim every position in 0..@unanswered.sent {
     if @unanswered.kept(position) is some(probe) { probe.interval <= @open.number }
   }
@@ -128,19 +102,19 @@ pub type Recorder {
 
   // Only time and a restart lose probes. `tick` and `drop_link` say how many.
   claim every pub method except [tick, resume, drop_link] {
-    every number in @taken..=old @open.number {
+    every number in @closed.taken..=old @open.number {
       @interval(number).lost == (old self).interval(number).lost
     }
   }
 
   // Only a probe adds to `sent`, and only an answer to `received` or `late`.
   claim every pub method except [take_due_probe] {
-    every number in @taken..=old @open.number {
+    every number in @closed.taken..=old @open.number {
       @interval(number).sent == (old self).interval(number).sent
     }
   }
   claim every pub method except [answer] {
-    every number in @taken..=old @open.number {
+    every number in @closed.taken..=old @open.number {
       @interval(number).received == (old self).interval(number).received
         and @interval(number).late == (old self).interval(number).late
     }
@@ -149,50 +123,20 @@ pub type Recorder {
 
   // Nothing is taken back, and an interval that's ready doesn't change.
   claim every method except [take_ready] {
-    @taken == old @taken
+    @closed.taken == old @closed.taken
       and @open.number >= old @open.number
-      and @ready >= old @ready
-      and every number in @taken..=old @open.number {
+      and @first_unready() >= (old self).first_unready()
+      and every number in @closed.taken..=old @open.number {
         follows((old self).interval(number), @interval(number))
       }
-      and every at in 0..old @ready { identical(@closed[at], (old @closed)[at]) }
+      and every number in @closed.taken..(old self).first_unready() {
+        identical(@bin(number), (old self).bin(number))
+      }
   }
-
-fn Bin.abandon(edit self) {
-  claim @tally.is_settled()
-  claim if @tally.lost > old @tally.lost { @span.flags.was_restarted }
-
-  if not @tally.is_settled() { @span.flags.was_restarted = true }
-  @tally.abandon()
-}
-
-fn Bin.report(self) -> Interval {
-  claim never panics
-  claim (result.number, result.start, result.end) == (@number, @span.start, @span.end)
-  claim (result.sent, result.received, result.lost) == (@tally.sent, @tally.received, @tally.lost)
-  claim is_delay(result.delay, @tally.delays) and result.flags == @span.flags
-  claim result.late == @late
-  claim result.round_trips.holds(@tally.delays) and result.stretch.describes(@tally.outcomes)
-  claim if @tally.is_settled() { result.has_figures() }
-
-  Interval {
-    number: @number,
-    start: @span.start,
-    end: @span.end,
-    sent: @tally.sent,
-    received: @tally.received,
-    lost: @tally.lost,
-    late: @late,
-    delay: @tally.delay(),
-    flags: @span.flags,
-    round_trips: @tally.round_trips,
-    stretch: @tally.stretch(),
-  }
-}
 
 // The first probe is due at once.
 pub fn Recorder.new(schedule: ValidSchedule, now: Reading) -> Recorder {
-  claim result.taken == 0 and result.open.number == 0 and result.latest == now
+  claim result.closed.taken == 0 and result.open.number == 0 and result.latest == now
   claim result.is_prompt() and result.interval(0).late == 0
   claim result.interval(0).flags == Flags { is_partial: now.wall != result.interval(0).start }
 
@@ -286,7 +230,7 @@ pub fn Recorder.estimate(self, now: MonotonicTime) -> Reading {
 }
 
 // Whether a probe was in flight at the last tick, and hasn't been answered or lost its link since.
-fn Recorder.is_waiting(self) -> Bool { @ready < @closed.size or not @open.tally.is_settled() }
+fn Recorder.is_waiting(self) -> Bool { @closed.is_waiting() or not @open.tally.is_settled() }
 
 fn Recorder.next_probe_or_boundary(self) -> MonotonicTime {
   min(@next_due, @latest.steady + (@open.span.end - @latest.wall))
@@ -298,7 +242,7 @@ fn Recorder.next_timeout(self) -> MonotonicTime {
     if @is_prompt() { @times_out_from(time) == (time <= result) }
   }
 
-  @closed.get(@ready)?.tally.next_timeout() else MonotonicTime.distant_future()
+  @closed.next_timeout() else MonotonicTime.distant_future()
 }
 
 // Moves on to `now`, which closes the open interval if its boundary has passed.
@@ -306,13 +250,13 @@ pub fn Recorder.tick(edit self, now: Reading) {
   claim if now.wall >= old @open.span.end { @open.number == old @open.number + 1 }
   claim @open.number == old @open.number
     or (@open.number == old @open.number + 1 and @open.tally.sent == 0)
-  claim @taken == old @taken and @latest == now
+  claim @closed.taken == old @closed.taken and @latest == now
   claim if jumps(old @latest, now, @schedule.tolerance) {
     @interval(old @open.number).flags.clock_jumped and @open.span.flags.clock_jumped
   }
 
   // It loses the probes that are past their timeout, and no others.
-  claim every number in @taken..=old @open.number {
+  claim every number in @closed.taken..=old @open.number {
     has_expired(old self, self, number, now.steady)
   }
 
@@ -343,7 +287,7 @@ pub fn Recorder.tick(edit self, now: Reading) {
   if @open.span.follow(@schedule, @latest, now) is some(span) {
     tally = Tally.new(@unanswered.sent, @schedule.timeout)
     next = Bin { number: @open.number + 1, span, tally }
-    @closed.push_back(replace(edit @open, next))
+    @closed.push(replace(edit @open, next))
   }
 
   prove every number in @first_unready()..=old @open.number {
@@ -354,7 +298,7 @@ pub fn Recorder.tick(edit self, now: Reading) {
       and bin.span.flags.includes(was.span.flags)
   }
 
-  prove every number in @taken..=old @open.number {
+  prove every number in @closed.taken..=old @open.number {
     (was, recorded) = ((old self).interval(number), @interval(number))
     identical(recorded, Interval { ..was, flags: recorded.flags })
       and recorded.flags.includes(was.flags)
@@ -412,13 +356,13 @@ pub fn Recorder.answer(edit self, sequence: u32, now: MonotonicTime) {
   claim @unanswered.has_answered(old @unanswered, answered)
 
   // If it's counted as late anywhere, no interval gains a received probe, a delay or any figure.
-  claim every late in @taken..=@open.number {
+  claim every late in @closed.taken..=@open.number {
     if @interval(late).late != (old self).interval(late).late { keeps_figures(old self, self) }
   }
 
   // It counts in one interval at most, even if the counter has wrapped.
-  claim every second in @taken..=@open.number {
-    every first in @taken..second {
+  claim every second in @closed.taken..=@open.number {
+    every first in @closed.taken..second {
       if @interval(first).received > (old self).interval(first).received {
         @interval(second).received == (old self).interval(second).received
       }
@@ -448,70 +392,50 @@ pub fn Recorder.answer(edit self, sequence: u32, now: MonotonicTime) {
 }
 
 pub fn Recorder.has_ready(self) -> Bool {
-  claim result == (@taken < @first_unready())
+  claim result == (@closed.taken < @first_unready())
 
-  @ready > 0
+  @closed.has_ready()
 }
 
 // Removes and returns the oldest interval that's ready for the handler.
 pub fn Recorder.take_ready(edit self) -> Interval? {
   claim (result is not none) == (old self).has_ready()
   claim if result is some(interval) {
-    interval == (old self).interval(old @taken)
-      and interval.number == old @taken
-      and @taken == old @taken + 1
+    interval == (old self).interval(old @closed.taken)
+      and interval.number == old @closed.taken
+      and @closed.taken == old @closed.taken + 1
       and is_sound(interval, @schedule.length)
   } else {
-    @taken == old @taken and @ready == 0
+    @closed.taken == old @closed.taken and @first_unready() == @closed.taken
   }
 
   claim @open.number == old @open.number
-  claim every number in @taken..=@open.number { @interval(number) == (old self).interval(number) }
+  claim every number in @closed.taken..=@open.number {
+    @interval(number) == (old self).interval(number)
+  }
 
-  if @ready == 0 { return none }
-  interval = @closed[0].report()
-  @closed.pop_front()
-  @ready -= 1
-  @taken += 1
-  prove every at in 0..@closed.size { identical(@closed[at], (old @closed)[at + 1]) }
-  interval
+  @closed.take_ready()
 }
 
 // Gives up on the answers that are awaited, because the link that they'd come by has gone.
 pub fn Recorder.drop_link(edit self) {
   claim terminates
-  claim @ready == @closed.size and @open.tally.is_settled()
-  claim @open.number == old @open.number and @taken == old @taken
-  claim every number in @taken..=@open.number {
+  claim @first_unready() == @open.number and @open.tally.is_settled()
+  claim @open.number == old @open.number and @closed.taken == old @closed.taken
+  claim every number in @closed.taken..=@open.number {
     is_abandoned((old self).interval(number), @interval(number))
   }
 
   claim forgets_awaited(old self, self)
 
-  while @ready < @closed.size {
-    invariant @open.number == old @open.number and @taken == old @taken
-    invariant @ready >= old @ready
-    invariant every number in @taken..=@open.number {
-      if number < @first_unready() {
-        is_abandoned((old self).interval(number), @interval(number))
-      } else {
-        @interval(number) == (old self).interval(number)
-      }
-    }
-
-    decreases @closed.size - @ready
-
-    @closed[@ready].abandon()
-    @ready += 1
-  }
-
+  @closed.abandon()
   @open.abandon()
   @unanswered.abandon(@latest.steady)
 }
 
 // Moves on to `now` after the session has been stopped for a while.
 pub fn Recorder.resume(edit self, now: Reading) {
-  claim every number in @taken..=old @open.number {
+  claim every number in @closed.taken..=old @open.number {
     has_expired(old self, self, number, now.steady)
   }
 
@@ -545,14 +469,14 @@ pub fn Recorder.resume(edit self, now: Reading) {
 
 // Returns every interval that hasn't been taken, ending with the open one.
 pub fn Recorder.finish(take self) -> List<Interval> {
-  claim result.size == old (@open.number + 1 - @taken)
+  claim result.size == old (@open.number + 1 - @closed.taken)
   claim every at, interval in result {
-    interval.number == old @taken + at and is_sound(interval, old @schedule.length)
+    interval.number == old @closed.taken + at and is_sound(interval, old @schedule.length)
   }
 
   // Each is as `drop_link` would leave it, except that the last is also partial.
   claim every at in 0..result.size - 1 {
-    is_abandoned((old self).interval(old @taken + at), result[at])
+    is_abandoned((old self).interval(old @closed.taken + at), result[at])
   }
 
   claim result.last()?.flags.is_partial == true
@@ -562,20 +486,14 @@ pub fn Recorder.finish(take self) -> List<Interval> {
 
   @drop_link()
   @open.span.flags.is_partial = true
-  @closed.map(bin => bin.report()) + [@open.report()]
+  @closed.reports() + [@open.report()]
 }
 
 // A process that was paused has missed probes, and reads its answers late, which would pass for
 // delay or loss in the network.
 fn Recorder.notice_holdup(edit self, now: MonotonicTime) {
-  claim identical(self, Recorder {
-    ..old self,
-    open: @open,
-    closed: @closed,
-    last_held_up: @last_held_up,
-  })
-
-  claim @closed.size == old @closed.size and keeps_timeouts(old self, self)
+  claim identical(self, Recorder { ..old self, open: @open, closed: @closed })
+  claim keeps_queue(old self, self) and keeps_timeouts(old self, self)
   claim every number in @first_unready()..=@open.number {
     identical(@bin(number).tally, (old self).bin(number).tally)
       and @bin(number).late == (old self).bin(number).late
@@ -600,73 +518,22 @@ fn Recorder.notice_holdup(edit self, now: MonotonicTime) {
   has_gap = @is_waiting() and now - @latest.steady > max(@schedule.tolerance * 2, finest_gap)
   if is_on_time and not has_gap { return }
   @open.span.flags.is_partial = true
-  for at in max(@last_held_up - @taken, @ready)..@closed.size {
-    invariant every done in @ready..at {
-      @closed[done].tally.is_settled() or @closed[done].span.flags.is_partial
-    }
-
-    if not @closed[at].tally.is_settled() { @closed[at].span.flags.is_partial = true }
-  }
-
-  @last_held_up = @open.number
+  @closed.flag_holdup()
 }
 
 fn Recorder.expire(edit self, now: MonotonicTime) {
-  claim every number in @taken..=@open.number { has_expired(old self, self, number, now) }
+  claim every number in @closed.taken..=@open.number { has_expired(old self, self, number, now) }
   claim every number in @first_unready()..=@open.number { @bin(number).tally.is_fresh(now) }
   claim keeps_flags(old self, self) and keeps_settled(old self, self)
   claim @unanswered.has_expired(old @unanswered, now)
 
-  expire_oldest(edit @closed, @ready, now)
+  @closed.expire(now)
   @open.tally.expire(now)
   @unanswered.expire(now)
 }
 
-// Stops at the first bin with a probe that still has time, since the later bins' probes do too.
-fn expire_oldest(edit bins: Deque<Bin>, from: Size, now: MonotonicTime) {
-  proved require every later in from..bins.size {
-    every earlier in from..later {
-      bins[earlier].tally.precedes(bins[later].tally)
-        and bins[earlier].tally.timeout == bins[later].tally.timeout
-    }
-  }
-
-  claim bins.size == old bins.size
-  claim every at in 0..min(from, bins.size) { identical(bins[at], (old bins)[at]) }
-  claim every at in from..bins.size {
-    bins[at].is_same_interval((old bins)[at])
-      and bins[at].tally.has_expired((old bins)[at].tally, now)
-  }
-
-  for at in from..bins.size {
-    invariant every other in 0..bins.size {
-      if not from <= other < at { identical(bins[other], (old bins)[other]) }
-    }
-
-    // A bin that's skipped has nothing to lose, so it's as if it had been told the time.
-    invariant every done in from..at {
-      bins[done].is_same_interval((old bins)[done])
-        and bins[done].tally.has_expired((old bins)[done].tally, now)
-    }
-
-    proof needs_no_expiry(bins[at].tally, now)
-    if bins[at].tally.is_settled() { continue }
-    bins[at].tally.expire(now)
-    if not bins[at].tally.is_settled() {
-      prove every later in at + 1..bins.size {
-        bins[later].tally.has_expired(bins[later].tally, now)
-      } by {
-        prove bins[later].tally.is_fresh(now)
-        needs_no_expiry(bins[later].tally, now)
-      }
-
-      return
-    }
-  }
-}
-
 fn Recorder.count_answer(edit self, position: Int, now: MonotonicTime) {
-  claim every number in @taken..=@open.number {
+  claim every number in @closed.taken..=@open.number {
     @interval(number).lost == (old self).interval(number).lost
       and @interval(number).sent == (old self).interval(number).sent
       and @interval(number).late == (old self).interval(number).late
@@ -678,35 +545,11 @@ fn Recorder.count_answer(edit self, position: Int, now: MonotonicTime) {
     @bin(number).tally.has_answered((old self).bin(number).tally, position, now)
   }
 
-  at = find_probe(@closed, @ready, position)
-  if at < @closed.size {
-    @closed[at].tally.answer(position, now)
-  } else {
+  if position >= @open.tally.first_probe {
     @open.tally.answer(position, now)
+  } else {
+    @closed.answer(position, now)
   }
-}
-
-// Returns the index of the only bin, from `from` on, that could have the probe at a position.
-// That's the count of bins if the probe came after them all.
-fn find_probe(bins: Deque<Bin>, from: Size, position: Int) -> Size {
-  require from <= bins.size
-  claim terminates
-  claim from <= result <= bins.size
-  claim result == from or bins[result - 1].tally.end_probe() <= position
-  claim result == bins.size or position < bins[result].tally.end_probe()
-
-  var low = from, high = bins.size
-  while low < high {
-    // The bins before `low` end by the position, and those from `high` on end after it.
-    invariant low == from or bins[low - 1].tally.end_probe() <= position
-    invariant high == bins.size or position < bins[high].tally.end_probe()
-    decreases high - low
-
-    middle = (low + high) / 2
-    if bins[middle].tally.end_probe() <= position { low = middle + 1 } else { high = middle }
-  }
-
-  low
 }
 
 // No interval waits for a late answer, so the probe's own may be ready by now. The oldest that
@@ -720,12 +563,12 @@ fn Recorder.count_late(edit self, position: Int, now: MonotonicTime) {
     unanswered: @unanswered,
   })
 
-  claim @closed.size == old @closed.size
+  claim keeps_queue(old self, self)
   claim every number in @first_unready()..=@open.number {
     identical(@bin(number), Bin { ..(old self).bin(number), late: @bin(number).late })
   }
 
-  claim every number in @taken..=@open.number {
+  claim every number in @closed.taken..=@open.number {
     identical(@interval(number), Interval {
       ..(old self).interval(number),
       late: @interval(number).late,
@@ -736,8 +579,8 @@ fn Recorder.count_late(edit self, position: Int, now: MonotonicTime) {
   claim @unanswered.has_answered(old @unanswered, position)
 
   sent_in = @unanswered.answer(position, now) else return
-  at = max(sent_in - @taken, @ready)
-  if at < @closed.size { @closed[at].late += 1 } else { @open.late += 1 }
+  number = max(sent_in, @closed.first_unready)
+  if number < @open.number { @closed.add_late(number) } else { @open.late += 1 }
 }
 
 fn Recorder.mark_ready(edit self) {
@@ -748,11 +591,9 @@ fn Recorder.mark_ready(edit self) {
   }
 
   claim @open.number == old @open.number
-  claim every number in @taken..=@open.number { @interval(number) == (old self).interval(number) }
-
-  while @ready < @closed.size and @closed[@ready].tally.is_settled() {
-    decreases @closed.size - @ready
-
-    @ready += 1
+  claim every number in @closed.taken..=@open.number {
+    @interval(number) == (old self).interval(number)
   }
+
+  @closed.mark_ready()
 }

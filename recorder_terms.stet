@@ -5,14 +5,12 @@ part of recorder
 // Where an interval is, and what has been recorded of it.
 
 // The number of the oldest interval that isn't ready.
-spec fn Recorder.first_unready(self) -> Int { @taken + @ready }
+spec fn Recorder.first_unready(self) -> Int { @closed.first_unready }
 
-spec fn Recorder.bin(self, number: Int) -> Bin { @closed.get(number - @taken) else @open }
+spec fn Recorder.bin(self, number: Int) -> Bin { @closed.get(number) else @open }
 
 // What has been recorded of an interval that hasn't been taken, whichever stage it's at.
 pub spec fn Recorder.interval(self, number: Int) -> Interval { @bin(number).report() }
-
-spec fn Bin.fits(self, length: Duration) -> Bool { is_aligned(@span.start, @span.end, length) }
 
 pub spec fn is_sound(interval: Interval, length: Duration) -> Bool {
   is_aligned(interval.start, interval.end, length)
@@ -43,19 +41,21 @@ spec fn follows(earlier: Interval, later: Interval) -> Bool {
     and (later.received > earlier.received or later.delay == earlier.delay)
 }
 
-spec fn Bin.is_same_interval(self, earlier: Bin) -> Bool {
-  @number == earlier.number and @span == earlier.span and @late == earlier.late
+// Whether each interval is at the same stage: taken, ready, waiting or open.
+spec fn keeps_queue(earlier: Recorder, later: Recorder) -> Bool {
+  (later.closed.taken, later.first_unready(), later.open.number)
+    == (earlier.closed.taken, earlier.first_unready(), earlier.open.number)
 }
 
 spec fn keeps_flags(earlier: Recorder, later: Recorder) -> Bool {
-  every number in later.taken..=earlier.open.number {
+  every number in later.closed.taken..=earlier.open.number {
     later.interval(number).flags == earlier.interval(number).flags
   }
 }
 
 // Whether each interval that awaited no answer is as it was.
 spec fn keeps_settled(earlier: Recorder, later: Recorder) -> Bool {
-  every number in earlier.taken..=earlier.open.number {
+  every number in earlier.closed.taken..=earlier.open.number {
     if number < earlier.first_unready() or earlier.bin(number).tally.is_settled() {
       later.interval(number) == earlier.interval(number)
     }
@@ -86,14 +86,6 @@ spec fn has_expired(earlier: Recorder, later: Recorder, number: Int, now: Monoto
     and after.late == before.late
     and after.sent == before.sent
     and after.received == before.received
-}
-
-// Whether `later` is `earlier` with its awaited probes lost, and flagged just if there were any.
-spec fn is_abandoned(earlier: Interval, later: Interval) -> Bool {
-  was_restarted = earlier.flags.was_restarted or later.lost > earlier.lost
-  later.lost == earlier.sent - earlier.received
-    and later
-      == Interval { ..earlier, lost: later.lost, flags: Flags { ..earlier.flags, was_restarted } }
 }
 
 // Whether an answer counted once in each interval that expected it, and in no other.
@@ -145,7 +137,7 @@ spec fn times_answer(
 // Whether a late answer counted once, in its probe's interval or else in the oldest that wasn't
 // ready, and any other answer didn't count as late.
 spec fn counts_late(earlier: Recorder, later: Recorder, position: Int, now: MonotonicTime) -> Bool {
-  every number in earlier.taken..=earlier.open.number {
+  every number in earlier.closed.taken..=earlier.open.number {
     counts_here = earlier.unanswered.late_probe(position, now) is some(probe)
       and number == max(probe.interval, earlier.first_unready())
     later.interval(number).late == earlier.interval(number).late + Int(counts_here)
@@ -154,16 +146,16 @@ spec fn counts_late(earlier: Recorder, later: Recorder, position: Int, now: Mono
 
 // Whether each interval is as it was, apart from its flags and its late answers.
 spec fn keeps_figures(earlier: Recorder, later: Recorder) -> Bool {
-  every number in earlier.taken..=earlier.open.number {
+  every number in earlier.closed.taken..=earlier.open.number {
     (before, after) = (earlier.interval(number), later.interval(number))
     identical(after, Interval { ..before, late: after.late, flags: after.flags })
   }
 }
 
 // Whether each awaited probe was sent on the latest link, and is kept as it was sent, if at all.
-spec fn Bin.agrees_with(self, unanswered: Unanswered) -> Bool {
-  every position in @tally.first_probe..@tally.end_probe() {
-    if @tally.awaited(position) is some(sent_at) {
+spec fn agrees(tally: Tally, unanswered: Unanswered) -> Bool {
+  every position in tally.first_probe..tally.end_probe() {
+    if tally.awaited(position) is some(sent_at) {
       position >= unanswered.first_on_link
         and if unanswered.kept(position) is some(kept) { kept.sent_at == sent_at }
     }
@@ -236,7 +228,7 @@ spec fn shows_holdup(earlier: Recorder, later: Recorder) -> Bool {
 // `now` could hold a pause of more than twice the tolerance, and more than 5 ms.
 spec fn blames_no_pause(earlier: Recorder, later: Recorder, now: MonotonicTime) -> Bool {
   gap = now - earlier.latest.steady
-  every number in earlier.taken..=earlier.open.number {
+  every number in earlier.closed.taken..=earlier.open.number {
     (before, after) = (earlier.interval(number), later.interval(number))
     if gap > earlier.schedule.tolerance * 2 and gap > 5ms and not after.flags.is_partial {
       (after.received, after.lost, after.delay) == (before.received, before.lost, before.delay)

@@ -79,11 +79,13 @@ pub spec fn Tally.is_sent_by(self, time: MonotonicTime) -> Bool {
   }
 }
 
-// Whether every probe that this awaits was sent no later than each that `next` awaits.
+// Whether this tally's probes come before those of `next`, and none that's awaited times out later.
 pub spec fn Tally.precedes(self, next: Tally) -> Bool {
-  every probe in next.first_probe..next.end_probe() {
-    if next.awaited(probe) is some(sent_at) { @is_sent_by(sent_at) }
-  }
+  @end_probe() <= next.first_probe
+    and @timeout == next.timeout
+    and every probe in next.first_probe..next.end_probe() {
+      if next.awaited(probe) is some(sent_at) { @is_sent_by(sent_at) }
+    }
 }
 
 // Whether each probe that's awaited could still be answered at `now`.
