@@ -172,26 +172,7 @@ pub fn Recorder.tick(edit self, now: Reading) {
   }
 
   @notice_holdup(now.steady)
-  if @open.span.follow(@schedule, @latest, now) is some(span) {
-    tally = Tally.new(@unanswered.sent, @schedule.timeout)
-    next = Bin { number: @open.number + 1, span, tally }
-    @closed.push(replace(edit @open, next))
-  }
-
-  prove every number in @first_unready()..=old @open.number {
-    (was, bin) = ((old self).bin(number), @bin(number))
-    identical(bin.tally, was.tally)
-      and (bin.number, bin.late, bin.span.start, bin.span.end)
-        == (was.number, was.late, was.span.start, was.span.end)
-      and bin.span.flags.includes(was.span.flags)
-  }
-
-  prove every number in @closed.taken..=old @open.number {
-    (was, recorded) = ((old self).interval(number), @interval(number))
-    identical(recorded, Interval { ..was, flags: recorded.flags })
-      and recorded.flags.includes(was.flags)
-  }
-
+  @follow_clock(now)
   @expire(now.steady)
   @latest = now
   @mark_ready()
@@ -223,60 +204,31 @@ pub fn Recorder.take_due_probe(edit self) -> u32? {
 // An answer counts in the interval in which its probe was sent, even if that has closed since. A
 // late one does too, unless that interval is already ready.
 pub fn Recorder.answer(edit self, sequence: u32, now: MonotonicTime) {
-  claim if @has_time_left() { counts_answer(old self, self, sequence, now) }
-  claim if @has_time_left() { times_answer(old self, self, sequence, now) }
-  claim if @has_time_left() { not @expects(sequence, now) }
-  claim blames_no_pause(old self, self, now)
+  // It's received exactly if a probe with its number is in flight, and then no copy can be.
+  claim if @has_time_left() {
+    counts_answer(old self, self, sequence, now)
+      and times_answer(old self, self, sequence, now)
+      and not @expects(sequence, now)
+  }
 
+  // It's late exactly if it's the first for a probe that has timed out. Then no copy can be, and it
+  // makes no difference to the answers of other probes.
   spec answered = old @unanswered.newest(sequence)
+  claim if @has_time_left() { (old self).is_only_probe(answered, sequence) }
   claim counts_late(old self, self, answered, now)
+    and @unanswered.has_answered(old @unanswered, answered)
 
-  // Whichever probe a late answer is for, it counts as that one's.
-  claim every position in 0..@unanswered.sent {
-    if @has_time_left()
-        and position % @schedule.counter.size == sequence
-        and (old @unanswered).late_probe(position, now) is not none {
-      position == answered
-    }
-  }
+  // It's never received twice, and if it's counted as late it changes no figure.
+  claim counts_once(old self, self)
 
-  // No copy of it can be late, and it makes no difference to the answers of other probes.
-  claim @unanswered.has_answered(old @unanswered, answered)
-
-  // If it's counted as late anywhere, no interval gains a received probe, a delay or any figure.
-  claim every late in @closed.taken..=@open.number {
-    if @interval(late).late != (old self).interval(late).late { keeps_figures(old self, self) }
-  }
-
-  // It counts in one interval at most, even if the counter has wrapped.
-  claim every second in @closed.taken..=@open.number {
-    every first in @closed.taken..second {
-      if @interval(first).received > (old self).interval(first).received {
-        @interval(second).received == (old self).interval(second).received
-      }
-    }
-  }
-
-  claim if (old self).is_prompt() {
-    if (old self).is_held_up(now) {
-      shows_holdup(old self, self)
-    } else {
-      keeps_flags(old self, self)
-    }
-  }
+  // It flags intervals exactly if there was a holdup, which is then never blamed on the network.
+  claim flags_just_holdup(old self, self, now) and blames_no_pause(old self, self, now)
 
   position = @unanswered.position_of(sequence)
   @notice_holdup(now)
-  @count_answer(position, now)
+  @count_received(position, now)
   @count_late(position, now)
   @mark_ready()
-  prove if (old self).is_prompt() { @times_out_from((old self).next_timeout()) }
-
-  // An answer gives the session nothing more to wait for. These steps keep the proof quick.
-  prove if @is_waiting() { (old self).is_waiting() }
-  prove @next_probe_or_boundary() == (old self).next_probe_or_boundary()
-  prove if (old self).is_prompt() { @next_timeout() >= (old self).next_timeout() }
-  prove @open.tally.has_same_probes(old @open.tally)
 }
 
 pub fn Recorder.has_ready(self) -> Bool {
@@ -377,31 +329,30 @@ pub fn Recorder.finish(take self) -> List<Interval> {
   @closed.reports() + [@open.report()]
 }
 
+// The steps of `tick` and `answer`. Each claims what it leaves alone, as well as what it does.
+
 // A process that was paused has missed probes, and reads its answers late, which would pass for
 // delay or loss in the network.
 fn Recorder.notice_holdup(edit self, now: MonotonicTime) {
   claim identical(self, Recorder { ..old self, open: @open, closed: @closed })
   claim keeps_queue(old self, self) and keeps_timeouts(old self, self)
-  claim every number in @first_unready()..=@open.number {
-    identical(@bin(number).tally, (old self).bin(number).tally)
-      and @bin(number).late == (old self).bin(number).late
-  }
-
-  claim keeps_figures(old self, self)
-
-  claim if (old self).is_prompt() {
-    if (old self).is_held_up(now) {
-      shows_holdup(old self, self)
-    } else {
-      identical(self, old self)
-    }
-  }
-
+  claim keeps_tallies(old self, self) and only_gains_flags(old self, self)
+  claim flags_just_holdup(old self, self, now)
+  claim if (old self).is_prompt() and not (old self).is_held_up(now) { identical(self, old self) }
   claim if (old self).was_away(now) { shows_holdup(old self, self) }
 
   if @is_on_time(now) { return }
   @open.span.flags.is_partial = true
   @closed.flag_holdup()
+}
+
+// Flags a jump of the wall clock, and opens the next interval if that has left the open one.
+fn Recorder.follow_clock(edit self, now: Reading) {
+  claim keeps_tallies(old self, self) and only_gains_flags(old self, self)
+
+  span = @open.span.follow(@schedule, @latest, now) else return
+  tally = Tally.new(@unanswered.sent, @schedule.timeout)
+  @closed.push(replace(edit @open, Bin { number: @open.number + 1, span, tally }))
 }
 
 fn Recorder.expire(edit self, now: MonotonicTime) {
@@ -415,7 +366,7 @@ fn Recorder.expire(edit self, now: MonotonicTime) {
   @unanswered.expire(now)
 }
 
-fn Recorder.count_answer(edit self, position: Int, now: MonotonicTime) {
+fn Recorder.count_received(edit self, position: Int, now: MonotonicTime) {
   claim every number in @closed.taken..=@open.number {
     @interval(number).lost == (old self).interval(number).lost
       and @interval(number).sent == (old self).interval(number).sent
@@ -446,18 +397,8 @@ fn Recorder.count_late(edit self, position: Int, now: MonotonicTime) {
     unanswered: @unanswered,
   })
 
-  claim keeps_queue(old self, self)
-  claim every number in @first_unready()..=@open.number {
-    identical(@bin(number), Bin { ..(old self).bin(number), late: @bin(number).late })
-  }
-
-  claim every number in @closed.taken..=@open.number {
-    identical(@interval(number), Interval {
-      ..(old self).interval(number),
-      late: @interval(number).late,
-    })
-  }
-
+  claim keeps_queue(old self, self) and keeps_tallies(old self, self)
+  claim keeps_figures(old self, self) and keeps_flags(old self, self)
   claim counts_late(old self, self, position, now) and keeps_timeouts(old self, self)
   claim @unanswered.has_answered(old @unanswered, position)
 
@@ -469,11 +410,7 @@ fn Recorder.count_late(edit self, position: Int, now: MonotonicTime) {
 fn Recorder.mark_ready(edit self) {
   claim terminates
   claim @is_prompt() and keeps_timeouts(old self, self)
-  claim every number in @first_unready()..=@open.number {
-    identical(@bin(number), (old self).bin(number))
-  }
-
-  claim @open.number == old @open.number
+  claim keeps_tallies(old self, self) and @open.number == old @open.number
   claim every number in @closed.taken..=@open.number {
     @interval(number) == (old self).interval(number)
   }

@@ -47,6 +47,20 @@ spec fn keeps_queue(earlier: Recorder, later: Recorder) -> Bool {
     == (earlier.closed.taken, earlier.first_unready(), earlier.open.number)
 }
 
+spec fn keeps_tallies(earlier: Recorder, later: Recorder) -> Bool {
+  every number in earlier.closed.taken..=earlier.open.number {
+    identical(later.bin(number).tally, earlier.bin(number).tally)
+  }
+}
+
+spec fn only_gains_flags(earlier: Recorder, later: Recorder) -> Bool {
+  every number in earlier.closed.taken..=earlier.open.number {
+    (before, after) = (earlier.interval(number), later.interval(number))
+    identical(after, Interval { ..before, flags: after.flags })
+      and after.flags.includes(before.flags)
+  }
+}
+
 spec fn keeps_flags(earlier: Recorder, later: Recorder) -> Bool {
   every number in later.closed.taken..=earlier.open.number {
     later.interval(number).flags == earlier.interval(number).flags
@@ -129,6 +143,19 @@ spec fn times_answer(
         is_delay(later.interval(number).delay, tally.delays + [now - sent_at])
       }
     }
+  }
+}
+
+// Whether at most one interval gained a received probe, and none gained a figure if any gained a
+// late answer.
+spec fn counts_once(earlier: Recorder, later: Recorder) -> Bool {
+  every number in earlier.closed.taken..=earlier.open.number {
+    (before, after) = (earlier.interval(number), later.interval(number))
+    (after.late == before.late or keeps_figures(earlier, later))
+      and every other in number + 1..=earlier.open.number {
+        after.received <= before.received
+          or later.interval(other).received == earlier.interval(other).received
+      }
   }
 }
 
@@ -224,6 +251,12 @@ spec fn shows_holdup(earlier: Recorder, later: Recorder) -> Bool {
   }
 }
 
+// Whether a holdup by `now` made its intervals partial, and no flag changed if there was none.
+spec fn flags_just_holdup(earlier: Recorder, later: Recorder, now: MonotonicTime) -> Bool {
+  if not earlier.is_prompt() { return true }
+  if earlier.is_held_up(now) { shows_holdup(earlier, later) } else { keeps_flags(earlier, later) }
+}
+
 // Whether no interval gained a delay or a loss without a flag, if the time from the last tick until
 // `now` could hold a pause of more than twice the tolerance, and more than 5 ms.
 spec fn blames_no_pause(earlier: Recorder, later: Recorder, now: MonotonicTime) -> Bool {
@@ -251,6 +284,20 @@ spec fn Recorder.is_recent(self, position: Int, sent_at: MonotonicTime) -> Bool 
       followers < @schedule.counter.size
         and followers * @schedule.probe_every.micros() < (@next_due - sent_at).micros()
     }
+}
+
+// Whether no probe but the one at `position` has that number and can still be received or late.
+spec fn Recorder.is_only_probe(self, position: Int, sequence: u32) -> Bool {
+  every other in 0..@unanswered.sent {
+    can_count = @unanswered.kept(other) is not none
+      or any number in @first_unready()..=@open.number {
+        @bin(number).tally.awaited(other) is not none
+      }
+
+    if can_count {
+      (other % @schedule.counter.size == sequence) == (other == position)
+    }
+  }
 }
 
 // A valid schedule's counter has a number to spare after two timeouts.
