@@ -6,8 +6,8 @@ import net { Host, Port }
 import tasks
 import ./interval
 import ./recorder { Recorder }
+import ./recorder_slot { RecorderSlot }
 import ./round_trips
-import ./run { Run }
 import ./schedule { ValidSchedule }
 import ./span { Reading }
 import ./stretch
@@ -52,8 +52,9 @@ pub unique type Session {
 const first_dial_wait = 2s
 
 // A running session's tasks share its recorder through this port.
-shared port Records = Run {
+shared port SharedRecorder = RecorderSlot {
   start,
+  is_measuring,
   tick,
   next_sleep,
   next_check,
@@ -67,8 +68,8 @@ shared port Records = Run {
 }
 
 // So that the claims of `deliver` and `finish` cover every interval that leaves the recorder.
-claim never uses Records.take_ready except [deliver]
-claim never uses Recorder.take_ready except [Run.take_ready]
+claim never uses SharedRecorder.take_ready except [deliver]
+claim never uses Recorder.take_ready except [RecorderSlot.take_ready]
 claim never uses hand_over except [deliver, Session.finish]
 
 // The handler is given one interval at a time. It may wait, which doesn't hold up the probes.
@@ -85,17 +86,17 @@ pub fn Session.run<Link: Owned>(edit self, dial: fn() -> Probes.dial<Link>)
     uses Probes, Clock, tasks {
   // One task delivers, and what it leaves is kept for the next run or for `finish`.
   claim deliver.calls.size <= 1
-  claim before Run.new(_, kept) { identical(kept, old @recorder) }
-  claim last Run.snapshot returned kept and identical(@recorder, kept)
+  claim before RecorderSlot.new(_, kept) { identical(kept, old @recorder) }
+  claim last RecorderSlot.snapshot returned kept and identical(@recorder, kept)
 
   changed = tasks.Notify.new()
-  with Records = Run.new(@schedule, @recorder.take()) {
+  with SharedRecorder = RecorderSlot.new(@schedule, @recorder.take()) {
     tasks.cancel_when(
       () => stay_connected(dial, @schedule.redial_after, changed),
       () => deliver(changed, @handler),
     )
 
-    @recorder = Records.snapshot()
+    @recorder = SharedRecorder.snapshot()
   }
 }
 
@@ -120,23 +121,27 @@ fn read_clocks() -> Reading { Reading { wall: Clock.now(), steady: Clock.monoton
 fn deliver(changed: tasks.Notify, handler: later fn(Interval)) {
   // Each interval that's taken is handed over once, before the next is taken.
   claim before hand_over(_, interval) {
-    last Records.take_ready returned some(interval) and hand_over.calls.size == taken_count() - 1
+    last SharedRecorder.take_ready returned some(interval)
+      and hand_over.calls.size == taken_count() - 1
   }
 
-  claim before Records.take_ready() { hand_over.calls.size == taken_count() }
+  claim before SharedRecorder.take_ready() { hand_over.calls.size == taken_count() }
   claim hand_over.calls.size == taken_count()
 
-  while changed.wait_until(forever, () => Records.has_ready()) and not tasks.is_canceled() {
-    if Records.take_ready() is some(ready) { hand_over(handler, ready) }
+  // What an earlier run left isn't delivered until this one measures.
+  if not changed.wait_until(forever, () => SharedRecorder.is_measuring()) { return }
+
+  while changed.wait_until(forever, () => SharedRecorder.has_ready()) and not tasks.is_canceled() {
+    if SharedRecorder.take_ready() is some(ready) { hand_over(handler, ready) }
 
     // One timeout can make any number of intervals ready, and the probes mustn't wait for them all.
     // `yield_now` would keep the core for a millisecond, which is enough to skip a short interval.
-    if Records.has_ready() { _ = tasks.sleep(0s) }
+    if SharedRecorder.has_ready() { _ = tasks.sleep(0s) }
   }
 }
 
 spec fn taken_count() -> Int {
-  Records.take_ready.calls.count(call => call.result is some(some(_)))
+  SharedRecorder.take_ready.calls.count(call => call.result is some(some(_)))
 }
 
 // An interval is never offered again, so a stop shouldn't cut its handler off halfway. This gives
@@ -153,12 +158,14 @@ fn stay_connected<Link: Owned>(
 ) {
   // However a wait ends, the recorder is shown the clocks afterward, so no jump goes unseen.
   claim after wait_for_tick returned _ {
-    any read_clocks returned now { Records.tick(now) called }
+    any read_clocks returned now { SharedRecorder.tick(now) called }
+      or SharedRecorder.is_measuring returned false
   }
 
   first = connect_first(dial, changed)
+  if not SharedRecorder.is_measuring() { return }
+
   if not tasks.is_canceled() {
-    start_measuring(changed)
     if take first is some(link) { probe(link, changed) }
 
     // Intervals go on closing while there's no link, so that the handler hears of the outage.
@@ -169,23 +176,27 @@ fn stay_connected<Link: Owned>(
   }
 
   // The stop may have come with no link to close, and after a jump that no tick has seen.
-  Records.tick(read_clocks())
+  SharedRecorder.tick(read_clocks())
 }
 
 // Measuring waits for this dial, or every session would start by losing a probe. But it doesn't
-// wait for long, or a dial that hangs would hide an outage.
+// wait for long, or a dial that hangs would hide an outage. Once this returns, the run is measuring
+// unless it was stopped first.
 fn connect_first<Link: Owned>(dial: fn() -> Probes.dial<Link>, changed: tasks.Notify) -> Link? {
-  tasks.cancel_when(
+  link = tasks.cancel_when(
     () => connect(dial),
     () => if tasks.sleep(first_dial_wait) is :woke {
       start_measuring(changed)
       lose_probes(changed)
     },
   )
+
+  if not SharedRecorder.is_measuring() and not tasks.is_canceled() { start_measuring(changed) }
+  link
 }
 
 fn start_measuring(changed: tasks.Notify) {
-  Records.start(read_clocks())
+  SharedRecorder.start(read_clocks())
   changed.wake_all()
 }
 
@@ -205,7 +216,7 @@ fn redial<Link: Owned>(dial: fn() -> Probes.dial<Link>, pause: Duration) -> Link
 // Counts each probe that falls due as lost to the restart.
 fn lose_probes(changed: tasks.Notify) {
   keep_time(changed, _ => {
-    Records.drop_link()
+    SharedRecorder.drop_link()
     true
   })
 }
@@ -217,7 +228,7 @@ fn probe<Link: Owned>(take link: Link, changed: tasks.Notify) {
     every Probes<Link>.send returned outcome { outcome is :sent }
   }
 
-  claim after Probes<Link>.send returned _ { Records.drop_link called }
+  claim after Probes<Link>.send returned _ { SharedRecorder.drop_link called }
 
   tasks.cancel_when(
     () => keep_time(changed, sequence => Probes<Link>.send(link, sequence) is :sent),
@@ -225,8 +236,8 @@ fn probe<Link: Owned>(take link: Link, changed: tasks.Notify) {
   )
 
   // The tick comes first, so that a probe which has timed out isn't blamed on the restart.
-  Records.tick(read_clocks())
-  Records.drop_link()
+  SharedRecorder.tick(read_clocks())
+  SharedRecorder.drop_link()
   changed.wake_all()
 }
 
@@ -234,9 +245,9 @@ fn probe<Link: Owned>(take link: Link, changed: tasks.Notify) {
 // canceled.
 fn keep_time(changed: tasks.Notify, send: fn(u32) -> Bool) {
   while wait_for_tick() {
-    Records.tick(read_clocks())
+    SharedRecorder.tick(read_clocks())
     changed.wake_all()
-    if Records.take_due_probe() is some(sequence) and not send(sequence) { return }
+    if SharedRecorder.take_due_probe() is some(sequence) and not send(sequence) { return }
   }
 }
 
@@ -244,11 +255,11 @@ fn keep_time(changed: tasks.Notify, send: fn(u32) -> Bool) {
 // since a pause that fell within one long sleep would pass for the network's delay.
 fn wait_for_tick() -> Bool {
   var now = Clock.monotonic()
-  ends = now + Records.next_sleep(now)
-  while tasks.sleep(min(ends, Records.next_check()) - now) is :woke {
+  ends = now + SharedRecorder.next_sleep(now)
+  while tasks.sleep(min(ends, SharedRecorder.next_check()) - now) is :woke {
     now = Clock.monotonic()
     if now >= ends { return true }
-    Records.tick(Records.estimate(now))
+    SharedRecorder.tick(SharedRecorder.estimate(now))
   }
 
   false
@@ -256,7 +267,7 @@ fn wait_for_tick() -> Bool {
 
 fn receive_answers<Link: Owned>(link: Link, changed: tasks.Notify) {
   while Probes<Link>.receive(link) is :answer(sequence) {
-    Records.answer(sequence, Clock.monotonic())
+    SharedRecorder.answer(sequence, Clock.monotonic())
     changed.wake_all()
 
     // A flood of answers mustn't keep the other tasks from running.

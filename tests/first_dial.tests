@@ -58,6 +58,17 @@ test "a later run sees a jump during its first dial only if it lasts long enough
   expect outline(intervals) == [only]
 }
 
+// The dial ends just as the wait for it does, and the stop may come then too.
+test "a run starts to measure once, whichever of its tasks wakes first" {
+  time = each(2s, 4500ms)
+  simulate(only: [], () => _ = with_session(Schedule {}, store, (edit session) => {
+    run_for(edit session, time, () => dial_for(2s))
+  }))
+
+  summary = summary_of(stored())
+  expect if time > 2s { summary.sent == 3 and summary.received >= 2 } else { summary.sent <= 1 }
+}
+
 // How long a run lasts, and how long each of its dials takes, in tenths of a second.
 data Attempt { length: Tenths, dialing: Tenths, connects: Bool }
 type Attempts = List<Attempt> where it.size <= 4
