@@ -90,7 +90,14 @@ pub fn ClosedQueue.take_ready(edit self) -> Interval? {
   interval
 }
 
-pub fn ClosedQueue.reports(self) -> List<Interval> { @bins.map(closed => closed.report()) }
+pub fn ClosedQueue.reports(self) -> List<Interval> {
+  claim result.size == @end() - @taken
+  claim every at, interval in result {
+    @get(@taken + at) is some(closed) and identical(interval, closed.report())
+  }
+
+  @bins.map(closed => closed.report())
+}
 
 // Makes each interval partial if it still awaits an answer.
 pub fn ClosedQueue.flag_holdup(edit self) {

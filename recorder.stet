@@ -139,24 +139,14 @@ pub fn Recorder.tick(edit self, now: Reading) {
   claim @open.number == old @open.number
     or (@open.number == old @open.number + 1 and @open.tally.sent == 0)
   claim @closed.taken == old @closed.taken and @latest == now
-  claim if jumps(old @latest, now, @schedule.tolerance) {
-    @interval(old @open.number).flags.clock_jumped and @open.span.flags.clock_jumped
-  }
+  claim if jumps(old @latest, now, @schedule.tolerance) { shows_jump(old self, self) }
 
   // It loses the probes that are past their timeout, and no others.
   claim every number in @closed.taken..=old @open.number {
     has_expired(old self, self, number, now.steady)
   }
 
-  // An interval that starts late is partial, and so are those on both sides of a gap.
-  claim if @open.number > old @open.number and now.wall - @open.span.start > @schedule.tolerance {
-    @open.span.flags.is_partial
-  }
-
-  claim if @open.number > old @open.number and @open.span.start != old @open.span.end {
-    @interval(old @open.number).flags.is_partial and @open.span.flags.is_partial
-  }
-
+  claim shows_gap(old self, self, now)
   claim if (old self).is_prompt() and (old self).is_held_up(now.steady) {
     shows_holdup(old self, self)
   }
@@ -224,11 +214,13 @@ pub fn Recorder.answer(edit self, sequence: u32, now: MonotonicTime) {
   // It flags intervals exactly if there was a holdup, which is then never blamed on the network.
   claim flags_just_holdup(old self, self, now) and blames_no_pause(old self, self, now)
 
+  proof finds_only_probe(self, sequence, now)
   position = @unanswered.position_of(sequence)
   @notice_holdup(now)
   @count_received(position, now)
   @count_late(position, now)
   @mark_ready()
+  proof wakes_no_sooner(old self, self)
 }
 
 pub fn Recorder.has_ready(self) -> Bool {
@@ -279,9 +271,7 @@ pub fn Recorder.resume(edit self, now: Reading) {
     has_expired(old self, self, number, now.steady)
   }
 
-  claim if jumps(old @latest, now, @schedule.tolerance) {
-    @interval(old @open.number).flags.clock_jumped and @open.span.flags.clock_jumped
-  }
+  claim if jumps(old @latest, now, @schedule.tolerance) { shows_jump(old self, self) }
 
   // A stop that skips a probe flags the interval in which it began, and the one that it's skipped
   // in.
@@ -348,16 +338,27 @@ fn Recorder.notice_holdup(edit self, now: MonotonicTime) {
 
 // Flags a jump of the wall clock, and opens the next interval if that has left the open one.
 fn Recorder.follow_clock(edit self, now: Reading) {
+  claim identical(self, Recorder { ..old self, open: @open, closed: @closed })
   claim keeps_tallies(old self, self) and only_gains_flags(old self, self)
+  claim if jumps(@latest, now, @schedule.tolerance) { shows_jump(old self, self) }
+  claim shows_gap(old self, self, now)
+  claim if (old @open.span).is_smooth(@schedule, @latest, now) {
+    keeps_flags(old self, self)
+      and (@open.number == old @open.number or @open.span.flags == Flags {})
+  }
 
+  // `follow` only promises to flag nothing if the span is aligned.
+  prove @bin(@open.number).fits(@schedule.length)
   span = @open.span.follow(@schedule, @latest, now) else return
   tally = Tally.new(@unanswered.sent, @schedule.timeout)
   @closed.push(replace(edit @open, Bin { number: @open.number + 1, span, tally }))
 }
 
+// Loses the probes that have timed out, and forgets those whose answers can no longer be late.
 fn Recorder.expire(edit self, now: MonotonicTime) {
   claim every number in @closed.taken..=@open.number { has_expired(old self, self, number, now) }
   claim every number in @first_unready()..=@open.number { @bin(number).tally.is_fresh(now) }
+  claim keeps_queue(old self, self) and @open.is_same_interval(old @open)
   claim keeps_flags(old self, self) and keeps_settled(old self, self)
   claim @unanswered.has_expired(old @unanswered, now)
 
@@ -366,6 +367,7 @@ fn Recorder.expire(edit self, now: MonotonicTime) {
   @unanswered.expire(now)
 }
 
+// Counts the probe at a position as received, if it's in flight.
 fn Recorder.count_received(edit self, position: Int, now: MonotonicTime) {
   claim every number in @closed.taken..=@open.number {
     @interval(number).lost == (old self).interval(number).lost
@@ -373,11 +375,12 @@ fn Recorder.count_received(edit self, position: Int, now: MonotonicTime) {
       and @interval(number).late == (old self).interval(number).late
   }
 
+  claim identical(self, Recorder { ..old self, open: @open, closed: @closed })
   claim keeps_flags(old self, self) and keeps_timeouts(old self, self)
   claim keeps_settled(old self, self)
-  claim every number in @first_unready()..=@open.number {
-    @bin(number).tally.has_answered((old self).bin(number).tally, position, now)
-  }
+  claim keeps_queue(old self, self) and receives(old self, self, position, now)
+  claim counts_once(old self, self)
+  claim if @unanswered.late_probe(position, now) is not none { keeps_figures(old self, self) }
 
   if position >= @open.tally.first_probe {
     @open.tally.answer(position, now)
@@ -410,7 +413,7 @@ fn Recorder.count_late(edit self, position: Int, now: MonotonicTime) {
 fn Recorder.mark_ready(edit self) {
   claim terminates
   claim @is_prompt() and keeps_timeouts(old self, self)
-  claim keeps_tallies(old self, self) and @open.number == old @open.number
+  claim identical(self, Recorder { ..old self, closed: @closed }) and keeps_tallies(old self, self)
   claim every number in @closed.taken..=@open.number {
     @interval(number) == (old self).interval(number)
   }

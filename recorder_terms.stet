@@ -67,6 +67,23 @@ spec fn keeps_flags(earlier: Recorder, later: Recorder) -> Bool {
   }
 }
 
+// Whether the interval that was open is flagged for a jump, and so is the one that's open now.
+spec fn shows_jump(earlier: Recorder, later: Recorder) -> Bool {
+  later.interval(earlier.open.number).flags.clock_jumped and later.open.span.flags.clock_jumped
+}
+
+// Whether an interval that opened late at `now` is partial, and so are those on both sides of a
+// gap.
+spec fn shows_gap(earlier: Recorder, later: Recorder, now: Reading) -> Bool {
+  (closed, opened) = (later.interval(earlier.open.number), later.open.span)
+  if later.open.number <= earlier.open.number { return true }
+  if opened.start != earlier.open.span.end {
+    return closed.flags.is_partial and opened.flags.is_partial
+  }
+
+  now.wall - opened.start <= later.schedule.tolerance or opened.flags.is_partial
+}
+
 // Whether each interval that awaited no answer is as it was.
 spec fn keeps_settled(earlier: Recorder, later: Recorder) -> Bool {
   every number in earlier.closed.taken..=earlier.open.number {
@@ -143,6 +160,15 @@ spec fn times_answer(
         is_delay(later.interval(number).delay, tally.delays + [now - sent_at])
       }
     }
+  }
+}
+
+// Whether the interval that awaited the probe at a position, if one did, received and timed it.
+spec fn receives(earlier: Recorder, later: Recorder, position: Int, now: MonotonicTime) -> Bool {
+  every number in earlier.first_unready()..=earlier.open.number {
+    (before, after) = (earlier.bin(number).tally, later.bin(number).tally)
+    after.has_answered(before, position, now)
+      and after.received == before.received + Int(before.awaits(position, now))
   }
 }
 
@@ -226,6 +252,25 @@ spec fn keeps_timeouts(earlier: Recorder, later: Recorder) -> Bool {
   }
 }
 
+// A change that gives the session nothing more to wait for brings no tick or check forward.
+proof fn wakes_no_sooner(earlier: Recorder, later: Recorder) {
+  require (later.schedule, later.latest, later.next_due, later.open.span.end, later.open.number)
+    == (
+      earlier.schedule,
+      earlier.latest,
+      earlier.next_due,
+      earlier.open.span.end,
+      earlier.open.number,
+    )
+  require later.is_prompt() and later.first_unready() >= earlier.first_unready()
+  require keeps_timeouts(earlier, later) and later.open.tally.has_same_probes(earlier.open.tally)
+  claim if earlier.is_prompt() { later.next_tick() >= earlier.next_tick() }
+  claim later.next_check() >= earlier.next_check()
+
+  prove if earlier.is_prompt() { later.times_out_from(earlier.next_timeout()) }
+  prove if earlier.is_prompt() { later.next_timeout() >= earlier.next_timeout() }
+}
+
 spec fn Recorder.is_held_up(self, now: MonotonicTime) -> Bool { @is_behind(now) or @was_away(now) }
 
 // Whether a probe is awaited, and `now` is over twice the tolerance and 5 ms after the last tick.
@@ -305,6 +350,28 @@ proof fn few_in_two_timeouts(schedule: ValidSchedule) {
   claim every count: Int {
     if count * schedule.probe_every.micros() < schedule.timeout.micros() * 2 {
       count < schedule.counter.size - 1
+    }
+  }
+}
+
+// However the counter has wrapped, the newest probe with a number is the one that an answer is for.
+proof fn finds_only_probe(recorder: Recorder, sequence: u32, now: MonotonicTime) {
+  spec newest = recorder.unanswered.newest(sequence)
+  claim if recorder.has_time_left() { recorder.is_only_probe(newest, sequence) }
+  claim every number in recorder.first_unready()..=recorder.open.number {
+    if recorder.has_time_left() {
+      recorder.expects_in(number, sequence, now) == recorder.bin(number).tally.awaits(newest, now)
+    }
+  }
+
+  if not recorder.has_time_left() { return }
+  spec oldest = max(recorder.unanswered.sent - recorder.schedule.counter.size, 0)
+  prove every position in 0..oldest { recorder.unanswered.kept(position) is none }
+  prove every number in recorder.first_unready()..=recorder.open.number {
+    every position: Int {
+      if recorder.bin(number).tally.awaited(position) is not none {
+        oldest <= position < recorder.unanswered.sent
+      }
     }
   }
 }
