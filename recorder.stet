@@ -21,7 +21,7 @@ pub type Recorder {
   closed: ClosedQueue = ClosedQueue.new(),
   unanswered: Unanswered,
 }
-  claim @open.number == @closed.end()
+  claim @open.number == @closed.end
   claim every number in @closed.taken..=@open.number { @bin(number).fits(@schedule.length) }
   claim every number in @first_unready()..=@open.number {
     @bin(number).tally.timeout == @schedule.timeout and @bin(number).tally.is_sent_by(@next_due)
@@ -195,11 +195,9 @@ pub fn Recorder.take_due_probe(edit self) -> u32? {
 // late one does too, unless that interval is already ready.
 pub fn Recorder.answer(edit self, sequence: u32, now: MonotonicTime) {
   // It's received exactly if a probe with its number is in flight, and then no copy can be.
-  claim if @has_time_left() {
-    counts_answer(old self, self, sequence, now)
-      and times_answer(old self, self, sequence, now)
-      and not @expects(sequence, now)
-  }
+  claim if @has_time_left() { counts_answer(old self, self, sequence, now) }
+  claim if @has_time_left() { times_answer(old self, self, sequence, now) }
+  claim if @has_time_left() { not @expects(sequence, now) }
 
   // It's late exactly if it's the first for a probe that has timed out. Then no copy can be, and it
   // makes no difference to the answers of other probes.
@@ -220,6 +218,9 @@ pub fn Recorder.answer(edit self, sequence: u32, now: MonotonicTime) {
   @count_received(position, now)
   @count_late(position, now)
   @mark_ready()
+
+  // The other steps change no tally, so what `count_received` did is all that happened to them.
+  prove receives(old self, self, position, now)
   proof wakes_no_sooner(old self, self)
 }
 

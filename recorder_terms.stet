@@ -364,6 +364,15 @@ proof fn finds_only_probe(recorder: Recorder, sequence: u32, now: MonotonicTime)
     }
   }
 
+  claim every number in recorder.first_unready()..=recorder.open.number {
+    tally = recorder.bin(number).tally
+    every probe in tally.first_probe..tally.end_probe() {
+      if recorder.has_time_left() and tally.awaited(probe) is not none {
+        (probe % recorder.schedule.counter.size == sequence) == (probe == newest)
+      }
+    }
+  }
+
   if not recorder.has_time_left() { return }
   spec oldest = max(recorder.unanswered.sent - recorder.schedule.counter.size, 0)
   prove every position in 0..oldest { recorder.unanswered.kept(position) is none }
