@@ -156,7 +156,8 @@ fn stay_connected<Link: Owned>(
   redial_after: Duration,
   changed: tasks.Notify,
 ) {
-  // However a wait ends, the recorder is shown the clocks afterward, so no jump goes unseen.
+  // However a wait ends, the recorder is shown the clocks afterward, so no jump goes unseen. Only
+  // a run that never measured has nothing to show them to.
   claim after wait_for_tick returned _ {
     any read_clocks returned now { SharedRecorder.tick(now) called }
       or SharedRecorder.is_measuring returned false
