@@ -105,7 +105,6 @@ pub fn ClosedQueue.flag_holdup(edit self) {
 
   from = max(@last_held_up, @first_unready)
   for number in from..@end {
-    invariant @keeps_ready(old self)
     invariant every other in @first_unready..@end {
       if other < number {
         @bin(other).is_held_up((old self).bin(other))
@@ -133,7 +132,6 @@ pub fn ClosedQueue.expire(edit self, now: MonotonicTime) {
   if not @is_waiting() { return }
 
   for number in @first_unready..@end {
-    invariant @keeps_ready(old self)
     invariant every other in @first_unready..@end {
       if other < number {
         @bin(other).has_expired((old self).bin(other), now)
@@ -181,8 +179,9 @@ fn ClosedQueue.find_probe(self, probe: Int) -> Int {
 
   var low = @first_unready, high = @end
   while low < high {
-    // The intervals before `low` end by the probe, and those from `high` on end after it.
     invariant @first_unready <= low <= high <= @end
+
+    // The intervals before `low` end by the probe, and those from `high` on end after it.
     invariant low == @first_unready or @bin(low - 1).tally.end_probe() <= probe
     invariant high == @end or probe < @bin(high).tally.end_probe()
     decreases high - low
@@ -213,7 +212,6 @@ pub fn ClosedQueue.abandon(edit self) {
   }
 
   while @is_waiting() {
-    invariant @taken == old @taken and @end == old @end
     invariant @first_unready >= old @first_unready
     invariant every number in @taken..@end {
       if old @first_unready <= number < @first_unready {

@@ -213,6 +213,7 @@ pub fn Recorder.answer(edit self, sequence: u32, now: MonotonicTime) {
   claim flags_just_holdup(old self, self, now) and blames_no_pause(old self, self, now)
 
   proof finds_only_probe(self, sequence, now)
+
   position = @unanswered.position_of(sequence)
   @notice_holdup(now)
   @count_received(position, now)

@@ -268,7 +268,6 @@ proof fn wakes_no_sooner(earlier: Recorder, later: Recorder) {
   claim later.next_check() >= earlier.next_check()
 
   prove if earlier.is_prompt() { later.times_out_from(earlier.next_timeout()) }
-  prove if earlier.is_prompt() { later.next_timeout() >= earlier.next_timeout() }
 }
 
 spec fn Recorder.is_held_up(self, now: MonotonicTime) -> Bool { @is_behind(now) or @was_away(now) }
@@ -373,9 +372,9 @@ proof fn finds_only_probe(recorder: Recorder, sequence: u32, now: MonotonicTime)
     }
   }
 
+  // By `is_recent`, each awaited probe is within one turn of the counter.
   if not recorder.has_time_left() { return }
   spec oldest = max(recorder.unanswered.sent - recorder.schedule.counter.size, 0)
-  prove every position in 0..oldest { recorder.unanswered.kept(position) is none }
   prove every number in recorder.first_unready()..=recorder.open.number {
     every position: Int {
       if recorder.bin(number).tally.awaited(position) is not none {
