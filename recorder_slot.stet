@@ -37,6 +37,9 @@ pub fn RecorderSlot.start(edit self, now: Reading) {
 
 // A port owns the slot while the session runs, and this is how the session gets its recorder back.
 pub fn RecorderSlot.snapshot(self) -> Recorder? {
+  claim if @stage is :stopped(left) { identical(result, left) }
+  claim if @stage is :measuring(recorder) { result is some(kept) and identical(kept, recorder) }
+
   match @stage {
     :stopped(left) => left
     :measuring(recorder) => recorder

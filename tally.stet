@@ -171,6 +171,7 @@ pub fn Tally.expire(edit self, now: MonotonicTime) {
   claim terminates
   claim @has_expired(old self, now)
   claim @is_settled() or any probe in @first_probe..@end_probe() { @awaits(probe, now) }
+  claim @window.is_empty() or @window[0] is :awaited(_)
 
   while not @window.is_empty() {
     invariant @lost + @overdue(now) == old @lost + (old self).overdue(now)

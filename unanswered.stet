@@ -109,6 +109,8 @@ pub fn Unanswered.expire(edit self, now: MonotonicTime) {
     if @kept(position) is some(probe) { now - probe.sent_at <= @timeout * 2 }
   }
 
+  claim @window.is_empty() or @window[0] is not none
+
   while not @window.is_empty() {
     decreases @window.size
 
