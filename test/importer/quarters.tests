@@ -1,9 +1,9 @@
 // Runs README.md's example of a summary for each quarter of an hour, on the fake peer.
 
-import acme/probing { FakeLink, Peer }
 import sim
 import system { FakeStdout }
 import tasks
+import acme/probing { FakeLink, Peer }
 
 with probing, Console = FakeStdout.new(), Quarters = Quarter {}
 
